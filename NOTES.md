@@ -1,0 +1,25 @@
+# Notes
+
+## Open questions
+SPEC.md doesn't settle these, so each has a working answer until the owner gives one.
+
+- **Which sign codes do the bank's files use?** IBM's are assumed. A, C, E and F are read as plus, and B and D as minus. C or D is written to a signed field, and F to an unsigned one.
+- **Is a negative result in an unsigned field an error?** Here it fails the batch. COBOL would drop the sign, which turns a debt into a credit.
+- **Is a field of blanks or of zero bytes a zero?** Here it's bad data, since it has no sign.
+- **Which rounding rules are wanted?** There are seven, and no default.
+
+## Rules that must always hold
+1. **Every result is exact, and rounded once** by the rule that the job chose.
+2. **No leading digit or minus sign is ever lost.** A result that doesn't fit fails its record.
+3. **Bad data is never taken for a number.** A bad digit or sign in an operand fails its record, as does a division by zero.
+4. **All or nothing.** If any record fails, no byte of the batch changes.
+5. **Nothing outside the destination field is ever written.**
+6. **Operators get the whole list:** every record that would fail, once, in order, and no other.
+
+## Other rules
+- A field with an even number of digits begins with a spare half byte. Anything but 0 there is a bad digit, since ignoring it could lose a leading digit.
+- A minus sign in an operand that's declared unsigned is a bad sign, even on a zero.
+- Minus zero is read as zero. A result that's zero after rounding is written with a plus sign, and fits an unsigned field.
+- Zero divided by zero is a division by zero.
+- A record is listed with its first problem, in this order: the left operand, the right operand, division by zero, overflow, a negative result in an unsigned field. Within an operand, it's the leftmost bad half byte.
+- An empty batch succeeds, if its layout is sound.
