@@ -1,0 +1,54 @@
+// Works on 16 decimal digits at once. A word has one digit in each half byte, so that the number
+// 1234 is the word 0x1234.
+
+pub const digits_per_word = 16
+pub const base = 10_000_000_000_000_000
+
+// The number that a word of digits stands for.
+pub type Limb = u64 where it < base
+
+const low_bit_of_each_digit: u64 = 0x1111_1111_1111_1111
+
+// Returns the half byte that's `place` places from the right.
+pub spec fn half_byte(word: u64, place: Int) -> u64 {
+  require 0 <= place < 16
+
+  (word >> (4 * place)) & 0xF
+}
+
+// Returns a word that's zero exactly if every half byte is a digit.
+pub inline fn bad_digits(word: u64) -> u64 {
+  claim (result == 0) == every place in 0..16 { half_byte(word, place) <= 9 } by bits
+
+  // A half byte is over 9 if it has the 8 bit, along with the 4 bit or the 2 bit.
+  (word >> 3) & ((word >> 2) | (word >> 1)) & low_bit_of_each_digit
+}
+
+// Returns the number that a word of digits stands for.
+pub inline fn to_number(word: u64) -> u64 {
+  // Each step joins neighbors. A pair of digits reads as 16 * high + low, and should be
+  // 10 * high + low, so 6 * high comes off. The same goes for groups of four, eight and sixteen.
+  twos = word -% ((word >> 4) & 0x0F0F_0F0F_0F0F_0F0F) *% (0x10 - 10)
+  fours = twos -% ((twos >> 8) & 0x00FF_00FF_00FF_00FF) *% (0x100 - 100)
+  eights = fours -% ((fours >> 16) & 0x0000_FFFF_0000_FFFF) *% (0x1_0000 - 10_000)
+  eights -% (eights >> 32) *% (0x1_0000_0000 - 100_000_000)
+}
+
+// Returns the word of a number's digits.
+pub inline fn from_number(number: Limb) -> u64 {
+  (eight_digits(number / 100_000_000) << 32) | eight_digits(number % 100_000_000)
+}
+
+inline fn eight_digits(number: u64) -> u64 {
+  require number < 100_000_000
+
+  // This undoes the steps of to_number. Each multiplication and shift divides both groups of four
+  // digits by 100 at once, and then all four pairs by 10.
+  fours = number +% (number / 10_000) *% (0x1_0000_0000 - 10_000)
+  twos = fours +% (((fours *% 5243) >> 19) & 0x0000_007F_0000_007F) *% (0x1_0000 - 100)
+  spread = twos +% (((twos *% 103) >> 10) & 0x000F_000F_000F_000F) *% (0x10 - 10)
+
+  // Each pair of digits now has 16 bits to itself, so close them up.
+  closer = (spread | (spread >> 8)) & 0x0000_FFFF_0000_FFFF
+  (closer | (closer >> 16)) & 0xFFFF_FFFF
+}
