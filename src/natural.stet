@@ -1,0 +1,95 @@
+// Whole numbers of any length, in base 10^16. With that base, a limb is eight bytes of a field, and
+// dropping decimal places is dropping limbs. Each operation works in place, so that a batch can
+// reuse the same few numbers for all of its records.
+
+import ./bcd { base }
+
+// The lowest limb is first. Each is below `base`, and the last is never 0, so zero has no limbs.
+pub data Natural { limbs: List<u64> = [] }
+
+pub inline fn Natural.is_zero(self) -> Bool { @limbs.is_empty() }
+
+pub inline fn Natural.is_odd(self) -> Bool { not @is_zero() and @limbs[0] % 2 == 1 }
+
+// Removes leading zeros.
+pub inline fn Natural.trim(edit self) {
+  var size = @limbs.size
+  while size > 0 and @limbs[size - 1] == 0 { size -= 1 }
+  @limbs.truncate(size)
+}
+
+pub inline fn Natural.is_below(self, other: Natural) -> Bool {
+  if @limbs.size != other.limbs.size { return @limbs.size < other.limbs.size }
+  for at, limb in reverse @limbs {
+    if limb != other.limbs[at] { return limb < other.limbs[at] }
+  }
+
+  false
+}
+
+pub inline fn Natural.increment(edit self) {
+  for edit limb in @limbs {
+    limb += 1
+    if limb < base { return }
+    limb = 0
+  }
+
+  @limbs.push(1)
+}
+
+pub inline fn Natural.add(edit self, other: Natural) {
+  while @limbs.size < other.limbs.size { @limbs.push(0) }
+  if add_limbs(edit @limbs, other.limbs) { @limbs.push(1) }
+}
+
+// `other` mustn't be the larger.
+pub inline fn Natural.subtract(edit self, other: Natural) {
+  var borrow = u64(0)
+  for at in 0..@limbs.size {
+    taken = (other.limbs.get(at) else 0) + borrow
+    borrow = u64(@limbs[at] < taken)
+    @limbs[at] = @limbs[at] + borrow * base - taken
+  }
+
+  @trim()
+}
+
+pub inline fn Natural.set_to_product(edit self, left: Natural, right: Natural) {
+  @limbs.clear()
+  for _ in right.limbs { @limbs.push(0) }
+  for row, factor in left.limbs {
+    var carry = u64(0)
+    for column, limb in right.limbs {
+      (carry, @limbs[row + column]) = multiply_add(factor, limb, @limbs[row + column] + carry)
+    }
+
+    @limbs.push(carry)
+  }
+
+  @trim()
+}
+
+// Adds `other`, which is no longer than `limbs`, and returns whether there's a carry out of the
+// top.
+inline fn add_limbs(edit limbs: [u64], other: [u64]) -> Bool {
+  var carry = u64(0)
+  for at in 0..limbs.size {
+    sum = limbs[at] + (other.get(at) else 0) + carry
+    carry = u64(sum >= base)
+    limbs[at] = sum - carry * base
+  }
+
+  carry == 1
+}
+
+// Returns the high and low limbs of a * b + extra.
+inline fn multiply_add(a: u64, b: u64, extra: u64) -> (u64, u64) {
+  divide_product(a, b, extra, base)
+}
+
+// Returns the quotient and remainder of (a * b + extra) / divisor. The quotient has to fit a u64.
+inline fn divide_product(a: u64, b: u64, extra: u64, divisor: u64) -> (u64, u64) {
+  low = a *% b +% extra
+  high = a.mul_high(b) + u64(low < extra)
+  high.div_wide(low, divisor)
+}
