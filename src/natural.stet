@@ -69,6 +69,69 @@ pub inline fn Natural.set_to_product(edit self, left: Natural, right: Natural) {
   @trim()
 }
 
+// Divides by a `divisor` that isn't zero, and leaves the remainder in self. The remainder and the
+// divisor may both end up multiplied by the same factor, which doesn't affect rounding.
+pub inline fn Natural.divide(edit self, edit divisor: Natural, edit quotient: Natural) {
+  quotient.limbs.clear()
+  if @limbs.size < divisor.limbs.size { return }
+
+  for _ in divisor.limbs.size..=@limbs.size { quotient.limbs.push(0) }
+  if divisor.limbs is [only] {
+    var rest = u64(0)
+    for at, limb in reverse @limbs {
+      (quotient.limbs[at], rest) = divide_product(rest, base, limb, only)
+    }
+
+    @limbs.clear()
+    @limbs.push(rest)
+  } else {
+    // A guess at a limb of the quotient is only close if the divisor begins with a large limb.
+    factor = base / (divisor.limbs[divisor.limbs.size - 1] + 1)
+    _ = multiply_limbs(edit divisor.limbs, factor)  // The factor is too small to leave a carry.
+    carry = multiply_limbs(edit @limbs, factor)
+    @limbs.push(carry)
+    for at in reverse 0..quotient.limbs.size {
+      quotient.limbs[at] =
+        divide_window(edit @limbs[at..at + divisor.limbs.size + 1], divisor.limbs)
+    }
+  }
+
+  @trim()
+  quotient.trim()
+}
+
+// One step of long division (Knuth's algorithm D). It returns how many times the divisor goes into
+// the window, which is one limb longer, and leaves the remainder there.
+fn divide_window(edit window: [u64], divisor: [u64]) -> u64 {
+  require divisor.size > 0, window.size == divisor.size + 1
+
+  // The guess is never too small, and is at most 2 too large.
+  top = divisor.size
+  (ratio, _) = divide_product(window[top], base, window[top - 1], divisor[top - 1])
+  var guess = min(ratio, base - 1), owed = u64(0)
+  for at, limb in divisor {
+    (high, low) = multiply_add(guess, limb, owed)
+    borrow = u64(window[at] < low)
+    window[at] = window[at] + borrow * base - low
+    owed = high + borrow
+  }
+
+  while owed > window[top] {
+    guess -= 1
+    owed -= u64(add_limbs(edit window[..top], divisor))
+  }
+
+  window[top] -= owed
+  guess
+}
+
+// Multiplies by a single limb, and returns the carry out of the top.
+inline fn multiply_limbs(edit limbs: [u64], factor: u64) -> u64 {
+  var carry = u64(0)
+  for edit limb in limbs { (carry, limb) = multiply_add(limb, factor, carry) }
+  carry
+}
+
 // Adds `other`, which is no longer than `limbs`, and returns whether there's a carry out of the
 // top.
 inline fn add_limbs(edit limbs: [u64], other: [u64]) -> Bool {

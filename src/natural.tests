@@ -45,3 +45,28 @@ test "multiplying agrees with big integers" (a: Shapes, b: Shapes, stale: Shapes
   product.set_to_product(natural(a), natural(b))
   expect product.exact() == natural(a).exact().mul(natural(b).exact())
 }
+
+fn expect_exact_division(dividend: Natural, divisor: Natural) {
+  expected = dividend.exact().div_rem_truncated(divisor.exact()) else return
+  var rest = copy dividend, scaled_divisor = copy divisor, quotient = Natural { limbs: [7] }
+  rest.divide(edit scaled_divisor, edit quotient)
+  expect quotient.exact() == expected.quotient
+  expect not scaled_divisor.is_zero()
+  expect rest.exact().mul(divisor.exact()) == expected.remainder.mul(scaled_divisor.exact())
+}
+
+test "dividing agrees with big integers" (a: Shapes, b: Shapes) {
+  expect_exact_division(natural(a), natural(b))
+}
+
+// These include guesses that are 1 and 2 too large, and ones that don't fit in a limb.
+test "every division of three awkward limbs by two" {
+  awkward: [u64; 5] = [0, 1, base / 2 - 1, base / 2, base - 1]
+  for n in 0..3125 {
+    limbs = [1, 5, 25, 125, 625].map(step => awkward[n / step % 5])
+    var dividend = Natural { limbs: limbs[..3] }, divisor = Natural { limbs: limbs[3..] }
+    dividend.trim()
+    divisor.trim()
+    expect_exact_division(dividend, divisor)
+  }
+}
