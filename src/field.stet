@@ -1,7 +1,8 @@
 // The packed decimal format. Each byte has two digits, most significant first, apart from the last,
 // which has a digit and then the sign. So -123.45 is the bytes 12 34 5D.
 
-import ./bcd
+import ./bcd { digits_per_word }
+import ./natural { Natural }
 import ./problem { Problem }
 
 // Whether a field may hold a number below zero, as the S of a COBOL picture says.
@@ -18,7 +19,9 @@ pub data Field {
   signedness: Signedness = :signed,
 }
 
+const plus: u8 = 0xC
 const minus: u8 = 0xD
+const no_sign: u8 = 0xF
 const alternate_minus: u8 = 0xB
 
 pub inline fn Field.size(self) -> Int { @digits / 2 + 1 }
@@ -59,6 +62,76 @@ pub inline fn Field.validate(self, record: [u8]) fails Problem {
 pub inline fn Field.is_negative_in(self, record: [u8]) -> Bool {
   sign = record[@offset + @size() - 1] & 0xF
   (sign == minus) | (sign == alternate_minus)
+}
+
+// Sets `magnitude` to a valid field's digits, followed by `zeros` zeros.
+pub inline fn Field.read(self, record: [u8], zeros: Size, edit magnitude: Natural) {
+  magnitude.limbs.clear()
+  for _ in 0..zeros / digits_per_word { magnitude.limbs.push(0) }
+
+  // While the digits are still packed, adding zeros is just a shift.
+  bytes = @bytes_in(record)
+  shift = zeros % digits_per_word * 4
+  var spilled = u64(0)
+  for index in 0..@digits.ceil_div(digits_per_word) {
+    word = load_digits(bytes, index)
+    magnitude.limbs.push(bcd.to_number((word <<% shift) | spilled))
+    spilled = word >> 1 >> (63 - shift)
+  }
+
+  if spilled != 0 { magnitude.limbs.push(bcd.to_number(spilled)) } else { magnitude.trim() }
+}
+
+// Fills `bytes` with a number in this field's format, or fails if any of it would be lost.
+pub inline fn Field.write(self, magnitude: Natural, is_negative: Bool, edit bytes: [u8])
+    fails Problem {
+  require bytes.size == @size()
+
+  if not magnitude.fits_digits(@digits) { fail :overflow }
+
+  var carried = u64(@sign_for(is_negative & (not magnitude.is_zero())))
+  for index in 0..bytes.size.ceil_div(8) {
+    word = if magnitude.limbs.get(index) is some(limb) { bcd.from_number(limb) } else { 0 }
+    store_ending_at(edit bytes, bytes.size - 8 * index, (word <<% 4) | carried)
+    carried = word >> 60
+  }
+}
+
+inline fn Field.sign_for(self, is_negative: Bool) -> u8 fails Problem {
+  if @signedness == :signed {
+    return if is_negative { minus } else { plus }
+  }
+
+  if is_negative { fail :negative_result }
+  no_sign
+}
+
+// Returns 16 of a field's digits. Index 0 has the lowest.
+inline fn load_digits(bytes: [u8], index: Int) -> u64 {
+  last = bytes.size - 1 - 8 * index
+  (load_ending_at(bytes, last) <<% 4) | u64(bytes[last] >> 4)
+}
+
+// Returns the eight bytes before `end` as a word, with zeros for any that are before the start.
+inline fn load_ending_at(bytes: [u8], end: Int) -> u64 {
+  if end >= 8 { return bytes.load_be64(end - 8) }
+  if bytes.size >= 8 { return bytes.load_be64(0) >> 1 >> (63 - 8 * end) }
+
+  var word = u64(0)
+  for byte in bytes[..end] { word = (word <<% 8) | u64(byte) }
+  word
+}
+
+// Stores a word in the eight bytes before `end`, apart from any that are before the start.
+inline fn store_ending_at(edit bytes: [u8], end: Int, word: u64) {
+  if end >= 8 {
+    bytes.store_be64(end - 8, word)
+  } else if end >= 4 {
+    bytes.store_be32(0, u32.wrap(word >> (8 * (end - 4))))
+    bytes.store_be32(end - 4, u32.wrap(word))
+  } else {
+    for at in 0..end { bytes[at] = u8.wrap(word >> (8 * (end - 1 - at))) }
+  }
 }
 
 // Returns the position of the first byte that isn't two digits.

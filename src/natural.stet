@@ -2,7 +2,9 @@
 // dropping decimal places is dropping limbs. Each operation works in place, so that a batch can
 // reuse the same few numbers for all of its records.
 
-import ./bcd { base }
+import ./bcd { base, digits_per_word }
+
+const powers_of_ten: List<u64> = List.filled_by(digits_per_word, n => u64(10).pow(n))
 
 // The lowest limb is first. Each is below `base`, and the last is never 0, so zero has no limbs.
 pub data Natural { limbs: List<u64> = [] }
@@ -10,6 +12,13 @@ pub data Natural { limbs: List<u64> = [] }
 pub inline fn Natural.is_zero(self) -> Bool { @limbs.is_empty() }
 
 pub inline fn Natural.is_odd(self) -> Bool { not @is_zero() and @limbs[0] % 2 == 1 }
+
+// Whether it has at most this many digits.
+pub inline fn Natural.fits_digits(self, digits: Size) -> Bool {
+  full = digits / digits_per_word
+  if @limbs.size <= full { return true }
+  @limbs.size == full + 1 and @limbs[full] < powers_of_ten[digits % digits_per_word]
+}
 
 // Removes leading zeros.
 pub inline fn Natural.trim(edit self) {
