@@ -3,6 +3,7 @@
 // reuse the same few numbers for all of its records.
 
 import ./bcd { base, digits_per_word }
+import ./rounding { Fraction }
 
 const powers_of_ten: List<u64> = List.filled_by(digits_per_word, n => u64(10).pow(n))
 
@@ -76,6 +77,21 @@ pub inline fn Natural.set_to_product(edit self, left: Natural, right: Natural) {
   }
 
   @trim()
+}
+
+// Removes the lowest `count` limbs, and returns what they came to.
+pub inline fn Natural.drop_limbs(edit self, count: Size) -> Fraction {
+  if count == 0 or @is_zero() { return :zero }
+  if count > @limbs.size {
+    @limbs.clear()
+    return :below_half
+  }
+
+  // The lower limbs can only break a tie, so they count as half of one if any isn't zero.
+  halves = 2 * @limbs[count - 1] + u64(@limbs[..count - 1].any(limb => limb != 0))
+  for at in count..@limbs.size { @limbs[at - count] = @limbs[at] }
+  @limbs.truncate(@limbs.size - count)
+  Fraction.of(halves, 2 * base)
 }
 
 // Divides by a `divisor` that isn't zero, and leaves the remainder in self. The remainder and the

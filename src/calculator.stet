@@ -1,0 +1,37 @@
+// Works out one record's result, for fields of any length.
+
+import ./bcd { digits_per_word }
+import ./job { Job }
+import ./natural { Natural }
+import ./problem { Problem }
+import ./rounding { Fraction, rounds_away }
+
+// The numbers are scratch space, kept so that a batch doesn't allocate for each record.
+pub type Calculator { left_zeros: Size, dropped_limbs: Size, answer: Natural = Natural {} }
+
+pub fn Calculator.new(job: Job) -> Calculator {
+  // With a few more zeros, the places to round off are whole limbs, and need no division.
+  alignment = job.alignment()
+  dropped_limbs = alignment.extra_places.ceil_div(digits_per_word)
+  padding = dropped_limbs * digits_per_word - alignment.extra_places
+  Calculator { left_zeros: alignment.left_zeros + padding, dropped_limbs }
+}
+
+// Puts the destination's new bytes in `output`. The job has to be the one that `new` was given, and
+// the record's operands have to be valid.
+pub fn Calculator.run(edit self, job: Job, record: [u8], edit output: [u8]) fails Problem {
+  (is_negative, fraction) = @set_truncated_answer(job, record)
+  if rounds_away(job.rounding, fraction, is_negative, @answer.is_odd()) { @answer.increment() }
+  job.destination.write(@answer, is_negative, edit output)
+}
+
+// Sets `answer` to the exact magnitude, cut down to the destination's last place. Returns whether
+// the exact answer is negative, and what was cut off.
+inline fn Calculator.set_truncated_answer(edit self, job: Job, record: [u8]) -> (Bool, Fraction) {
+  match job.operation {
+    :rescale(source) => {
+      source.read(record, @left_zeros, edit @answer)
+      (source.is_negative_in(record), @answer.drop_limbs(@dropped_limbs))
+    }
+  }
+}

@@ -1,0 +1,72 @@
+import codec
+import random
+import ./field { Field }
+import ./job { Operation }
+import ./model
+import ./samples
+
+// Lays out a number such as "-1.50" in a field that just holds it.
+fn add_operand(edit record: List<u8>, number: Str) -> Field {
+  (whole, fraction) = number.trim_prefix("-").cut('.')
+  places = fraction else ""
+  field = Field { offset: record.size, digits: whole.size + places.size, scale: i32(places.size) }
+  hex = "{whole}{places}{if number.starts_with("-") { "d" } else { "c" }}"
+  record.append(model.bytes_of(hex.pad_start(2 * field.size(), '0')))
+  field
+}
+
+// Returns the result in hexadecimal, or else the problem.
+fn outcome(edit calculator: Calculator, job: Job, record: [u8]) -> Text {
+  var output = List.filled(job.destination.size(), u8(0xEE))
+  calculator.run(job, record, edit output) catch e { return "{e}" }
+  codec.hex(output)
+}
+
+fn calculate(sum: Str, digits: Int, scale: i32, rounding: Round) -> Text {
+  var record = List<u8>()
+  operation: Operation = match sum.words().list() {
+    [number] => :rescale(add_operand(edit record, number))
+    else => panic("not a sum")
+  }
+
+  job = Job { operation, destination: Field { offset: 0, digits, scale }, rounding }
+  var calculator = Calculator.new(job)
+  outcome(edit calculator, job, record)
+}
+
+const overflow = "the result has too many digits for its field"
+
+test "rescaling" {
+  expect calculate("1.5", 5, 3, :down) == "01500c"
+  expect calculate("-2.345", 3, 2, :half_even) == "234d"
+  expect calculate("-2.345000000000000000000000000000000001", 3, 2, :half_even) == "235d"
+  expect calculate("1500", 1, -3, :half_up) == "2c"
+  expect calculate("-0.004", 3, 2, :half_up) == "000c"
+
+  // Rounding one place at a time would give 3.
+  expect calculate("2.4449", 1, 0, :half_up) == "2c"
+
+  // It's the rounded result that has to fit.
+  expect calculate("9.995", 3, 2, :half_down) == "999c"
+  expect calculate("9.995", 3, 2, :half_up) == overflow
+}
+
+test "the furthest scales cost nothing" {
+  expect calculate("1", 3, i32.max_value(), :up) == overflow
+  expect calculate("0", 3, i32.max_value(), :up) == "000c"
+  expect calculate("-999", 3, i32.min_value(), :floor) == "001d"
+  expect calculate("-999", 3, i32.min_value(), :half_up) == "000c"
+}
+
+test "every result agrees with the model" (seed: Int) {
+  var rng = random.new(seed)
+  for _ in 0..10 {
+    (job, size) = samples.any_job(edit rng)
+    var calculator = Calculator.new(job)
+    for _ in 0..10 {
+      record = samples.any_record(edit rng, job, size)
+      expected = codec.hex(model.result_for(job, record)) catch e { "{e}" }
+      expect outcome(edit calculator, job, record) == expected
+    }
+  }
+}

@@ -1,0 +1,52 @@
+// A slow, plain version of the calculation, for other tests to compare with. It spells numbers out
+// as text, and leaves the arithmetic and the rounding to the package `big`.
+
+import big { Integer }
+import codec
+import ./field { Field }
+import ./job { Job }
+import ./problem { Problem }
+
+data Ratio { top: Integer, bottom: Integer }
+
+fn power_of_ten(n: Int) -> Integer { Integer.from_int(10).pow(max(n, 0)) }
+
+fn value_of(field: Field, record: [u8]) -> Ratio fails Problem {
+  hex = codec.hex(record[field.offset..field.offset + field.digits / 2 + 1])
+  digits = hex[..hex.size - 1]
+  sign = hex[hex.size - 1..]
+  if digits.size > field.digits and digits[0] != '0' { fail :bad_digit(field.offset) }
+  for at, digit in digits.bytes {
+    if not digit.is_digit() { fail :bad_digit(field.offset + at / 2) }
+  }
+
+  allowed = if field.signedness == :signed { "abcdef" } else { "acef" }
+  if not allowed.contains(sign) { fail :bad_sign(field.offset + field.digits / 2) }
+
+  magnitude = Integer.parse_decimal(digits) else panic("too long for the model")
+  whole = if "bd".contains(sign) { magnitude.neg() } else { magnitude }
+  Ratio { top: whole.mul(power_of_ten(-field.scale)), bottom: power_of_ten(field.scale) }
+}
+
+fn exact_answer(job: Job, record: [u8]) -> Ratio fails Problem {
+  match job.operation {
+    :rescale(source) => value_of(source, record)
+  }
+}
+
+// Returns the bytes that the destination should get.
+pub fn result_for(job: Job, record: [u8]) -> List<u8> fails Problem {
+  exact = exact_answer(job, record)
+  field = job.destination
+  top = exact.top.mul(power_of_ten(field.scale))
+  bottom = exact.bottom.mul(power_of_ten(-field.scale))
+  rounded = top.div_rounded(bottom, job.rounding) else fail :division_by_zero
+
+  digits = rounded.abs().decimal()
+  if digits.size > field.digits { fail :overflow }
+  if rounded.negative and field.signedness == :unsigned { fail :negative_result }
+  sign = if field.signedness == :unsigned { "f" } else if rounded.negative { "d" } else { "c" }
+  bytes_of("{digits}{sign}".pad_start(field.digits / 2 * 2 + 2, '0'))
+}
+
+pub fn bytes_of(hex: Str) -> List<u8> { codec.from_hex(hex) else panic("not hexadecimal") }
