@@ -1,1 +1,69 @@
 // Arithmetic on the packed decimal fields of a batch of records, for programs in C.
+
+import ./src/calculator { Calculator }
+import ./src/field { Field }
+import ./src/job { Job, Operation }
+import ./src/problem { Problem }
+
+// A record that can't be given a result. `record` is its position in the batch, from 0.
+pub data Failure { record: Int, problem: Problem }
+
+// Why a batch was left as it was.
+pub type Refusal =
+  // Every record that would fail, in order, each with its first problem.
+  | bad_records(List<Failure>)
+  // The record size is below 1, or the buffer isn't a whole number of records.
+  | bad_record_size
+  // An operand has no digits, or isn't wholly inside the record.
+  | bad_operand
+  // The destination has no digits, or isn't wholly inside the record.
+  | bad_destination
+
+// Sets the destination field of every record to the exact result of the operation, rounded once.
+// If any record would fail, it changes nothing. The destination may overlap the operands, and what
+// it held before doesn't matter.
+export fn apply(
+  edit records: [u8],
+  record_size: Int,
+  operation: Operation,
+  destination: Field,
+  rounding: Round,
+) fails Refusal {
+  results = stage(records, record_size, Job { operation, destination, rounding })
+  commit(edit records, record_size, destination, results)
+}
+
+// Returns each record's new destination field, end to end.
+fn stage(records: [u8], record_size: Int, job: Job) -> List<u8> fails Refusal {
+  if record_size < 1 or records.size % record_size != 0 { fail :bad_record_size }
+  if not job.operation.fits_in(record_size) { fail :bad_operand }
+  if not job.destination.fits_in(record_size) { fail :bad_destination }
+
+  // With no records, nothing shows that the fields are of a size that could be worked on.
+  if records.is_empty() { return [] }
+
+  count = records.size / record_size
+  width = job.destination.size()
+  var results = List.filled(count * width, u8(0)), failures = List<Failure>()
+  var calculator = Calculator.new(job)
+  for index in 0..count {
+    record = records[index * record_size..(index + 1) * record_size]
+    {
+      job.operation.validate(record)
+      calculator.run(job, record, edit results[index * width..(index + 1) * width])
+    } catch problem {
+      failures.push(Failure { record: index, problem })
+    }
+  }
+
+  if not failures.is_empty() { fail :bad_records(failures) }
+  results
+}
+
+fn commit(edit records: [u8], record_size: Int, destination: Field, results: [u8]) {
+  width = destination.size()
+  for index in 0..records.size / record_size {
+    start = index * record_size + destination.offset
+    records[start..start + width].copy_from(results[index * width..(index + 1) * width])
+  }
+}

@@ -1,6 +1,7 @@
 // What's to be done to each record, and how its decimal points line up.
 
 import ./field { Field }
+import ./problem { Problem }
 
 // A calculation, with the fields that it reads.
 pub type Operation =
@@ -8,6 +9,28 @@ pub type Operation =
   | rescale(Field)
 
 pub data Job { operation: Operation, destination: Field, rounding: Round }
+
+// Whether each field that it reads is inside the record.
+pub fn Operation.fits_in(self, record_size: Int) -> Bool {
+  match self {
+    :rescale(source) => source.fits_in(record_size)
+  }
+}
+
+pub spec fn Operation.has_numbers_in(self, record: [u8]) -> Bool {
+  match self {
+    :rescale(source) => source.is_number_in(record)
+  }
+}
+
+pub inline fn Operation.validate(self, record: [u8]) fails Problem {
+  require @fits_in(record.size)
+  claim succeeds == @has_numbers_in(record)
+
+  match self {
+    :rescale(source) => source.validate(record)
+  }
+}
 
 // Turns a job into one on whole numbers. Each operand's digits get some zeros after them, and the
 // answer's last `extra_places` digits are then rounded off.

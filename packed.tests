@@ -1,0 +1,80 @@
+import codec
+import random
+import ./src/model { bytes_of }
+import ./src/samples
+
+const amount = Field { offset: 1, digits: 5, scale: 3 }
+const rounded = Field { offset: 4, digits: 3, scale: 2 }
+
+test "a good batch gets its results, and keeps its other bytes" {
+  var records = bytes_of("aa01235c4040bb" + "cc09994d4040dd")
+  apply(edit records, 7, :rescale(amount), rounded, :half_even)
+  expect codec.hex(records) == "aa01235c124cbb" + "cc09994d999ddd"
+}
+
+test "bad records are all listed, and the good ones aren't written" {
+  before = bytes_of("aa01235c4040bb" + "aa01a35c4040bb" + "aa01235c4040bb" + "aa10000c4040bb")
+  var records = copy before
+  expect apply(edit records, 7, :rescale(amount), rounded, :down) fails :bad_records([
+    Failure { record: 1, problem: :bad_digit(2) },
+    Failure { record: 3, problem: :overflow },
+  ])
+
+  expect records == before
+}
+
+test "a layout that doesn't fit is refused" {
+  var records = bytes_of("aa01235c4040bb")
+  for size in [0, -7, 6, 8, Int.min_value(), Int.max_value()] {
+    expect apply(edit records, size, :rescale(amount), rounded, :down) fails :bad_record_size
+  }
+
+  outside = Field { ..amount, offset: 5 }
+  expect apply(edit records, 7, :rescale(outside), rounded, :down) fails :bad_operand
+  expect apply(edit records, 7, :rescale(amount), outside, :down) fails :bad_destination
+  expect codec.hex(records) == "aa01235c4040bb"
+}
+
+test "an empty batch succeeds, however long its fields are" {
+  var records = List<u8>()
+  huge = Field { offset: 0, digits: Int.max_value(), scale: 0 }
+  expect apply(edit records, Int.max_value(), :rescale(huge), huge, :down) succeeds
+}
+
+test "a whole batch agrees with the model" (seed: Int) {
+  var rng = random.new(seed)
+  for _ in 0..10 {
+    (job, size) = samples.any_job(edit rng)
+    wants_failures = rng.below(2) == 0
+    var before = List<u8>(), after = List<u8>(), failures = List<Failure>()
+    for _ in 0..rng.below(12) {
+      var record = samples.any_record(edit rng, job, size)
+      if rng.below(4) == 0 { record[rng.below(size)] = u8(rng.below(256)) }
+      result = model.result_for(job, record) catch problem {
+        if wants_failures {
+          failures.push(Failure { record: before.size / size, problem })
+          before.extend(record)
+        }
+
+        continue
+      }
+
+      before.extend(record)
+      record[job.destination.offset..job.destination.offset + result.size].copy_from(result)
+      after.extend(record)
+    }
+
+    var records = copy before
+    expect refusal_of(edit records, size, job) == refusal_for(failures)
+    expect records == if failures.is_empty() { after } else { before }
+  }
+}
+
+fn refusal_for(failures: List<Failure>) -> Refusal? {
+  if failures.is_empty() { none } else { :bad_records(failures) }
+}
+
+fn refusal_of(edit records: [u8], size: Int, job: Job) -> Refusal? {
+  apply(edit records, size, job.operation, job.destination, job.rounding) catch e { return e }
+  none
+}
