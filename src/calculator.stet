@@ -1,20 +1,30 @@
 // Works out one record's result, for fields of any length.
 
 import ./bcd { digits_per_word }
-import ./job { Job }
+import ./job { Job, Operands }
 import ./natural { Natural }
 import ./problem { Problem }
 import ./rounding { Fraction, rounds_away }
 
 // The numbers are scratch space, kept so that a batch doesn't allocate for each record.
-pub type Calculator { left_zeros: Size, dropped_limbs: Size, answer: Natural = Natural {} }
+pub type Calculator {
+  left_zeros: Size,
+  right_zeros: Size,
+  dropped_limbs: Size,
+  right: Natural = Natural {},
+  answer: Natural = Natural {},
+}
 
 pub fn Calculator.new(job: Job) -> Calculator {
   // With a few more zeros, the places to round off are whole limbs, and need no division.
   alignment = job.alignment()
   dropped_limbs = alignment.extra_places.ceil_div(digits_per_word)
   padding = dropped_limbs * digits_per_word - alignment.extra_places
-  Calculator { left_zeros: alignment.left_zeros + padding, dropped_limbs }
+  Calculator {
+    left_zeros: alignment.left_zeros + padding,
+    right_zeros: alignment.right_zeros + padding,
+    dropped_limbs,
+  }
 }
 
 // Puts the destination's new bytes in `output`. The job has to be the one that `new` was given, and
@@ -29,6 +39,23 @@ pub fn Calculator.run(edit self, job: Job, record: [u8], edit output: [u8]) fail
 // the exact answer is negative, and what was cut off.
 inline fn Calculator.set_truncated_answer(edit self, job: Job, record: [u8]) -> (Bool, Fraction) {
   match job.operation {
+    :add(Operands { left, right }) => {
+      left.read(record, @left_zeros, edit @answer)
+      right.read(record, @right_zeros, edit @right)
+      var is_negative = left.is_negative_in(record)
+      if is_negative == right.is_negative_in(record) {
+        @answer.add(@right)
+      } else {
+        if @answer.is_below(@right) {
+          swap(edit @answer, edit @right)
+          is_negative = not is_negative
+        }
+
+        @answer.subtract(@right)
+      }
+
+      (is_negative, @answer.drop_limbs(@dropped_limbs))
+    }
     :rescale(source) => {
       source.read(record, @left_zeros, edit @answer)
       (source.is_negative_in(record), @answer.drop_limbs(@dropped_limbs))

@@ -15,6 +15,10 @@ fn add_operand(edit record: List<u8>, number: Str) -> Field {
   field
 }
 
+fn add_operands(edit record: List<u8>, left: Str, right: Str) -> Operands {
+  Operands { left: add_operand(edit record, left), right: add_operand(edit record, right) }
+}
+
 // Returns the result in hexadecimal, or else the problem.
 fn outcome(edit calculator: Calculator, job: Job, record: [u8]) -> Text {
   var output = List.filled(job.destination.size(), u8(0xEE))
@@ -22,9 +26,14 @@ fn outcome(edit calculator: Calculator, job: Job, record: [u8]) -> Text {
   codec.hex(output)
 }
 
+fn expected_outcome(job: Job, record: [u8]) -> Text {
+  codec.hex(model.result_for(job, record)) catch e { "{e}" }
+}
+
 fn calculate(sum: Str, digits: Int, scale: i32, rounding: Round) -> Text {
   var record = List<u8>()
   operation: Operation = match sum.words().list() {
+    [left, "+", right] => :add(add_operands(edit record, left, right))
     [number] => :rescale(add_operand(edit record, number))
     else => panic("not a sum")
   }
@@ -51,6 +60,43 @@ test "rescaling" {
   expect calculate("9.995", 3, 2, :half_up) == overflow
 }
 
+test "adding" {
+  expect calculate("1.5 + 0.025", 5, 3, :down) == "01525c"
+  expect calculate("1.5 + -2.25", 3, 2, :down) == "075d"
+  expect calculate("-7 + 7.00", 1, 0, :floor) == "0c"
+  expect calculate("999 + 1", 3, 0, :down) == overflow
+
+  // Rounding each operand first would give 0.
+  expect calculate("0.4 + 0.4", 1, 0, :half_up) == "1c"
+
+  // The operands needn't fit the destination.
+  nines = "9".repeat(40)
+  expect calculate("{nines}9 + -{nines}2", 1, 0, :down) == "7c"
+  expect calculate("{nines} + 1", 41, 0, :down) == "1{"0".repeat(40)}c"
+}
+
+// These gaps are on both sides of the width at which they're narrowed.
+test "a sum's decimal points can be any distance apart" {
+  for (left, right) in [("9", "9"), ("1", "-9"), ("-9", "1"), ("5", "-5"), ("0", "-1")] {
+    var record = List<u8>()
+    both = add_operands(edit record, left, right)
+    for left_scale in -12..=12 {
+      for right_scale in -12..=12 {
+        operation = Operation.add(Operands {
+          left: Field { ..both.left, scale: i32(left_scale) },
+          right: Field { ..both.right, scale: i32(right_scale) },
+        })
+
+        for rounding in [Round.up, :half_down] {
+          job = Job { operation, destination: Field { offset: 0, digits: 1, scale: 0 }, rounding }
+          var calculator = Calculator.new(job)
+          expect outcome(edit calculator, job, record) == expected_outcome(job, record)
+        }
+      }
+    }
+  }
+}
+
 test "the furthest scales cost nothing" {
   expect calculate("1", 3, i32.max_value(), :up) == overflow
   expect calculate("0", 3, i32.max_value(), :up) == "000c"
@@ -65,8 +111,7 @@ test "every result agrees with the model" (seed: Int) {
     var calculator = Calculator.new(job)
     for _ in 0..10 {
       record = samples.any_record(edit rng, job, size)
-      expected = codec.hex(model.result_for(job, record)) catch e { "{e}" }
-      expect outcome(edit calculator, job, record) == expected
+      expect outcome(edit calculator, job, record) == expected_outcome(job, record)
     }
   }
 }

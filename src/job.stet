@@ -3,8 +3,12 @@
 import ./field { Field }
 import ./problem { Problem }
 
+pub data Operands { left: Field, right: Field }
+
 // A calculation, with the fields that it reads.
 pub type Operation =
+  // left + right
+  | add(Operands)
   // The same number, with the destination's digits and decimal places.
   | rescale(Field)
 
@@ -13,12 +17,14 @@ pub data Job { operation: Operation, destination: Field, rounding: Round }
 // Whether each field that it reads is inside the record.
 pub fn Operation.fits_in(self, record_size: Int) -> Bool {
   match self {
+    :add(both) => both.left.fits_in(record_size) and both.right.fits_in(record_size)
     :rescale(source) => source.fits_in(record_size)
   }
 }
 
 pub spec fn Operation.has_numbers_in(self, record: [u8]) -> Bool {
   match self {
+    :add(both) => both.left.is_number_in(record) and both.right.is_number_in(record)
     :rescale(source) => source.is_number_in(record)
   }
 }
@@ -28,6 +34,10 @@ pub inline fn Operation.validate(self, record: [u8]) fails Problem {
   claim succeeds == @has_numbers_in(record)
 
   match self {
+    :add(both) => {
+      both.left.validate(record)
+      both.right.validate(record)
+    }
     :rescale(source) => source.validate(record)
   }
 }
@@ -39,6 +49,20 @@ pub data Alignment { left_zeros: Size, right_zeros: Size = 0, extra_places: Size
 pub fn Job.alignment(self) -> Alignment {
   places = Int(@destination.scale)
   match @operation {
+    :add(Operands { left, right }) => {
+      // Each gap is measured from the middle one of the three decimal points.
+      all_digits = left.digits + right.digits + @destination.digits
+      middle = places.clamp(min(left.scale, right.scale), max(left.scale, right.scale))
+      left_places = limit_gap(left.scale - middle, all_digits)
+      right_places = limit_gap(right.scale - middle, all_digits)
+      kept_places = limit_gap(places - middle, all_digits)
+      finest = max(max(left_places, right_places), kept_places)
+      Alignment {
+        left_zeros: finest - left_places,
+        right_zeros: finest - right_places,
+        extra_places: finest - kept_places,
+      }
+    }
     :rescale(source) => {
       shift = limit_gap(places - source.scale, source.digits + @destination.digits)
       Alignment { left_zeros: max(shift, 0), extra_places: max(-shift, 0) }

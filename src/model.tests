@@ -30,6 +30,11 @@ fn value_of(field: Field, record: [u8]) -> Ratio fails Problem {
 
 fn exact_answer(job: Job, record: [u8]) -> Ratio fails Problem {
   match job.operation {
+    :add(both) => {
+      a = value_of(both.left, record)
+      b = value_of(both.right, record)
+      Ratio { top: a.top.mul(b.bottom).add(b.top.mul(a.bottom)), bottom: a.bottom.mul(b.bottom) }
+    }
     :rescale(source) => value_of(source, record)
   }
 }

@@ -3,7 +3,7 @@
 
 import random { Rng }
 import ./field { Field, Signedness }
-import ./job { Job, Operation }
+import ./job { Job, Operands, Operation }
 import ./model
 
 // Returns a job, and the size of its records. The destination may overlap the operands.
@@ -13,7 +13,9 @@ pub fn any_job(edit rng: Rng) -> (Job, Int) {
   right = any_field(edit rng, left.offset + left.size() + rng.below(2), longest)
   end = right.offset + right.size()
   destination = any_field(edit rng, rng.below(end + 2), longest * (1 + rng.below(2)))
-  operation = Operation.rescale(left)
+  both = Operands { left, right }
+  operations: List<Operation> = [:add(both), :rescale(left)]
+  operation = operations[rng.below(operations.size)]
   job = Job { operation, destination, rounding: Round.all[rng.below(Round.all.size)] }
   (job, max(end, destination.offset + destination.size()) + rng.below(3))
 }
@@ -33,7 +35,8 @@ fn any_field(edit rng: Rng, offset: Int, longest: Int) -> Field {
 // Returns a record whose operands are valid, and whose other bytes are anything.
 pub fn any_record(edit rng: Rng, job: Job, size: Int) -> List<u8> {
   var record = List.filled_by(size, _ => u8(rng.below(256)))
-  fields = match job.operation {
+  fields: List<Field> = match job.operation {
+    :add(both) => [both.left, both.right]
     :rescale(source) => [source]
   }
 
