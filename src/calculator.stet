@@ -11,6 +11,7 @@ pub type Calculator {
   left_zeros: Size,
   right_zeros: Size,
   dropped_limbs: Size,
+  left: Natural = Natural {},
   right: Natural = Natural {},
   answer: Natural = Natural {},
 }
@@ -54,6 +55,13 @@ inline fn Calculator.set_truncated_answer(edit self, job: Job, record: [u8]) -> 
         @answer.subtract(@right)
       }
 
+      (is_negative, @answer.drop_limbs(@dropped_limbs))
+    }
+    :multiply(Operands { left, right }) => {
+      left.read(record, @left_zeros, edit @left)
+      right.read(record, 0, edit @right)
+      @answer.set_to_product(@left, @right)
+      is_negative = left.is_negative_in(record) != right.is_negative_in(record)
       (is_negative, @answer.drop_limbs(@dropped_limbs))
     }
     :rescale(source) => {

@@ -34,6 +34,7 @@ fn calculate(sum: Str, digits: Int, scale: i32, rounding: Round) -> Text {
   var record = List<u8>()
   operation: Operation = match sum.words().list() {
     [left, "+", right] => :add(add_operands(edit record, left, right))
+    [left, "*", right] => :multiply(add_operands(edit record, left, right))
     [number] => :rescale(add_operand(edit record, number))
     else => panic("not a sum")
   }
@@ -73,6 +74,18 @@ test "adding" {
   nines = "9".repeat(40)
   expect calculate("{nines}9 + -{nines}2", 1, 0, :down) == "7c"
   expect calculate("{nines} + 1", 41, 0, :down) == "1{"0".repeat(40)}c"
+}
+
+test "multiplying" {
+  expect calculate("1000.00 * 0.04125", 5, 2, :down) == "04125c"
+  expect calculate("-0.5 * 0.05", 3, 2, :half_even) == "002d"
+  expect calculate("-0.5 * -0.07", 3, 2, :half_even) == "004c"
+  expect calculate("-5 * 0", 1, 0, :floor) == "0c"
+
+  nines = "9".repeat(31)
+  expect calculate("{nines} * {nines}", 62, 0, :down) == "0{"9".repeat(30)}8{"0".repeat(30)}1c"
+  expect calculate("{nines} * {nines}", 61, 0, :down) == overflow
+  expect calculate("0.{nines} * 0.{nines}", 3, 2, :down) == "099c"
 }
 
 // These gaps are on both sides of the width at which they're narrowed.

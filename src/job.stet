@@ -9,6 +9,8 @@ pub data Operands { left: Field, right: Field }
 pub type Operation =
   // left + right
   | add(Operands)
+  // left * right
+  | multiply(Operands)
   // The same number, with the destination's digits and decimal places.
   | rescale(Field)
 
@@ -17,14 +19,16 @@ pub data Job { operation: Operation, destination: Field, rounding: Round }
 // Whether each field that it reads is inside the record.
 pub fn Operation.fits_in(self, record_size: Int) -> Bool {
   match self {
-    :add(both) => both.left.fits_in(record_size) and both.right.fits_in(record_size)
+    :add(both) | :multiply(both) =>
+      both.left.fits_in(record_size) and both.right.fits_in(record_size)
     :rescale(source) => source.fits_in(record_size)
   }
 }
 
 pub spec fn Operation.has_numbers_in(self, record: [u8]) -> Bool {
   match self {
-    :add(both) => both.left.is_number_in(record) and both.right.is_number_in(record)
+    :add(both) | :multiply(both) =>
+      both.left.is_number_in(record) and both.right.is_number_in(record)
     :rescale(source) => source.is_number_in(record)
   }
 }
@@ -34,7 +38,7 @@ pub inline fn Operation.validate(self, record: [u8]) fails Problem {
   claim succeeds == @has_numbers_in(record)
 
   match self {
-    :add(both) => {
+    :add(both) | :multiply(both) => {
       both.left.validate(record)
       both.right.validate(record)
     }
@@ -62,6 +66,11 @@ pub fn Job.alignment(self) -> Alignment {
         right_zeros: finest - right_places,
         extra_places: finest - kept_places,
       }
+    }
+    :multiply(Operands { left, right }) => {
+      all_digits = left.digits + right.digits + @destination.digits
+      shift = limit_gap(places - left.scale - right.scale, all_digits)
+      Alignment { left_zeros: max(shift, 0), extra_places: max(-shift, 0) }
     }
     :rescale(source) => {
       shift = limit_gap(places - source.scale, source.digits + @destination.digits)

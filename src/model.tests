@@ -35,6 +35,11 @@ fn exact_answer(job: Job, record: [u8]) -> Ratio fails Problem {
       b = value_of(both.right, record)
       Ratio { top: a.top.mul(b.bottom).add(b.top.mul(a.bottom)), bottom: a.bottom.mul(b.bottom) }
     }
+    :multiply(both) => {
+      a = value_of(both.left, record)
+      b = value_of(both.right, record)
+      Ratio { top: a.top.mul(b.top), bottom: a.bottom.mul(b.bottom) }
+    }
     :rescale(source) => value_of(source, record)
   }
 }
