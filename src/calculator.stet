@@ -38,7 +38,8 @@ pub fn Calculator.run(edit self, job: Job, record: [u8], edit output: [u8]) fail
 
 // Sets `answer` to the exact magnitude, cut down to the destination's last place. Returns whether
 // the exact answer is negative, and what was cut off.
-inline fn Calculator.set_truncated_answer(edit self, job: Job, record: [u8]) -> (Bool, Fraction) {
+inline fn Calculator.set_truncated_answer(edit self, job: Job, record: [u8]) -> (Bool, Fraction)
+    fails Problem {
   match job.operation {
     :add(Operands { left, right }) => {
       left.read(record, @left_zeros, edit @answer)
@@ -63,6 +64,14 @@ inline fn Calculator.set_truncated_answer(edit self, job: Job, record: [u8]) -> 
       @answer.set_to_product(@left, @right)
       is_negative = left.is_negative_in(record) != right.is_negative_in(record)
       (is_negative, @answer.drop_limbs(@dropped_limbs))
+    }
+    :divide(Operands { left, right }) => {
+      left.read(record, @left_zeros, edit @left)
+      right.read(record, @right_zeros, edit @right)
+      if @right.is_zero() { fail :division_by_zero }
+      @left.divide(edit @right, edit @answer)
+      is_negative = left.is_negative_in(record) != right.is_negative_in(record)
+      (is_negative, @left.into_fraction_of(@right))
     }
     :rescale(source) => {
       source.read(record, @left_zeros, edit @answer)

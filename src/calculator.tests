@@ -35,6 +35,7 @@ fn calculate(sum: Str, digits: Int, scale: i32, rounding: Round) -> Text {
   operation: Operation = match sum.words().list() {
     [left, "+", right] => :add(add_operands(edit record, left, right))
     [left, "*", right] => :multiply(add_operands(edit record, left, right))
+    [left, "/", right] => :divide(add_operands(edit record, left, right))
     [number] => :rescale(add_operand(edit record, number))
     else => panic("not a sum")
   }
@@ -86,6 +87,22 @@ test "multiplying" {
   expect calculate("{nines} * {nines}", 62, 0, :down) == "0{"9".repeat(30)}8{"0".repeat(30)}1c"
   expect calculate("{nines} * {nines}", 61, 0, :down) == overflow
   expect calculate("0.{nines} * 0.{nines}", 3, 2, :down) == "099c"
+}
+
+test "dividing" {
+  expect calculate("2 / 3", 41, 40, :half_up) == "0{"6".repeat(39)}7c"
+  expect calculate("-1 / 8", 3, 2, :half_even) == "012d"
+  expect calculate("1 / -0.001", 5, 0, :up) == "01000d"
+  expect calculate("1 / 0.001", 3, 0, :down) == overflow
+  expect calculate("1 / -0.00", 3, 0, :down) == "division by zero"
+  expect calculate("0 / 0", 3, 0, :down) == "division by zero"
+
+  // A tie, and the nearest misses on each side, with a divisor of several limbs.
+  zeros = "0".repeat(40)
+  expect calculate("5{zeros}5 / 2{zeros}2", 1, 0, :half_down) == "2c"
+  expect calculate("5{zeros}5 / 2{zeros}2", 1, 0, :half_up) == "3c"
+  expect calculate("5{zeros}6 / 2{zeros}2", 1, 0, :half_down) == "3c"
+  expect calculate("5{zeros}4 / 2{zeros}2", 1, 0, :half_up) == "2c"
 }
 
 // These gaps are on both sides of the width at which they're narrowed.

@@ -11,6 +11,8 @@ pub type Operation =
   | add(Operands)
   // left * right
   | multiply(Operands)
+  // left / right
+  | divide(Operands)
   // The same number, with the destination's digits and decimal places.
   | rescale(Field)
 
@@ -19,7 +21,7 @@ pub data Job { operation: Operation, destination: Field, rounding: Round }
 // Whether each field that it reads is inside the record.
 pub fn Operation.fits_in(self, record_size: Int) -> Bool {
   match self {
-    :add(both) | :multiply(both) =>
+    :add(both) | :multiply(both) | :divide(both) =>
       both.left.fits_in(record_size) and both.right.fits_in(record_size)
     :rescale(source) => source.fits_in(record_size)
   }
@@ -27,7 +29,7 @@ pub fn Operation.fits_in(self, record_size: Int) -> Bool {
 
 pub spec fn Operation.has_numbers_in(self, record: [u8]) -> Bool {
   match self {
-    :add(both) | :multiply(both) =>
+    :add(both) | :multiply(both) | :divide(both) =>
       both.left.is_number_in(record) and both.right.is_number_in(record)
     :rescale(source) => source.is_number_in(record)
   }
@@ -38,7 +40,7 @@ pub inline fn Operation.validate(self, record: [u8]) fails Problem {
   claim succeeds == @has_numbers_in(record)
 
   match self {
-    :add(both) | :multiply(both) => {
+    :add(both) | :multiply(both) | :divide(both) => {
       both.left.validate(record)
       both.right.validate(record)
     }
@@ -71,6 +73,11 @@ pub fn Job.alignment(self) -> Alignment {
       all_digits = left.digits + right.digits + @destination.digits
       shift = limit_gap(places - left.scale - right.scale, all_digits)
       Alignment { left_zeros: max(shift, 0), extra_places: max(-shift, 0) }
+    }
+    :divide(Operands { left, right }) => {
+      all_digits = left.digits + right.digits + @destination.digits
+      shift = limit_gap(places - left.scale + right.scale, all_digits)
+      Alignment { left_zeros: max(shift, 0), right_zeros: max(-shift, 0) }
     }
     :rescale(source) => {
       shift = limit_gap(places - source.scale, source.digits + @destination.digits)

@@ -40,6 +40,11 @@ fn exact_answer(job: Job, record: [u8]) -> Ratio fails Problem {
       b = value_of(both.right, record)
       Ratio { top: a.top.mul(b.top), bottom: a.bottom.mul(b.bottom) }
     }
+    :divide(both) => {
+      a = value_of(both.left, record)
+      b = value_of(both.right, record)
+      Ratio { top: a.top.mul(b.bottom), bottom: a.bottom.mul(b.top) }
+    }
     :rescale(source) => value_of(source, record)
   }
 }

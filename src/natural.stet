@@ -125,6 +125,13 @@ pub inline fn Natural.divide(edit self, edit divisor: Natural, edit quotient: Na
   quotient.trim()
 }
 
+// Returns what part of `unit` this is, which has to be less than all of it. Self is used up.
+pub inline fn Natural.into_fraction_of(edit self, unit: Natural) -> Fraction {
+  if @is_zero() { return :zero }
+  if multiply_limbs(edit @limbs, 2) != 0 { @limbs.push(1) }
+  if @is_below(unit) { :below_half } else if unit.is_below(self) { :above_half } else { :half }
+}
+
 // One step of long division (Knuth's algorithm D). It returns how many times the divisor goes into
 // the window, which is one limb longer, and leaves the remainder there.
 fn divide_window(edit window: [u64], divisor: [u64]) -> u64 {

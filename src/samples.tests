@@ -14,7 +14,7 @@ pub fn any_job(edit rng: Rng) -> (Job, Int) {
   end = right.offset + right.size()
   destination = any_field(edit rng, rng.below(end + 2), longest * (1 + rng.below(2)))
   both = Operands { left, right }
-  operations: List<Operation> = [:add(both), :multiply(both), :rescale(left)]
+  operations: List<Operation> = [:add(both), :multiply(both), :divide(both), :rescale(left)]
   operation = operations[rng.below(operations.size)]
   job = Job { operation, destination, rounding: Round.all[rng.below(Round.all.size)] }
   (job, max(end, destination.offset + destination.size()) + rng.below(3))
@@ -36,7 +36,7 @@ fn any_field(edit rng: Rng, offset: Int, longest: Int) -> Field {
 pub fn any_record(edit rng: Rng, job: Job, size: Int) -> List<u8> {
   var record = List.filled_by(size, _ => u8(rng.below(256)))
   fields: List<Field> = match job.operation {
-    :add(both) | :multiply(both) => [both.left, both.right]
+    :add(both) | :multiply(both) | :divide(both) => [both.left, both.right]
     :rescale(source) => [source]
   }
 
