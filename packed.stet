@@ -33,6 +33,21 @@ export fn apply(
   commit(edit records, record_size, destination, results)
 }
 
+// Gives the answer that `apply` would, and writes nothing. A job whose file is too large for one
+// buffer can check every part of it before applying any.
+export fn check(
+  records: [u8],
+  record_size: Int,
+  operation: Operation,
+  destination: Field,
+  rounding: Round,
+) fails Refusal {
+  _ = stage(records, record_size, Job { operation, destination, rounding })
+}
+
+// Returns a problem in words, for an operator.
+export fn describe(problem: Problem) -> Text { "{problem}" }
+
 // Returns each record's new destination field, end to end.
 fn stage(records: [u8], record_size: Int, job: Job) -> List<u8> fails Refusal {
   if record_size < 1 or records.size % record_size != 0 { fail :bad_record_size }

@@ -64,17 +64,22 @@ test "a whole batch agrees with the model" (seed: Int) {
       after.extend(record)
     }
 
+    Job { operation, destination, rounding } = job
+    refusal: Refusal? = if failures.is_empty() { none } else { :bad_records(failures) }
     var records = copy before
-    expect refusal_of(edit records, size, job) == refusal_for(failures)
+    expect refusal_of(() => check(records, size, operation, destination, rounding)) == refusal
+    expect refusal_of(() => apply(edit records, size, operation, destination, rounding)) == refusal
     expect records == if failures.is_empty() { after } else { before }
   }
 }
 
-fn refusal_for(failures: List<Failure>) -> Refusal? {
-  if failures.is_empty() { none } else { :bad_records(failures) }
+fn refusal_of(call: fn() fails Refusal) -> Refusal? {
+  call() catch e { return e }
+  none
 }
 
-fn refusal_of(edit records: [u8], size: Int, job: Job) -> Refusal? {
-  apply(edit records, size, job.operation, job.destination, job.rounding) catch e { return e }
-  none
+test describe {
+  :bad_digit(12)   => "bad digit at offset 12"
+  :bad_sign(3)     => "bad sign at offset 3"
+  :negative_result => "the result is negative, and its field is unsigned"
 }
