@@ -1,0 +1,81 @@
+// A small overnight job. It works out each account's interest, shows the operator the records that
+// stop the batch, and runs again once they're mended.
+#include <inttypes.h>
+#include <stdio.h>
+#include <stdlib.h>
+#include "packed.h"
+
+typedef struct {
+  char name[8];
+  uint8_t balance[12];  // PIC S9(21)V99 COMP-3
+  uint8_t rate[4];      // PIC SV9(7) COMP-3
+  uint8_t interest[11]; // PIC S9(19)V99 COMP-3
+} Account;
+
+static const packed_Field balance = {.offset = offsetof(Account, balance), .digits = 23, .scale = 2};
+static const packed_Field rate = {.offset = offsetof(Account, rate), .digits = 7, .scale = 7};
+static const packed_Field interest = {.offset = offsetof(Account, interest), .digits = 21, .scale = 2};
+
+// Returns whether every account was given its interest. If not, none was.
+static bool set_interest(Account *accounts, size_t count) {
+  packed_MutableBytes batch = {(uint8_t *)accounts, count * sizeof *accounts};
+  packed_Operation product = {.kind = packed_Operation_multiply, .multiply = {balance, rate}};
+  packed_NothingOrRefusal outcome =
+    packed_apply(batch, sizeof *accounts, &product, &interest, packed_Round_half_even);
+  if (outcome.kind == packed_NothingOrRefusal_ok) return true;
+
+  if (outcome.failed.kind == packed_Refusal_bad_records) {
+    packed_FailureList failures = outcome.failed.bad_records;
+    for (size_t i = 0; i < failures.size; i++) {
+      packed_Failure *failure = &failures.data[i];
+      packed_Text why = packed_describe(&failure->problem);
+      printf("record %" PRId64 " (%.8s): %.*s\n", failure->record, accounts[failure->record].name,
+             (int)why.size, why.data);
+      packed_drop_Text(&why);
+    }
+  } else {
+    puts("the fields don't fit the records");
+  }
+
+  packed_drop_Refusal(&outcome.failed);
+  return false;
+}
+
+// Prints a valid field whose decimal point is among its digits.
+static void print_field(const Account *account, packed_Field field) {
+  const uint8_t *bytes = (const uint8_t *)account + field.offset;
+  int last = field.digits / 2, count = 2 * last + 1;
+  putchar((bytes[last] & 0xF) == 0xD ? '-' : '+');
+  bool has_begun = false;
+  for (int i = 0; i < count; i++) {
+    int digit = i % 2 ? bytes[i / 2] & 0xF : bytes[i / 2] >> 4;
+    has_begun |= digit != 0 || i >= count - field.scale - 1;
+    if (i == count - field.scale) putchar('.');
+    if (has_begun) putchar('0' + digit);
+  }
+}
+
+int main(void) {
+  Account accounts[] = {
+    {"ALVAREZ", {[8] = 0x01, 0x00, 0x10, 0x0C}, {0x04, 0x50, 0x00, 0x0C}, {0}},
+    {"BANERJI", {[9] = 0x25, 0x0A, 0x0D}, {0x19, 0x90, 0x00, 0x0C}, {0}},
+    {"CENTRAL", {0x98, 0x76, 0x54, 0x32, 0x10, 0x98, 0x76, 0x54, 0x32, 0x10, 0x99, 0x9C},
+     {0x31, 0x25, 0x00, 0x0C}, {0}},
+  };
+  size_t count = sizeof accounts / sizeof *accounts;
+
+  if (!set_interest(accounts, count)) {
+    puts("Nothing was changed. Mending those records, and running again.");
+    accounts[1].balance[10] = 0x00;
+    accounts[2].rate[0] = 0x00;
+    if (!set_interest(accounts, count)) return EXIT_FAILURE;
+  }
+
+  for (size_t i = 0; i < count; i++) {
+    printf("%-8.8s", accounts[i].name);
+    print_field(&accounts[i], balance);
+    printf(" earns ");
+    print_field(&accounts[i], interest);
+    putchar('\n');
+  }
+}

@@ -1,0 +1,14 @@
+#!/bin/sh
+# Builds the library, and runs the C programs in hosts/c against it.
+set -eu
+
+work=$(mktemp -d)
+trap 'rm -rf "$work"' EXIT
+stet build --lib c packed.stet -o "$work"
+
+compile() {
+  cc -O2 -Wall -Wextra -Werror -iquote "$work" "hosts/c/$1.c" "$work/libpacked.a" -pthread -o "$work/$1"
+}
+
+compile interest
+"$work/interest" | diff hosts/c/interest.expected -
