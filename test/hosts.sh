@@ -12,3 +12,6 @@ compile() {
 
 compile interest
 "$work/interest" | diff hosts/c/interest.expected -
+
+compile tests
+"$work/tests"
