@@ -15,3 +15,6 @@ compile interest
 
 compile tests
 "$work/tests"
+
+compile driver
+python3 -B hosts/c/reference.py "$work/driver"
