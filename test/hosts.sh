@@ -18,3 +18,6 @@ compile tests
 
 compile driver
 python3 -B hosts/c/reference.py "$work/driver"
+
+compile benchmark
+"$work/benchmark" 10000
