@@ -4,6 +4,7 @@ import ./src/calculator { Calculator }
 import ./src/field { Field }
 import ./src/job { Job, Operation }
 import ./src/problem { Problem }
+import ./src/shortcut { Shortcut }
 
 // A record that can't be given a result. `record` is its position in the batch, from 0.
 pub data Failure { record: Int, problem: Problem }
@@ -61,11 +62,16 @@ fn stage(records: [u8], record_size: Int, job: Job) -> List<u8> fails Refusal {
   width = job.destination.size()
   var results = List.filled(count * width, u8(0)), failures = List<Failure>()
   var calculator = Calculator.new(job)
+  shortcut = Shortcut.of(job)
   for index in 0..count {
-    record = records[index * record_size..(index + 1) * record_size]
+    start = index * record_size
+    edit output = results[index * width..(index + 1) * width]
+    if shortcut is some(quick) and quick.try_run(records, start, edit output) { continue }
+
+    record = records[start..start + record_size]
     {
       job.operation.validate(record)
-      calculator.run(job, record, edit results[index * width..(index + 1) * width])
+      calculator.run(job, record, edit output)
     } catch problem {
       failures.push(Failure { record: index, problem })
     }

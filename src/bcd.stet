@@ -4,6 +4,16 @@
 pub const digits_per_word = 16
 pub const base = 10_000_000_000_000_000
 
+// An i128 holds any number of this many digits.
+pub const max_wide_digits = 38
+pub const powers_of_ten: List<i128> = List.filled_by(max_wide_digits + 1, power_of_ten)
+
+fn power_of_ten(n: Int) -> i128 {
+  var power = i128(1)
+  for _ in 0..n { power *= 10 }
+  power
+}
+
 // The number that a word of digits stands for.
 pub type Limb = u64 where it < base
 
@@ -34,21 +44,15 @@ pub inline fn to_number(word: u64) -> u64 {
   eights -% (eights >> 32) *% (0x1_0000_0000 - 100_000_000)
 }
 
+const four_digits: List<u16> = List.filled_by(10_000, n => {
+  u16(n / 1000 * 0x1000 + n / 100 % 10 * 0x100 + n / 10 % 10 * 0x10 + n % 10)
+})
+
 // Returns the word of a number's digits.
 pub inline fn from_number(number: Limb) -> u64 {
-  (eight_digits(number / 100_000_000) << 32) | eight_digits(number % 100_000_000)
+  (eight_digits(u32(number / 100_000_000)) << 32) | eight_digits(u32(number % 100_000_000))
 }
 
-inline fn eight_digits(number: u64) -> u64 {
-  require number < 100_000_000
-
-  // This undoes the steps of to_number. Each multiplication and shift divides both groups of four
-  // digits by 100 at once, and then all four pairs by 10.
-  fours = number +% (number / 10_000) *% (0x1_0000_0000 - 10_000)
-  twos = fours +% (((fours *% 5243) >> 19) & 0x0000_007F_0000_007F) *% (0x1_0000 - 100)
-  spread = twos +% (((twos *% 103) >> 10) & 0x000F_000F_000F_000F) *% (0x10 - 10)
-
-  // Each pair of digits now has 16 bits to itself, so close them up.
-  closer = (spread | (spread >> 8)) & 0x0000_FFFF_0000_FFFF
-  (closer | (closer >> 16)) & 0xFFFF_FFFF
+inline fn eight_digits(number: u32) -> u64 {
+  (u64(four_digits[number / 10_000]) << 16) | u64(four_digits[number % 10_000])
 }

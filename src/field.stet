@@ -97,10 +97,8 @@ pub inline fn Field.write(self, magnitude: Natural, is_negative: Bool, edit byte
   }
 }
 
-inline fn Field.sign_for(self, is_negative: Bool) -> u8 fails Problem {
-  if @signedness == :signed {
-    return if is_negative { minus } else { plus }
-  }
+pub inline fn Field.sign_for(self, is_negative: Bool) -> u8 fails Problem {
+  if @signedness == :signed { return plus + u8(is_negative) * (minus - plus) }
 
   if is_negative { fail :negative_result }
   no_sign
@@ -123,7 +121,7 @@ inline fn load_ending_at(bytes: [u8], end: Int) -> u64 {
 }
 
 // Stores a word in the eight bytes before `end`, apart from any that are before the start.
-inline fn store_ending_at(edit bytes: [u8], end: Int, word: u64) {
+pub inline fn store_ending_at(edit bytes: [u8], end: Int, word: u64) {
   if end >= 8 {
     bytes.store_be64(end - 8, word)
   } else if end >= 4 {

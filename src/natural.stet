@@ -2,10 +2,8 @@
 // dropping decimal places is dropping limbs. Each operation works in place, so that a batch can
 // reuse the same few numbers for all of its records.
 
-import ./bcd { base, digits_per_word }
+import ./bcd { base, digits_per_word, powers_of_ten }
 import ./rounding { Fraction }
-
-const powers_of_ten: List<u64> = List.filled_by(digits_per_word, n => u64(10).pow(n))
 
 // The lowest limb is first. Each is below `base`, and the last is never 0, so zero has no limbs.
 pub data Natural { limbs: List<u64> = [] }

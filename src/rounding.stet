@@ -4,31 +4,36 @@
 pub type Fraction = zero | below_half | half | above_half
 
 // Classifies `rest` / `unit`.
-pub inline fn Fraction.of(rest: i128, unit: i128) -> Fraction {
-  require 0 <= rest < unit
+pub inline fn Fraction.of(rest: u64, unit: u64) -> Fraction {
+  require rest < unit
 
-  if rest == 0 { return :zero }
-  if rest < unit - rest { :below_half } else if rest == unit - rest { :half } else { :above_half }
+  lack = unit - rest
+  Fraction.all[Int(rest > 0) + Int(rest >= lack) + Int(rest > lack)]
 }
 
-// Whether a magnitude that was cut down goes up by one.
-pub table rounds_away(rule: Round, fraction: Fraction, is_negative: Bool, is_odd: Bool) -> Bool {
-  _          | :zero       | _ | _ => false
-  :up        | _           | _ | _ => true
-  :down      | _           | _ | _ => false
-  :ceiling   | _           | _ | _ => not is_negative
-  :floor     | _           | _ | _ => is_negative
-  _          | :below_half | _ | _ => false
-  _          | :above_half | _ | _ => true
-  :half_up   | :half       | _ | _ => true
-  :half_down | :half       | _ | _ => false
-  :half_even | :half       | _ | _ => is_odd
+// Whether a magnitude that was cut down goes up by one. It only branches on the rule, since the
+// processor can't predict the rest.
+pub inline fn rounds_away(
+  rule: Round,
+  fraction: Fraction,
+  is_negative: Bool,
+  is_odd: Bool,
+) -> Bool {
+  match rule {
+    :up => fraction != :zero
+    :down => false
+    :ceiling => (fraction != :zero) & (not is_negative)
+    :floor => (fraction != :zero) & is_negative
+    :half_up => (fraction == :above_half) | (fraction == :half)
+    :half_down => fraction == :above_half
+    :half_even => (fraction == :above_half) | ((fraction == :half) & is_odd)
+  }
 }
 
 // Takes any exact answer, as (whole + rest / unit) with a sign, and measures the error of rounding
 // it. That's in `unit`ths of the last place.
-pub proof fn follows_each_rule(rule: Round, is_negative: Bool, whole: Int, rest: i128, unit: i128) {
-  require whole >= 0, 0 <= rest < unit
+pub proof fn follows_each_rule(rule: Round, is_negative: Bool, whole: Int, rest: u64, unit: u64) {
+  require whole >= 0, rest < unit
 
   spec goes_up = rounds_away(rule, Fraction.of(rest, unit), is_negative, whole % 2 == 1)
   spec rounded = if goes_up { whole + 1 } else { whole }

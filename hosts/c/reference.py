@@ -69,10 +69,11 @@ def any_number(field):
 
 
 def any_job(longest):
-    left = any_field(1, longest)
+    # A field that ends in a batch's first 15 bytes never takes the library's shortcut.
+    left = any_field(random.choice([1, 15]), longest)
     right = any_field(span(left).stop, longest)
     destination = any_field(random.choice([left.offset, span(right).stop]), random.choice([1, 2]) * longest)
-    record = b"\xee" + any_number(left) + any_number(right) + b"\xee" * (destination.digits // 2 + 2)
+    record = b"\x99" * left.offset + any_number(left) + any_number(right) + b"\xee" * (destination.digits // 2 + 2)
     return Job(random.choice(OPERATIONS), random.choice(RULES), left, right, destination, record)
 
 

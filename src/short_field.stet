@@ -1,0 +1,81 @@
+// Reads and writes a field of up to 31 digits as two words, with no loops. The low word has 15
+// digits and the sign. Neither direction says what's wrong with a number: it just declines.
+
+import ./bcd { powers_of_ten }
+import ./field { Field, store_ending_at }
+
+const max_digits = 31
+const low_word_limit = 1_000_000_000_000_000
+
+// These have a bit for each sign code.
+const plus_signs: u64 = (1 << 0xA) | (1 << 0xC) | (1 << 0xE) | (1 << 0xF)
+const minus_signs: u64 = (1 << 0xB) | (1 << 0xD)
+
+pub data Number { is_negative: Bool, magnitude: i128 }
+
+// Which bits of a word are in the field's bytes, and which of those may be set.
+data Masks { present: u64, allowed: u64 }
+
+pub type ShortField { field: Field, end: Int, high: Masks, low: Masks, signs: u64, limit: i128 }
+
+// Returns none if the field is too long.
+pub fn ShortField.of(field: Field) -> ShortField? {
+  if field.digits > max_digits { return none }
+  ShortField {
+    field,
+    end: field.offset + field.size(),
+    high: masks_for(field.digits - 15),
+    low: masks_for(field.digits + 1),
+    signs: if field.signedness == :signed { plus_signs | minus_signs } else { plus_signs },
+    limit: powers_of_ten[field.digits],
+  }
+}
+
+fn masks_for(half_bytes: Int) -> Masks {
+  Masks {
+    present: lowest_half_bytes(half_bytes + half_bytes % 2),
+    allowed: lowest_half_bytes(half_bytes),
+  }
+}
+
+fn lowest_half_bytes(count: Int) -> u64 {
+  if count <= 0 { 0 } else if count >= 16 { u64.max_value() } else { (u64(1) << (4 * count)) - 1 }
+}
+
+// Reads the field from the record at `start`. It loads the 16 bytes that end with the field, so it
+// returns none if the batch doesn't have that many, as well as for bad data.
+pub inline fn ShortField.read(self, records: [u8], start: Size) -> Number? {
+  end = start + @end
+  if end < 16 { return none }
+
+  low = records.load_be64(end - 8) & @low.present
+  high = records.load_be64(end - 16) & @high.present
+  sign = low & 0xF
+  if (bcd.bad_digits(low >> 4) | (low & ~@low.allowed) | (~(@signs >> sign) & 1)) != 0 {
+    return none
+  }
+
+  var magnitude = i128(bcd.to_number(low >> 4))
+  if high != 0 {
+    if (bcd.bad_digits(high) | (high & ~@high.allowed)) != 0 { return none }
+    magnitude += i128(bcd.to_number(high)) * low_word_limit
+  }
+
+  Number { is_negative: (minus_signs >> sign) & 1 == 1, magnitude }
+}
+
+// Fills `bytes` with the number, or returns false if any of it would be lost.
+pub inline fn ShortField.write(self, number: Number, edit bytes: [u8]) -> Bool {
+  if number.magnitude >= @limit { return false }
+  sign = @field.sign_for(number.is_negative & (number.magnitude != 0)) catch _ { return false }
+
+  var high_word = u64(0), low = u64.wrap(number.magnitude)
+  if number.magnitude >= low_word_limit {
+    (high, rest) = u64(number.magnitude >> 64).div_wide(low, low_word_limit)
+    (high_word, low) = (bcd.from_number(high), rest)
+  }
+
+  store_ending_at(edit bytes, bytes.size, (bcd.from_number(low) <<% 4) | u64(sign))
+  if bytes.size > 8 { store_ending_at(edit bytes, bytes.size - 8, high_word) }
+  true
+}

@@ -1,0 +1,113 @@
+// Works out the usual record's result in 128-bit integers, in about half of the calculator's time.
+// It declines any record that would fail or that gets too large on the way, and the calculator then
+// has the last word.
+
+import ./bcd { max_wide_digits, powers_of_ten }
+import ./field { Field }
+import ./job { Job, Operands }
+import ./rounding { Fraction, rounds_away }
+import ./short_field { Number, ShortField }
+
+// No term has more digits than this, so that the sum of two still fits.
+const max_term_digits = max_wide_digits - 1
+
+// An operand, which is aligned by multiplying it by `factor`. That's only done below `limit`.
+type Term { field: ShortField, factor: i128, limit: i128 }
+
+fn Term.of(field: Field, zeros: Size) -> Term? {
+  if zeros > max_term_digits { return none }
+  Term {
+    field: try ShortField.of(field),
+    factor: powers_of_ten[zeros],
+    limit: powers_of_ten[max_term_digits - zeros],
+  }
+}
+
+inline fn Term.read(self, records: [u8], start: Size) -> Number? {
+  number = try @field.read(records, start)
+  if @factor == 1 { return number }
+  if number.magnitude >= @limit { return none }
+  Number { ..number, magnitude: number.magnitude *% @factor }
+}
+
+type Step = add(Term) | multiply(Term) | divide(Term) | rescale
+
+// Dividing by `unit` drops the extra places.
+pub type Shortcut { left: Term, step: Step, unit: u64, rounding: Round, destination: ShortField }
+
+// Returns none if the job's fields are too long, or its decimal points too far apart.
+pub fn Shortcut.of(job: Job) -> Shortcut? {
+  alignment = job.alignment()
+  zeros = alignment.right_zeros
+  (left, step) = match job.operation {
+    :add(Operands { left, right }) => (left, Step.add(try Term.of(right, zeros)))
+    :multiply(Operands { left, right }) => (left, Step.multiply(try Term.of(right, zeros)))
+    :divide(Operands { left, right }) => (left, Step.divide(try Term.of(right, zeros)))
+    :rescale(source) => (source, Step.rescale)
+  }
+
+  Shortcut {
+    left: try Term.of(left, alignment.left_zeros),
+    step,
+    unit: try u64.of(try powers_of_ten.get(alignment.extra_places)),
+    rounding: job.rounding,
+    destination: try ShortField.of(job.destination),
+  }
+}
+
+// Puts the destination's new bytes in `output`, for the record at `start`, or else returns false.
+pub inline fn Shortcut.try_run(self, records: [u8], start: Size, edit output: [u8]) -> Bool {
+  Ratio { top, bottom } = @exact_answer(records, start) else return false
+  @destination.write(if bottom == 1 { top } else { round(top, bottom, @rounding) }, edit output)
+}
+
+data Ratio { top: Number, bottom: u64 }
+
+// Returns the answer in units of the destination's last place.
+inline fn Shortcut.exact_answer(self, records: [u8], start: Size) -> Ratio? {
+  left = try @left.read(records, start)
+  match @step {
+    :add(term) => Ratio { top: sum(left, try term.read(records, start)), bottom: @unit }
+    :multiply(term) => Ratio {
+      top: try product(left, try term.read(records, start)),
+      bottom: @unit,
+    }
+    :divide(term) => quotient(left, try term.read(records, start))
+    :rescale => Ratio { top: left, bottom: @unit }
+  }
+}
+
+inline fn sum(left: Number, right: Number) -> Number {
+  total = left.magnitude + negate_if(left.is_negative != right.is_negative, right.magnitude)
+  Number { is_negative: left.is_negative != (total < 0), magnitude: negate_if(total < 0, total) }
+}
+
+// This has no branch, since signs can't be predicted.
+inline fn negate_if(is_negative: Bool, number: i128) -> i128 {
+  mask = i128(-Int(is_negative))
+  (number ^ mask) -% mask
+}
+
+inline fn product(left: Number, right: Number) -> Number? {
+  // This keeps the product below 2^126.
+  factor = try u64.of(right.magnitude)
+  if u64(left.magnitude >> 64).bit_width() + factor.bit_width() > 62 { return none }
+  Number {
+    is_negative: left.is_negative != right.is_negative,
+    magnitude: left.magnitude *% i128(factor),
+  }
+}
+
+inline fn quotient(left: Number, right: Number) -> Ratio? {
+  bottom = try u64.of(right.magnitude)
+  if bottom == 0 { return none }
+  Ratio { top: Number { ..left, is_negative: left.is_negative != right.is_negative }, bottom }
+}
+
+inline fn round(top: Number, bottom: u64, rule: Round) -> Number {
+  var high = u64(0), carried = u64(top.magnitude >> 64)
+  if carried >= bottom { (high, carried) = (carried / bottom, carried % bottom) }
+  (low, rest) = carried.div_wide(u64.wrap(top.magnitude), bottom)
+  goes_up = rounds_away(rule, Fraction.of(rest, bottom), top.is_negative, low % 2 == 1)
+  Number { ..top, magnitude: ((i128(high) <<% 64) | i128(low)) + Int(goes_up) }
+}
