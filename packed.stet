@@ -30,6 +30,16 @@ export fn apply(
   destination: Field,
   rounding: Round,
 ) fails Refusal {
+  // All or nothing.
+  claim if fails { records == old records }
+
+  // No byte outside the destination field changes.
+  claim if succeeds {
+    every at in 0..records.size {
+      destination.covers(at % record_size) or records[at] == (old records)[at]
+    }
+  }
+
   results = stage(records, record_size, Job { operation, destination, rounding })
   commit(edit records, record_size, destination, results)
 }
@@ -51,6 +61,12 @@ export fn describe(problem: Problem) -> Text { "{problem}" }
 
 // Returns each record's new destination field, end to end.
 fn stage(records: [u8], record_size: Int, job: Job) -> List<u8> fails Refusal {
+  claim if succeeds {
+    is_whole_records(records, record_size)
+      and job.destination.fits_in(record_size)
+      and result.size == records.size / record_size * job.destination.size()
+  }
+
   if record_size < 1 or records.size % record_size != 0 { fail :bad_record_size }
   if not job.operation.fits_in(record_size) { fail :bad_operand }
   if not job.destination.fits_in(record_size) { fail :bad_destination }
@@ -81,10 +97,48 @@ fn stage(records: [u8], record_size: Int, job: Job) -> List<u8> fails Refusal {
   results
 }
 
+// Copies each result into its record.
 fn commit(edit records: [u8], record_size: Int, destination: Field, results: [u8]) {
+  proved require is_whole_records(records, record_size), destination.fits_in(record_size)
+  proved require results.size == records.size / record_size * destination.size()
+
+  // Once it has begun to write, nothing can stop it halfway.
+  claim never panics
+  claim never allocates
+
+  claim every at in 0..records.size {
+    records[at] == committed_byte(old records, record_size, destination, results, at)
+  }
+
   width = destination.size()
   for index in 0..records.size / record_size {
+    invariant every at in 0..index * record_size {
+      records[at] == committed_byte(old records, record_size, destination, results, at)
+    }
+
+    invariant every at in index * record_size..records.size { records[at] == (old records)[at] }
+
+    prove every at in index * record_size..(index + 1) * record_size {
+      at / record_size == index and at % record_size == at - index * record_size
+    }
+
     start = index * record_size + destination.offset
     records[start..start + width].copy_from(results[index * width..(index + 1) * width])
   }
+}
+
+spec fn committed_byte(
+  records: [u8],
+  record_size: Int,
+  destination: Field,
+  results: [u8],
+  at: Int,
+) -> u8? {
+  if record_size < 1 { return none }
+  if not destination.covers(at % record_size) { return records.get(at) }
+  results.get(at / record_size * destination.size() + at % record_size - destination.offset)
+}
+
+spec fn is_whole_records(records: [u8], record_size: Int) -> Bool {
+  record_size >= 1 and records.size % record_size == 0
 }

@@ -30,6 +30,9 @@ pub fn Field.fits_in(self, record_size: Int) -> Bool {
   @digits >= 1 and 0 <= @offset <= record_size and @size() <= record_size - @offset
 }
 
+// Whether the byte at this offset in a record belongs to the field.
+pub spec fn Field.covers(self, offset: Int) -> Bool { @offset <= offset <= @offset + @digits / 2 }
+
 inline fn Field.bytes_in(self, record: [u8]) -> [u8] { record[@offset..@offset + @size()] }
 
 // Whether the field's bytes in this record are a packed decimal number.
