@@ -40,6 +40,12 @@ export fn apply(
     }
   }
 
+  // Bad data always stops the batch, and is always reported.
+  claim if succeeds { all_have_numbers(old records, record_size, operation) }
+  claim if fails :bad_records(failures) {
+    reports_bad_data(failures, old records, record_size, operation)
+  }
+
   results = stage(records, record_size, Job { operation, destination, rounding })
   commit(edit records, record_size, destination, results)
 }
@@ -67,6 +73,11 @@ fn stage(records: [u8], record_size: Int, job: Job) -> List<u8> fails Refusal {
       and result.size == records.size / record_size * job.destination.size()
   }
 
+  claim if succeeds { all_have_numbers(records, record_size, job.operation) }
+  claim if fails :bad_records(failures) {
+    reports_bad_data(failures, records, record_size, job.operation)
+  }
+
   if record_size < 1 or records.size % record_size != 0 { fail :bad_record_size }
   if not job.operation.fits_in(record_size) { fail :bad_operand }
   if not job.destination.fits_in(record_size) { fail :bad_destination }
@@ -80,6 +91,12 @@ fn stage(records: [u8], record_size: Int, job: Job) -> List<u8> fails Refusal {
   var calculator = Calculator.new(job)
   shortcut = Shortcut.of(job)
   for index in 0..count {
+    invariant is_in_order(failures, index)
+    invariant every done in 0..index {
+      has_numbers(records, record_size, job.operation, done)
+        or failures.any(failure => failure.record == done)
+    }
+
     start = index * record_size
     edit output = results[index * width..(index + 1) * width]
     if shortcut is some(quick) and quick.try_run(records, start, edit output) { continue }
@@ -137,6 +154,38 @@ spec fn committed_byte(
   if record_size < 1 { return none }
   if not destination.covers(at % record_size) { return records.get(at) }
   results.get(at / record_size * destination.size() + at % record_size - destination.offset)
+}
+
+spec fn has_numbers(records: [u8], record_size: Int, operation: Operation, index: Int) -> Bool {
+  records.slice(index * record_size, (index + 1) * record_size) is some(record)
+    and operation.has_numbers_in(record)
+}
+
+spec fn all_have_numbers(records: [u8], record_size: Int, operation: Operation) -> Bool {
+  is_whole_records(records, record_size) and every index in 0..records.size / record_size {
+    has_numbers(records, record_size, operation, index)
+  }
+}
+
+spec fn reports_bad_data(
+  failures: [Failure],
+  records: [u8],
+  record_size: Int,
+  operation: Operation,
+) -> Bool {
+  is_whole_records(records, record_size)
+    and failures.size > 0
+    and is_in_order(failures, records.size / record_size)
+    and every index in 0..records.size / record_size {
+      has_numbers(records, record_size, operation, index)
+        or failures.any(failure => failure.record == index)
+    }
+}
+
+// Whether they name some of the first `count` records, in order, and none twice.
+spec fn is_in_order(failures: [Failure], count: Int) -> Bool {
+  (every failure in failures { 0 <= failure.record < count })
+    and every at in 1..failures.size { failures[at - 1].record < failures[at].record }
 }
 
 spec fn is_whole_records(records: [u8], record_size: Int) -> Bool {

@@ -16,19 +16,38 @@ pub data Number { is_negative: Bool, magnitude: i128 }
 // Which bits of a word are in the field's bytes, and which of those may be set.
 data Masks { present: u64, allowed: u64 }
 
-pub type ShortField { field: Field, end: Int, high: Masks, low: Masks, signs: u64, limit: i128 }
+pub type ShortField {
+  pub readonly field: Field,
+  end: Int,
+  high: Masks,
+  low: Masks,
+  signs: u64,
+  limit: i128,
+}
+  claim 1 <= @field.digits <= max_digits
+    and @field.offset >= 0
+    and @end == @field.offset + @field.size()
+  claim @high == masks_for(@field.digits - 15) and @low == masks_for(@field.digits + 1)
+  claim @signs == signs_of(@field)
 
 // Returns none if the field is too long.
 pub fn ShortField.of(field: Field) -> ShortField? {
+  require field.digits >= 1, field.offset >= 0
+  claim if result is some(short) { short.field == field }
+
   if field.digits > max_digits { return none }
   ShortField {
     field,
     end: field.offset + field.size(),
     high: masks_for(field.digits - 15),
     low: masks_for(field.digits + 1),
-    signs: if field.signedness == :signed { plus_signs | minus_signs } else { plus_signs },
+    signs: signs_of(field),
     limit: powers_of_ten[field.digits],
   }
+}
+
+fn signs_of(field: Field) -> u64 {
+  if field.signedness == :signed { plus_signs | minus_signs } else { plus_signs }
 }
 
 fn masks_for(half_bytes: Int) -> Masks {
@@ -45,6 +64,10 @@ fn lowest_half_bytes(count: Int) -> u64 {
 // Reads the field from the record at `start`. It loads the 16 bytes that end with the field, so it
 // returns none if the batch doesn't have that many, as well as for bad data.
 pub inline fn ShortField.read(self, records: [u8], start: Size) -> Number? {
+  claim if result is not none {
+    start <= records.size and @field.is_number_in(records[start..])
+  }
+
   end = start + @end
   if end < 16 { return none }
 
@@ -61,6 +84,25 @@ pub inline fn ShortField.read(self, records: [u8], start: Size) -> Number? {
     magnitude += i128(bcd.to_number(high)) * low_word_limit
   }
 
+  prove every at in end - @field.size()..end - 1 {
+    records[at] / 16 <= 9 and records[at] % 16 <= 9
+  } by {
+    if at >= end - 8 {
+      masked_byte(records, end, @field.digits + 1, end - 1 - at)
+    } else {
+      masked_byte(records, end - 8, @field.digits - 15, end - 9 - at)
+    }
+  }
+
+  prove @field.digits % 2 == 1 or records[end - @field.size()] / 16 == 0 by {
+    if @field.size() <= 8 {
+      masked_byte(records, end, @field.digits + 1, @field.size() - 1)
+    } else {
+      masked_byte(records, end - 8, @field.digits - 15, @field.size() - 9)
+    }
+  }
+
+  proof masked_byte(records, end, @field.digits + 1, 0)
   Number { is_negative: (minus_signs >> sign) & 1 == 1, magnitude }
 }
 
@@ -78,4 +120,26 @@ pub inline fn ShortField.write(self, number: Number, edit bytes: [u8]) -> Bool {
   store_ending_at(edit bytes, bytes.size, (bcd.from_number(low) <<% 4) | u64(sign))
   if bytes.size > 8 { store_ending_at(edit bytes, bytes.size - 8, high_word) }
   true
+}
+
+// Byte 0 is the lowest.
+spec fn byte_of(word: u64, index: Int) -> u64 {
+  if 0 <= index < 8 { (word >> (8 * index)) & 0xFF } else { 0 }
+}
+
+// Describes one byte of the word that ends at `end`, once that's masked.
+proof fn masked_byte(records: [u8], end: Int, half_bytes: Int, index: Int) {
+  require 8 <= end <= records.size, 0 <= index < 8, 2 * index < half_bytes <= 32
+
+  spec masks = masks_for(half_bytes)
+  spec loaded = records.load_be64(end - 8)
+  spec word = loaded & masks.present
+  spec byte = records[end - 1 - index]
+  claim if bcd.bad_digits(word) == 0 { byte / 16 <= 9 and byte % 16 <= 9 }
+  claim if bcd.bad_digits(word >> 4) == 0 { byte / 16 <= 9 and (index == 0 or byte % 16 <= 9) }
+  claim if (word & ~masks.allowed) == 0 and half_bytes == 2 * index + 1 { byte / 16 == 0 }
+  claim if index == 0 { (word & 0xF) == byte % 16 }
+
+  prove byte_of(loaded, index) == byte by { cases index }
+  prove byte_of(word, index) == byte_of(loaded, index) by { cases index }
 }

@@ -4,7 +4,7 @@
 
 import ./bcd { max_wide_digits, powers_of_ten }
 import ./field { Field }
-import ./job { Job, Operands }
+import ./job { Job, Operands, Operation }
 import ./rounding { Fraction, rounds_away }
 import ./short_field { Number, ShortField }
 
@@ -12,19 +12,25 @@ import ./short_field { Number, ShortField }
 const max_term_digits = max_wide_digits - 1
 
 // An operand, which is aligned by multiplying it by `factor`. That's only done below `limit`.
-type Term { field: ShortField, factor: i128, limit: i128 }
+type Term { source: ShortField, factor: i128, limit: i128 }
 
 fn Term.of(field: Field, zeros: Size) -> Term? {
+  claim if result is some(term) { term.source.field == field }
+
   if zeros > max_term_digits { return none }
   Term {
-    field: try ShortField.of(field),
+    source: try ShortField.of(field),
     factor: powers_of_ten[zeros],
     limit: powers_of_ten[max_term_digits - zeros],
   }
 }
 
 inline fn Term.read(self, records: [u8], start: Size) -> Number? {
-  number = try @field.read(records, start)
+  claim if result is not none {
+    start <= records.size and @source.field.is_number_in(records[start..])
+  }
+
+  number = try @source.read(records, start)
   if @factor == 1 { return number }
   if number.magnitude >= @limit { return none }
   Number { ..number, magnitude: number.magnitude *% @factor }
@@ -35,8 +41,20 @@ type Step = add(Term) | multiply(Term) | divide(Term) | rescale
 // Dividing by `unit` drops the extra places.
 pub type Shortcut { left: Term, step: Step, unit: u64, rounding: Round, destination: ShortField }
 
+pub spec fn Shortcut.operation(self) -> Operation {
+  left = @left.source.field
+  match @step {
+    :add(term) => :add(Operands { left, right: term.source.field })
+    :multiply(term) => :multiply(Operands { left, right: term.source.field })
+    :divide(term) => :divide(Operands { left, right: term.source.field })
+    :rescale => :rescale(left)
+  }
+}
+
 // Returns none if the job's fields are too long, or its decimal points too far apart.
 pub fn Shortcut.of(job: Job) -> Shortcut? {
+  claim if result is some(shortcut) { shortcut.operation() == job.operation }
+
   alignment = job.alignment()
   zeros = alignment.right_zeros
   (left, step) = match job.operation {
@@ -57,6 +75,10 @@ pub fn Shortcut.of(job: Job) -> Shortcut? {
 
 // Puts the destination's new bytes in `output`, for the record at `start`, or else returns false.
 pub inline fn Shortcut.try_run(self, records: [u8], start: Size, edit output: [u8]) -> Bool {
+  claim if result {
+    start <= records.size and @operation().has_numbers_in(records[start..])
+  }
+
   Ratio { top, bottom } = @exact_answer(records, start) else return false
   @destination.write(if bottom == 1 { top } else { round(top, bottom, @rounding) }, edit output)
 }
