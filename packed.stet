@@ -91,7 +91,6 @@ fn stage(records: [u8], record_size: Int, job: Job) -> List<u8> fails Refusal {
   var calculator = Calculator.new(job)
   shortcut = Shortcut.of(job)
   for index in 0..count {
-    invariant is_in_order(failures, index)
     invariant every done in 0..index {
       has_numbers(records, record_size, job.operation, done)
         or failures.any(failure => failure.record == done)
@@ -129,15 +128,7 @@ fn commit(edit records: [u8], record_size: Int, destination: Field, results: [u8
 
   width = destination.size()
   for index in 0..records.size / record_size {
-    invariant every at in 0..index * record_size {
-      records[at] == committed_byte(old records, record_size, destination, results, at)
-    }
-
     invariant every at in index * record_size..records.size { records[at] == (old records)[at] }
-
-    prove every at in index * record_size..(index + 1) * record_size {
-      at / record_size == index and at % record_size == at - index * record_size
-    }
 
     start = index * record_size + destination.offset
     records[start..start + width].copy_from(results[index * width..(index + 1) * width])

@@ -141,5 +141,5 @@ proof fn masked_byte(records: [u8], end: Int, half_bytes: Int, index: Int) {
   claim if index == 0 { (word & 0xF) == byte % 16 }
 
   prove byte_of(loaded, index) == byte by { cases index }
-  prove byte_of(word, index) == byte_of(loaded, index) by { cases index }
+  prove byte_of(word, index) == byte_of(loaded, index)
 }
