@@ -100,11 +100,7 @@ fn stage(records: [u8], record_size: Int, job: Job) -> List<u8> fails Refusal {
     edit output = results[index * width..(index + 1) * width]
     if shortcut is some(quick) and quick.try_run(records, start, edit output) { continue }
 
-    record = records[start..start + record_size]
-    {
-      job.operation.validate(record)
-      calculator.run(job, record, edit output)
-    } catch problem {
+    calculator.run(job, records[start..start + record_size], edit output) catch problem {
       failures.push(Failure { record: index, problem })
     }
   }

@@ -28,9 +28,12 @@ pub fn Calculator.new(job: Job) -> Calculator {
   }
 }
 
-// Puts the destination's new bytes in `output`. The job has to be the one that `new` was given, and
-// the record's operands have to be valid.
+// Puts the destination's new bytes in `output`. The job has to be the one that `new` was given.
 pub fn Calculator.run(edit self, job: Job, record: [u8], edit output: [u8]) fails Problem {
+  require job.operation.fits_in(record.size)
+  claim if succeeds { job.operation.has_numbers_in(record) }
+
+  job.operation.validate(record)
   (is_negative, fraction) = @set_truncated_answer(job, record)
   if rounds_away(job.rounding, fraction, is_negative, @answer.is_odd()) { @answer.increment() }
   job.destination.write(@answer, is_negative, edit output)

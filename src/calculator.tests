@@ -127,6 +127,13 @@ test "a sum's decimal points can be any distance apart" {
   }
 }
 
+test "the calculator refuses bad data itself" {
+  field = Field { offset: 0, digits: 3, scale: 2 }
+  job = Job { operation: :rescale(field), destination: Field { ..field, scale: 0 }, rounding: :up }
+  var calculator = Calculator.new(job)
+  expect outcome(edit calculator, job, [0xFF, 0xFC]) == "bad digit at offset 0"
+}
+
 test "the furthest scales cost nothing" {
   expect calculate("1", 3, i32.max_value(), :up) == overflow
   expect calculate("0", 3, i32.max_value(), :up) == "000c"

@@ -50,9 +50,11 @@ fn signs_of(field: Field) -> u64 {
   if field.signedness == :signed { plus_signs | minus_signs } else { plus_signs }
 }
 
+// Takes how many half bytes of the field reach this word or beyond it, which may be below 0.
 fn masks_for(half_bytes: Int) -> Masks {
+  is_padded = 0 < half_bytes < 16 and half_bytes % 2 == 1
   Masks {
-    present: lowest_half_bytes(half_bytes + half_bytes % 2),
+    present: lowest_half_bytes(half_bytes + Int(is_padded)),
     allowed: lowest_half_bytes(half_bytes),
   }
 }
@@ -69,7 +71,7 @@ pub inline fn ShortField.read(self, records: [u8], start: Size) -> Number? {
   }
 
   end = start + @end
-  if end < 16 { return none }
+  if not 16 <= end <= records.size { return none }
 
   low = records.load_be64(end - 8) & @low.present
   high = records.load_be64(end - 16) & @high.present
@@ -84,6 +86,7 @@ pub inline fn ShortField.read(self, records: [u8], start: Size) -> Number? {
     magnitude += i128(bcd.to_number(high)) * low_word_limit
   }
 
+  // Each of the field's bytes is in one of the two words that passed.
   prove every at in end - @field.size()..end - 1 {
     records[at] / 16 <= 9 and records[at] % 16 <= 9
   } by {
