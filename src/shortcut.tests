@@ -63,3 +63,10 @@ test "numbers at the limits of the machine's words" {
     }
   }
 }
+
+test "a sum that wouldn't fit 128 bits is declined" {
+  field = Field { offset: 0, digits: 31, scale: 0 }
+  operation = Operation.add(Operands { left: field, right: field })
+  job = Job { operation, destination: Field { ..field, scale: 7 }, rounding: :down }
+  expect quick_result(job, model.bytes_of("{"9".repeat(31)}c")) is none
+}
