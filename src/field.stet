@@ -1,8 +1,10 @@
 // The packed decimal format. Each byte has two digits, most significant first, apart from the last,
 // which has a digit and then the sign. So -123.45 is the bytes 12 34 5D.
 
-import ./bcd { digits_per_word }
-import ./natural { Natural }
+part proofs/field
+
+import ./bcd { decimal, digits_per_word, is_decimal, pow16 }
+import ./natural { Natural, are_limbs, weight }
 import ./problem { Problem }
 
 // Whether a field may hold a number below zero, as the S of a COBOL picture says.
@@ -47,6 +49,17 @@ pub spec fn Field.is_number_in(self, record: [u8]) -> Bool {
     and (sign is 0xA | 0xC | 0xE | 0xF or (sign is 0xB | 0xD and @signedness == :signed))
 }
 
+// The field's digits in this record, as a whole number.
+pub spec fn Field.magnitude_in(self, record: [u8]) -> Int {
+  claim result >= 0
+
+  bytes = record.slice(@offset, @offset + @digits / 2 + 1) else return 0
+  decimal(packed_digits(bytes))
+}
+
+// All of the half bytes before the sign, as one number. For 12 34 5D, that's 0x12345.
+pub spec fn packed_digits(bytes: [u8]) -> Int { big_endian(bytes) / 16 }
+
 // Fails with the leftmost half byte that's wrong.
 pub inline fn Field.validate(self, record: [u8]) fails Problem {
   require @fits_in(record.size)
@@ -69,19 +82,45 @@ pub inline fn Field.is_negative_in(self, record: [u8]) -> Bool {
 
 // Sets `magnitude` to a valid field's digits, followed by `zeros` zeros.
 pub inline fn Field.read(self, record: [u8], zeros: Size, edit magnitude: Natural) {
+  proved require @is_number_in(record)
+  claim magnitude.is_normal() and magnitude.value() == @magnitude_in(record) * pow10(zeros)
+
   magnitude.limbs.clear()
-  for _ in 0..zeros / digits_per_word { magnitude.limbs.push(0) }
+  for index in 0..zeros / digits_per_word {
+    invariant magnitude.limbs.size == index
+      and magnitude.value() == 0
+      and are_limbs(magnitude.limbs)
+
+    magnitude.limbs.push(0)
+  }
 
   // While the digits are still packed, adding zeros is just a shift.
   bytes = @bytes_in(record)
   shift = zeros % digits_per_word * 4
   var spilled = u64(0)
+  spec places = zeros % digits_per_word
+  proof {
+    digits_are_decimal(self, record)
+    bcd.join(packed_digits(bytes), 0, places)
+    natural.weight_in_digits(zeros / 16)
+    pow10_of_sum(places, zeros / 16 * 16)
+  }
+
   for index in 0..@digits.ceil_div(digits_per_word) {
+    spec unread = digits_from(bytes, index) * pow16(places) + spilled
+
+    invariant are_limbs(magnitude.limbs) and spilled < pow16(places) and is_decimal(unread)
+    invariant magnitude.value() + decimal(unread) * weight(magnitude.limbs.size)
+      == @magnitude_in(record) * pow10(zeros)
+
     word = load_digits(bytes, index)
+    proof shift_splits(digits_from(bytes, index + 1), word, spilled, places)
     magnitude.limbs.push(bcd.to_number((word <<% shift) | spilled))
     spilled = word >> 1 >> (63 - shift)
   }
 
+  prove digits_from(bytes, @digits.ceil_div(16)) == 0
+  proof { bcd.same_length(spilled, 16) }
   if spilled != 0 { magnitude.limbs.push(bcd.to_number(spilled)) } else { magnitude.trim() }
 }
 
@@ -109,17 +148,29 @@ pub inline fn Field.sign_for(self, is_negative: Bool) -> u8 fails Problem {
 
 // Returns 16 of a field's digits. Index 0 has the lowest.
 inline fn load_digits(bytes: [u8], index: Int) -> u64 {
+  proved require 0 <= 8 * index < bytes.size
+  claim digits_from(bytes, index) == digits_from(bytes, index + 1) * (1 << 64) + result
+
   last = bytes.size - 1 - 8 * index
+  proof word_of_digits(bytes[..last + 1], load_ending_at(bytes, last))
   (load_ending_at(bytes, last) <<% 4) | u64(bytes[last] >> 4)
 }
 
 // Returns the eight bytes before `end` as a word, with zeros for any that are before the start.
 inline fn load_ending_at(bytes: [u8], end: Int) -> u64 {
+  proved require 0 <= end <= bytes.size
+  claim result == big_endian(bytes[max(end - 8, 0)..end])
+
   if end >= 8 { return bytes.load_be64(end - 8) }
   if bytes.size >= 8 { return bytes.load_be64(0) >> 1 >> (63 - 8 * end) }
 
   var word = u64(0)
-  for byte in bytes[..end] { word = (word <<% 8) | u64(byte) }
+  for at, byte in bytes[..end] {
+    invariant word == big_endian(bytes[..at])
+
+    word = (word <<% 8) | u64(byte)
+  }
+
   word
 }
 

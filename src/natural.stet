@@ -2,11 +2,38 @@
 // dropping decimal places is dropping limbs. Each operation works in place, so that a batch can
 // reuse the same few numbers for all of its records.
 
+part proofs/natural
+
 import ./bcd { base, digits_per_word, powers_of_ten }
 import ./rounding { Fraction }
 
 // The lowest limb is first. Each is below `base`, and the last is never 0, so zero has no limbs.
 pub data Natural { limbs: List<u64> = [] }
+
+pub spec fn Natural.value(self) -> Int { value_of(@limbs) }
+
+// Whether its limbs are as described above.
+pub spec fn Natural.is_normal(self) -> Bool {
+  are_limbs(@limbs) and (@limbs.size == 0 or @limbs[@limbs.size - 1] != 0)
+}
+
+pub spec fn are_limbs(limbs: [u64]) -> Bool {
+  every limb in limbs { limb < base }
+}
+
+pub spec fn value_of(limbs: [u64]) -> Int {
+  claim result >= 0
+
+  top = limbs.size - 1
+  if top < 0 { 0 } else { value_of(limbs[..top]) + limbs[top] * weight(top) }
+}
+
+// What a 1 is worth in the limb at this position.
+pub spec fn weight(position: Int) -> Int {
+  claim result >= 1
+
+  if position <= 0 { 1 } else { base * weight(position - 1) }
+}
 
 pub inline fn Natural.is_zero(self) -> Bool { @limbs.is_empty() }
 
@@ -21,8 +48,16 @@ pub inline fn Natural.fits_digits(self, digits: Size) -> Bool {
 
 // Removes leading zeros.
 pub inline fn Natural.trim(edit self) {
+  claim @value() == (old self).value()
+  claim if are_limbs(old @limbs) { @is_normal() }
+
   var size = @limbs.size
-  while size > 0 and @limbs[size - 1] == 0 { size -= 1 }
+  while size > 0 and @limbs[size - 1] == 0 {
+    invariant value_of(@limbs[..size]) == @value()
+
+    size -= 1
+  }
+
   @limbs.truncate(size)
 }
 
