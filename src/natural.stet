@@ -62,8 +62,21 @@ pub inline fn Natural.trim(edit self) {
 }
 
 pub inline fn Natural.is_below(self, other: Natural) -> Bool {
+  proved require @is_normal(), other.is_normal()
+  claim result == (@value() < other.value())
+
+  proof {
+    size_limits_value(self, other.limbs.size)
+    size_limits_value(other, @limbs.size)
+    is_below_weight(@limbs)
+    is_below_weight(other.limbs)
+  }
+
   if @limbs.size != other.limbs.size { return @limbs.size < other.limbs.size }
   for at, limb in reverse @limbs {
+    invariant @value() - other.value() == value_of(@limbs[..at]) - value_of(other.limbs[..at])
+
+    proof top_limb_decides(@limbs[..at + 1], other.limbs[..at + 1])
     if limb != other.limbs[at] { return limb < other.limbs[at] }
   }
 
@@ -81,29 +94,77 @@ pub inline fn Natural.increment(edit self) {
 }
 
 pub inline fn Natural.add(edit self, other: Natural) {
-  while @limbs.size < other.limbs.size { @limbs.push(0) }
+  proved require @is_normal(), other.is_normal()
+  claim @is_normal() and @value() == (old self).value() + other.value()
+
+  while @limbs.size < other.limbs.size {
+    invariant are_limbs(@limbs) and @value() == (old self).value()
+    invariant @limbs.size <= max((old self).limbs.size, other.limbs.size)
+
+    @limbs.push(0)
+  }
+
   if add_limbs(edit @limbs, other.limbs) { @limbs.push(1) }
+  proof {
+    size_limits_value(old self, @limbs.size - 1)
+    size_limits_value(other, @limbs.size - 1)
+    if @limbs.size > 0 { is_below_weight(@limbs[..@limbs.size - 1]) }
+  }
 }
 
-// `other` mustn't be the larger.
 pub inline fn Natural.subtract(edit self, other: Natural) {
+  proved require @is_normal(), other.is_normal(), other.value() <= @value()
+  claim @is_normal() and @value() == (old self).value() - other.value()
+
+  proof {
+    is_below_weight(@limbs)
+    size_limits_value(other, @limbs.size)
+  }
+
   var borrow = u64(0)
   for at in 0..@limbs.size {
+    invariant borrow <= 1 and are_limbs(@limbs) and @limbs[at..] == (old @limbs)[at..]
+    invariant value_of(@limbs[..at]) - borrow * weight(at)
+      == value_of((old @limbs)[..at]) - value_of(other.limbs[..min(at, other.limbs.size)])
+
     taken = (other.limbs.get(at) else 0) + borrow
     borrow = u64(@limbs[at] < taken)
     @limbs[at] = @limbs[at] + borrow * base - taken
   }
 
+  proof is_below_weight(@limbs)
   @trim()
 }
 
 pub inline fn Natural.set_to_product(edit self, left: Natural, right: Natural) {
+  proved require left.is_normal(), right.is_normal()
+  claim @is_normal() and @value() == left.value() * right.value()
+
   @limbs.clear()
-  for _ in right.limbs { @limbs.push(0) }
+  for at, _ in right.limbs {
+    invariant @limbs.size == at and are_limbs(@limbs) and @value() == 0
+
+    @limbs.push(0)
+  }
+
   for row, factor in left.limbs {
+    invariant @limbs.size == row + right.limbs.size and are_limbs(@limbs)
+    invariant @value() == value_of(left.limbs[..row]) * right.value()
+
+    spec so_far = @value()
     var carry = u64(0)
     for column, limb in right.limbs {
+      invariant carry < base and are_limbs(@limbs)
+      invariant @value() + carry * weight(row + column)
+        == so_far + factor * weight(row) * value_of(right.limbs[..column])
+
+      spec before = @limbs
+      proof product_grows(factor, limb, base - 1, base - 1)
       (carry, @limbs[row + column]) = multiply_add(factor, limb, @limbs[row + column] + carry)
+      proof {
+        one_limb_changes(before, @limbs, row + column)
+        weight_of_sum(row, column)
+      }
     }
 
     @limbs.push(carry)
@@ -197,11 +258,18 @@ inline fn multiply_limbs(edit limbs: [u64], factor: u64) -> u64 {
   carry
 }
 
-// Adds `other`, which is no longer than `limbs`, and returns whether there's a carry out of the
-// top.
+// Adds `other`, and returns whether there's a carry out of the top.
 inline fn add_limbs(edit limbs: [u64], other: [u64]) -> Bool {
+  proved require other.size <= limbs.size, are_limbs(limbs), are_limbs(other)
+  claim are_limbs(limbs)
+  claim value_of(limbs) + Int(result) * weight(limbs.size) == value_of(old limbs) + value_of(other)
+
   var carry = u64(0)
   for at in 0..limbs.size {
+    invariant carry <= 1 and are_limbs(limbs) and limbs[at..] == (old limbs)[at..]
+    invariant value_of(limbs[..at]) + carry * weight(at)
+      == value_of((old limbs)[..at]) + value_of(other[..min(at, other.size)])
+
     sum = limbs[at] + (other.get(at) else 0) + carry
     carry = u64(sum >= base)
     limbs[at] = sum - carry * base
@@ -217,6 +285,8 @@ inline fn multiply_add(a: u64, b: u64, extra: u64) -> (u64, u64) {
 
 // Returns the quotient and remainder of (a * b + extra) / divisor. The quotient has to fit a u64.
 inline fn divide_product(a: u64, b: u64, extra: u64, divisor: u64) -> (u64, u64) {
+  claim result.0 * divisor + result.1 == a * b + extra and result.1 < divisor
+
   low = a *% b +% extra
   high = a.mul_high(b) + u64(low < extra)
   high.div_wide(low, divisor)
