@@ -108,7 +108,7 @@ pub inline fn Natural.add(edit self, other: Natural) {
   proof {
     size_limits_value(old self, @limbs.size - 1)
     size_limits_value(other, @limbs.size - 1)
-    if @limbs.size > 0 { is_below_weight(@limbs[..@limbs.size - 1]) }
+    is_normal_if_large(self)
   }
 }
 
@@ -188,17 +188,46 @@ pub inline fn Natural.drop_limbs(edit self, count: Size) -> Fraction {
   Fraction.of(halves, 2 * base)
 }
 
-// Divides by a `divisor` that isn't zero, and leaves the remainder in self. The remainder and the
-// divisor may both end up multiplied by the same factor, which doesn't affect rounding.
+// Divides, and leaves the remainder in self. The remainder and the divisor may both end up
+// multiplied by the same factor, which doesn't affect rounding.
 pub inline fn Natural.divide(edit self, edit divisor: Natural, edit quotient: Natural) {
+  spec top = (old self).value()
+  spec bottom = (old divisor).value()
+  proved require @is_normal(), divisor.is_normal(), divisor.value() > 0
+  claim @is_normal() and divisor.is_normal() and quotient.is_normal()
+  claim @value() < divisor.value()
+  claim @value() * bottom == (top - quotient.value() * bottom) * divisor.value()
+
   quotient.limbs.clear()
+  proof {
+    size_limits_value(self, @limbs.size)
+    size_limits_value(divisor, @limbs.size)
+    size_limits_value(divisor, divisor.limbs.size - 1)
+  }
+
   if @limbs.size < divisor.limbs.size { return }
 
-  for _ in divisor.limbs.size..=@limbs.size { quotient.limbs.push(0) }
+  for size in divisor.limbs.size..@limbs.size + 1 {
+    invariant quotient.limbs.size == size - divisor.limbs.size and quotient.value() == 0
+    invariant every limb in quotient.limbs { limb == 0 }
+
+    quotient.limbs.push(0)
+  }
+
   if divisor.limbs is [only] {
     var rest = u64(0)
     for at, limb in reverse @limbs {
+      invariant rest < only and are_limbs(quotient.limbs)
+      invariant every lower in 0..at { quotient.limbs[lower] == 0 }
+      invariant quotient.value() * only + rest * weight(at) + value_of(@limbs[..at]) == top
+
+      spec before = quotient.limbs
+      spec carried = rest
       (quotient.limbs[at], rest) = divide_product(rest, base, limb, only)
+      proof {
+        one_limb_changes(before, quotient.limbs, at)
+        multiply_both_sides(quotient.limbs[at] * only + rest, carried * base + limb, weight(at))
+      }
     }
 
     @limbs.clear()
@@ -206,13 +235,36 @@ pub inline fn Natural.divide(edit self, edit divisor: Natural, edit quotient: Na
   } else {
     // A guess at a limb of the quotient is only close if the divisor begins with a large limb.
     factor = base / (divisor.limbs[divisor.limbs.size - 1] + 1)
+    proof factor_leaves_no_carry(divisor.limbs, factor)
     _ = multiply_limbs(edit divisor.limbs, factor)  // The factor is too small to leave a carry.
+    prove divisor.value() == bottom * factor
+    proof is_normal_if_large(divisor)
     carry = multiply_limbs(edit @limbs, factor)
     @limbs.push(carry)
+    proof {
+      weight_of_sum(divisor.limbs.size - 1, quotient.limbs.size)
+      mul_monotonic(weight(divisor.limbs.size - 1), bottom, weight(quotient.limbs.size))
+      prove top < bottom * weight(quotient.limbs.size)
+      mul_monotonic(top + 1, bottom * weight(quotient.limbs.size), factor)
+    }
+
     for at in reverse 0..quotient.limbs.size {
+      invariant are_limbs(@limbs) and are_limbs(quotient.limbs)
+      invariant every lower in 0..at { quotient.limbs[lower] == 0 }
+      invariant @value() < divisor.value() * weight(at)
+      invariant quotient.value() * divisor.value() + @value() == top * factor
+
+      spec (rest, before) = (@limbs, quotient.limbs)
+      proof window_is_small(@limbs, at, divisor.limbs)
       quotient.limbs[at] =
         divide_window(edit @limbs[at..at + divisor.limbs.size + 1], divisor.limbs)
+      proof {
+        one_limb_changes(before, quotient.limbs, at)
+        window_changes(rest, @limbs, at, divisor.limbs, quotient.limbs[at])
+      }
     }
+
+    proof multiply_both_sides(quotient.value() * divisor.value() + @value(), top * factor, bottom)
   }
 
   @trim()
@@ -221,8 +273,19 @@ pub inline fn Natural.divide(edit self, edit divisor: Natural, edit quotient: Na
 
 // Returns what part of `unit` this is, which has to be less than all of it. Self is used up.
 pub inline fn Natural.into_fraction_of(edit self, unit: Natural) -> Fraction {
+  proved require @is_normal(), unit.is_normal(), @value() < unit.value()
+  claim result == Fraction.exactly((old self).value(), unit.value())
+
+  proof size_limits_value(self, 0)
   if @is_zero() { return :zero }
+  proof {
+    size_limits_value(self, @limbs.size - 1)
+    is_below_weight(@limbs)
+  }
+
   if multiply_limbs(edit @limbs, 2) != 0 { @limbs.push(1) }
+  prove @value() == 2 * (old self).value()
+  proof is_normal_if_large(self)
   if @is_below(unit) { :below_half } else if unit.is_below(self) { :above_half } else { :half }
 }
 
@@ -230,19 +293,41 @@ pub inline fn Natural.into_fraction_of(edit self, unit: Natural) -> Fraction {
 // the window, which is one limb longer, and leaves the remainder there.
 fn divide_window(edit window: [u64], divisor: [u64]) -> u64 {
   require divisor.size > 0, window.size == divisor.size + 1
+  proved require are_limbs(window), are_limbs(divisor), divisor[divisor.size - 1] > 0
+  proved require value_of(window) < base * value_of(divisor)
+  claim result < base and are_limbs(window) and value_of(window) < value_of(divisor)
+  claim result * value_of(divisor) + value_of(window) == value_of(old window)
 
   // The guess is never too small, and is at most 2 too large.
   top = divisor.size
   (ratio, _) = divide_product(window[top], base, window[top - 1], divisor[top - 1])
   var guess = min(ratio, base - 1), owed = u64(0)
+  proof guess_is_not_too_small(window, divisor, ratio)
   for at, limb in divisor {
+    invariant owed < base and are_limbs(window) and window[at..] == (old window)[at..]
+    invariant value_of(window[..at]) - owed * weight(at)
+      == value_of((old window)[..at]) - guess * value_of(divisor[..at])
+
+    proof product_grows(guess, limb, base - 1, base - 1)
+    spec owed_before = owed
     (high, low) = multiply_add(guess, limb, owed)
     borrow = u64(window[at] < low)
     window[at] = window[at] + borrow * base - low
     owed = high + borrow
+    proof multiply_both_sides(high * base + low, guess * limb + owed_before, weight(at))
   }
 
   while owed > window[top] {
+    spec rest = value_of(window[..top]) + (Int(window[top]) - owed) * weight(top)
+
+    invariant are_limbs(window) and guess < base and rest < value_of(divisor)
+    invariant rest == value_of(old window) - guess * value_of(divisor)
+
+    proof {
+      is_below_weight(window[..top])
+      mul_monotonic(window[top] + 1, owed, weight(top))
+    }
+
     guess -= 1
     owed -= u64(add_limbs(edit window[..top], divisor))
   }
@@ -253,8 +338,21 @@ fn divide_window(edit window: [u64], divisor: [u64]) -> u64 {
 
 // Multiplies by a single limb, and returns the carry out of the top.
 inline fn multiply_limbs(edit limbs: [u64], factor: u64) -> u64 {
+  proved require are_limbs(limbs), factor < base
+  claim result < base and are_limbs(limbs)
+  claim value_of(limbs) + result * weight(limbs.size) == value_of(old limbs) * factor
+
   var carry = u64(0)
-  for edit limb in limbs { (carry, limb) = multiply_add(limb, factor, carry) }
+  for at, edit limb in limbs {
+    invariant carry < base and are_limbs(limbs) and limbs[at..] == (old limbs)[at..]
+    invariant value_of(limbs[..at]) + carry * weight(at) == value_of((old limbs)[..at]) * factor
+
+    spec sum = limb * factor + carry
+    proof product_grows(limb, factor, base - 1, base - 1)
+    (carry, limb) = multiply_add(limb, factor, carry)
+    proof multiply_both_sides(carry * base + limb, sum, weight(at))
+  }
+
   carry
 }
 

@@ -3,9 +3,15 @@
 // What's left over when a magnitude is cut down to whole units of its last place.
 pub type Fraction = zero | below_half | half | above_half
 
+pub spec fn Fraction.exactly(rest: Int, unit: Int) -> Fraction {
+  if rest == 0 { return :zero }
+  if 2 * rest < unit { :below_half } else if 2 * rest == unit { :half } else { :above_half }
+}
+
 // Classifies `rest` / `unit`.
 pub inline fn Fraction.of(rest: u64, unit: u64) -> Fraction {
   require rest < unit
+  claim result == Fraction.exactly(rest, unit)
 
   lack = unit - rest
   Fraction.all[Int(rest > 0) + Int(rest >= lack) + Int(rest > lack)]

@@ -75,3 +75,87 @@ proof fn one_limb_changes(before: [u64], after: [u64], at: Int) {
     prove after[..top] == before[..top]
   }
 }
+
+proof fn is_normal_if_large(number: Natural) {
+  require are_limbs(number.limbs)
+  claim if number.value() >= weight(number.limbs.size - 1) { number.is_normal() }
+
+  if number.limbs.size > 0 { is_below_weight(number.limbs[..number.limbs.size - 1]) }
+}
+
+proof fn splits_at(limbs: [u64], at: Int) {
+  require 0 <= at <= limbs.size
+  decreases limbs.size
+  claim value_of(limbs) == value_of(limbs[..at]) + value_of(limbs[at..]) * weight(at)
+
+  top = limbs.size - 1
+  if at <= top {
+    splits_at(limbs[..top], at)
+    weight_of_sum(at, top - at)
+  }
+}
+
+proof fn factor_leaves_no_carry(divisor: [u64], factor: Int) {
+  spec top = divisor.size - 1
+
+  require top >= 0, are_limbs(divisor), divisor[top] > 0, factor == base / (divisor[top] + 1)
+
+  claim 1 <= factor < base
+  claim value_of(divisor) <= value_of(divisor) * factor < weight(divisor.size)
+
+  is_below_weight(divisor[..top])
+  mul_monotonic(value_of(divisor) + 1, (divisor[top] + 1) * weight(top), factor)
+  mul_monotonic(factor * (divisor[top] + 1), base, weight(top))
+}
+
+proof fn guess_is_not_too_small(window: [u64], divisor: [u64], ratio: Int) {
+  spec top = divisor.size
+
+  require top > 0, window.size == top + 1, are_limbs(window), ratio >= 0
+  require window[top] * base + window[top - 1] < (ratio + 1) * divisor[top - 1]
+
+  claim value_of(window) < (ratio + 1) * value_of(divisor)
+
+  is_below_weight(window[..top - 1])
+  prove value_of(window) < (window[top] * base + window[top - 1] + 1) * weight(top - 1)
+  mul_monotonic(
+    window[top] * base + window[top - 1] + 1,
+    (ratio + 1) * divisor[top - 1],
+    weight(top - 1),
+  )
+  mul_monotonic(divisor[top - 1] * weight(top - 1), value_of(divisor), ratio + 1)
+}
+
+// In long division, there's nothing left above the window.
+proof fn window_is_small(limbs: [u64], at: Int, divisor: [u64]) {
+  spec end = at + divisor.size + 1
+
+  require 0 <= at, end <= limbs.size, are_limbs(divisor)
+  require value_of(limbs) < value_of(divisor) * weight(at + 1)
+
+  claim value_of(limbs[end..]) == 0 and value_of(limbs[at..end]) < base * value_of(divisor)
+
+  splits_at(limbs, at)
+  splits_at(limbs[at..], divisor.size + 1)
+  is_below_weight(divisor)
+  prove value_of(limbs[at..]) < base * value_of(divisor)
+}
+
+proof fn window_changes(before: [u64], after: [u64], at: Int, divisor: [u64], times: Int) {
+  spec end = at + divisor.size + 1
+
+  require 0 <= at, end <= before.size, after.size == before.size, are_limbs(before)
+  require after[..at] == before[..at], after[end..] == before[end..], value_of(before[end..]) == 0
+  require times * value_of(divisor) + value_of(after[at..end]) == value_of(before[at..end])
+  require value_of(after[at..end]) < value_of(divisor)
+
+  claim value_of(after) < value_of(divisor) * weight(at)
+  claim value_of(before) - value_of(after) == times * weight(at) * value_of(divisor)
+
+  splits_at(before, end)
+  splits_at(before[..end], at)
+  splits_at(after, end)
+  splits_at(after[..end], at)
+  is_below_weight(before[..at])
+  mul_monotonic(value_of(after[at..end]) + 1, value_of(divisor), weight(at))
+}
