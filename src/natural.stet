@@ -37,7 +37,12 @@ pub spec fn weight(position: Int) -> Int {
 
 pub inline fn Natural.is_zero(self) -> Bool { @limbs.is_empty() }
 
-pub inline fn Natural.is_odd(self) -> Bool { not @is_zero() and @limbs[0] % 2 == 1 }
+pub inline fn Natural.is_odd(self) -> Bool {
+  claim result == (@value() % 2 == 1)
+
+  proof if @limbs.size > 0 { splits_at(@limbs, 1) }
+  not @is_zero() and @limbs[0] % 2 == 1
+}
 
 // Whether it has at most this many digits.
 pub inline fn Natural.fits_digits(self, digits: Size) -> Bool {
@@ -84,10 +89,19 @@ pub inline fn Natural.is_below(self, other: Natural) -> Bool {
 }
 
 pub inline fn Natural.increment(edit self) {
-  for edit limb in @limbs {
+  proved require @is_normal()
+  claim @is_normal() and @value() == (old self).value() + 1
+
+  for at, edit limb in @limbs {
+    invariant are_limbs(@limbs) and @limbs[at..] == (old @limbs)[at..]
+    invariant @value() + weight(at) == (old self).value() + 1
+
+    spec before = @limbs
     limb += 1
+    proof one_limb_changes(before, @limbs, at)
     if limb < base { return }
     limb = 0
+    proof one_limb_changes(before, @limbs, at)
   }
 
   @limbs.push(1)
@@ -175,6 +189,11 @@ pub inline fn Natural.set_to_product(edit self, left: Natural, right: Natural) {
 
 // Removes the lowest `count` limbs, and returns what they came to.
 pub inline fn Natural.drop_limbs(edit self, count: Size) -> Fraction {
+  proved require @is_normal()
+  claim @is_normal() and @value() == (old self).value() / weight(count)
+  claim result == Fraction.exactly((old self).value() % weight(count), weight(count))
+
+  proof lowest_limbs(self, count)
   if count == 0 or @is_zero() { return :zero }
   if count > @limbs.size {
     @limbs.clear()
@@ -183,8 +202,15 @@ pub inline fn Natural.drop_limbs(edit self, count: Size) -> Fraction {
 
   // The lower limbs can only break a tie, so they count as half of one if any isn't zero.
   halves = 2 * @limbs[count - 1] + u64(@limbs[..count - 1].any(limb => limb != 0))
-  for at in count..@limbs.size { @limbs[at - count] = @limbs[at] }
+  for at in count..@limbs.size {
+    invariant every moved in 0..at - count { @limbs[moved] == (old @limbs)[moved + count] }
+    invariant @limbs[at..] == (old @limbs)[at..]
+
+    @limbs[at - count] = @limbs[at]
+  }
+
   @limbs.truncate(@limbs.size - count)
+  prove @limbs == (old @limbs)[count..]
   Fraction.of(halves, 2 * base)
 }
 

@@ -1,5 +1,38 @@
 // Decides which way a result is rounded.
 
+part proofs/rounding
+
+// An exact number, for claims. Its bottom is above zero, unless it comes from dividing by zero.
+pub spec data Rational { top: Int, bottom: Int }
+
+// The whole number that a rule picks, from the two on either side of an exact one.
+pub spec fn Rational.rounded(self, rule: Round) -> Int {
+  opaque
+
+  if @bottom <= 0 { return 0 }
+  below = @top.floor_div(@bottom)
+  above = below + 1
+  distance = @top - below * @bottom
+  if distance == 0 { return below }
+
+  (inward, outward) = if @top > 0 { (below, above) } else { (above, below) }
+  nearest = if 2 * distance < @bottom { below } else { above }
+  is_tie = 2 * distance == @bottom
+  match rule {
+    :up => outward
+    :down => inward
+    :ceiling => above
+    :floor => below
+    :half_up => if is_tie { outward } else { nearest }
+    :half_down => if is_tie { inward } else { nearest }
+    :half_even => if not is_tie { nearest } else if below % 2 == 0 { below } else { above }
+  }
+}
+
+pub spec fn with_sign(is_negative: Bool, magnitude: Int) -> Int {
+  if is_negative { -magnitude } else { magnitude }
+}
+
 // What's left over when a magnitude is cut down to whole units of its last place.
 pub type Fraction = zero | below_half | half | above_half
 
@@ -38,13 +71,16 @@ pub inline fn rounds_away(
 
 // Takes any exact answer, as (whole + rest / unit) with a sign, and measures the error of rounding
 // it. That's in `unit`ths of the last place.
-pub proof fn follows_each_rule(rule: Round, is_negative: Bool, whole: Int, rest: u64, unit: u64) {
-  require whole >= 0, rest < unit
+pub proof fn follows_each_rule(rule: Round, is_negative: Bool, whole: Int, rest: Int, unit: Int) {
+  require whole >= 0, 0 <= rest < unit
 
-  spec goes_up = rounds_away(rule, Fraction.of(rest, unit), is_negative, whole % 2 == 1)
+  spec goes_up = rounds_away(rule, Fraction.exactly(rest, unit), is_negative, whole % 2 == 1)
   spec rounded = if goes_up { whole + 1 } else { whole }
   spec growth = rounded * unit - (whole * unit + rest)
   spec gain = if is_negative { -growth } else { growth }
+
+  spec exact = Rational { top: with_sign(is_negative, whole * unit + rest), bottom: unit }
+  claim with_sign(is_negative, rounded) == exact.rounded(rule)
 
   // Whatever the rule, nobody gains or loses a whole unit, so an exact answer is left alone.
   claim -unit < gain < unit
@@ -58,4 +94,7 @@ pub proof fn follows_each_rule(rule: Round, is_negative: Bool, whole: Int, rest:
     :half_down => -unit <= 2 * growth < unit
     :half_even => -unit < 2 * growth < unit or (-unit <= 2 * growth <= unit and rounded % 2 == 0)
   }
+
+  unfold exact.rounded(rule)
+  floor_is_unique(exact, if is_negative { -whole - Int(rest > 0) } else { whole })
 }

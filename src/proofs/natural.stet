@@ -159,3 +159,50 @@ proof fn window_changes(before: [u64], after: [u64], at: Int, divisor: [u64], ti
   is_below_weight(before[..at])
   mul_monotonic(value_of(after[at..end]) + 1, value_of(divisor), weight(at))
 }
+
+proof fn is_zero_if_all_are(limbs: [u64]) {
+  decreases limbs.size
+  claim (value_of(limbs) == 0) == every limb in limbs { limb == 0 }
+
+  if limbs.size > 0 { is_zero_if_all_are(limbs[..limbs.size - 1]) }
+}
+
+// What's kept and what's dropped when the lowest `count` limbs are removed.
+proof fn lowest_limbs(number: Natural, count: Int) {
+  require number.is_normal(), count >= 0
+
+  spec limbs = number.limbs
+  spec kept = number.value() / weight(count)
+  spec dropped = Fraction.exactly(number.value() % weight(count), weight(count))
+  claim if count == 0 or limbs.size == 0 { kept == number.value() and dropped == :zero }
+  claim if count > limbs.size > 0 { kept == 0 and dropped == :below_half }
+  claim if 0 < count <= limbs.size {
+    kept == value_of(limbs[count..])
+      and dropped == Fraction.exactly(
+        2 * limbs[count - 1] + Int(any limb in limbs[..count - 1] { limb != 0 }),
+        2 * base,
+      )
+  }
+
+  if count > limbs.size {
+    size_limits_value(number, 0)
+    size_limits_value(number, count - 1)
+    division_is_unique(number.value(), weight(count), 0, number.value())
+  } else if count > 0 {
+    splits_at(limbs, count)
+    is_below_weight(limbs[..count])
+    division_is_unique(
+      number.value(),
+      weight(count),
+      value_of(limbs[count..]),
+      value_of(limbs[..count]),
+    )
+    is_below_weight(limbs[..count - 1])
+    is_zero_if_all_are(limbs[..count - 1])
+    if limbs[count - 1] < base / 2 {
+      mul_monotonic(limbs[count - 1] + 1, base / 2, weight(count - 1))
+    } else {
+      mul_monotonic(base / 2, limbs[count - 1], weight(count - 1))
+    }
+  }
+}
