@@ -31,6 +31,7 @@ pub fn Calculator.new(job: Job) -> Calculator {
 // Puts the destination's new bytes in `output`. The job has to be the one that `new` was given.
 pub fn Calculator.run(edit self, job: Job, record: [u8], edit output: [u8]) fails Problem {
   require job.operation.fits_in(record.size)
+  proved require job.destination.digits >= 1
   claim if succeeds { job.operation.has_numbers_in(record) }
 
   job.operation.validate(record)

@@ -6,6 +6,7 @@ part proofs/field
 import ./bcd { decimal, digits_per_word, is_decimal, pow16 }
 import ./natural { Natural, are_limbs, weight }
 import ./problem { Problem }
+import ./rounding { with_sign }
 
 // Whether a field may hold a number below zero, as the S of a COBOL picture says.
 pub type Signedness = signed | unsigned
@@ -55,6 +56,35 @@ pub spec fn Field.magnitude_in(self, record: [u8]) -> Int {
 
   bytes = record.slice(@offset, @offset + @digits / 2 + 1) else return 0
   decimal(packed_digits(bytes))
+}
+
+// The field's number in this record, in units of its last decimal place.
+pub spec fn Field.units_in(self, record: [u8]) -> Int {
+  with_sign(@sign_in(record) is 0xB | 0xD, @magnitude_in(record))
+}
+
+pub spec fn Field.sign_in(self, record: [u8]) -> Int {
+  (record.get(@offset + @digits / 2) else 0) % 16
+}
+
+// Whether the field is valid and has this number, with the sign code that a result should have.
+pub spec fn Field.holds(self, record: [u8], units: Int) -> Bool {
+  @is_number_in(record) and @units_in(record) == units and @sign_in(record) == @sign_of(units)
+}
+
+pub spec fn Field.sign_of(self, units: Int) -> Int {
+  if @signedness == :unsigned { 0xF } else if units < 0 { 0xD } else { 0xC }
+}
+
+// The same, for the field's bytes by themselves.
+pub spec fn Field.is_spelled_by(self, bytes: [u8], units: Int) -> Bool {
+  bytes.size == @digits / 2 + 1 and Field { ..self, offset: 0 }.holds(bytes, units)
+}
+
+// Why the field can't hold this number, if it can't.
+pub spec fn Field.misfit(self, units: Int) -> Problem? {
+  if units.abs() >= pow10(@digits) { return :overflow }
+  if units < 0 and @signedness == :unsigned { :negative_result } else { none }
 }
 
 // All of the half bytes before the sign, as one number. For 12 34 5D, that's 0x12345.
@@ -127,16 +157,40 @@ pub inline fn Field.read(self, record: [u8], zeros: Size, edit magnitude: Natura
 // Fills `bytes` with a number in this field's format, or fails if any of it would be lost.
 pub inline fn Field.write(self, magnitude: Natural, is_negative: Bool, edit bytes: [u8])
     fails Problem {
+  spec units = with_sign(is_negative, magnitude.value())
   require bytes.size == @size()
+  proved require @digits >= 1, magnitude.is_normal()
+  claim if succeeds { @misfit(units) is none and @is_spelled_by(bytes, units) }
+  claim if fails problem { @misfit(units) == problem }
 
   if not magnitude.fits_digits(@digits) { fail :overflow }
 
+  proof natural.size_limits_value(magnitude, 0)
   var carried = u64(@sign_for(is_negative & (not magnitude.is_zero())))
+  spec whole = bcd.packed(magnitude.value()) * 16 + carried
+  proof fits_its_bytes(self, magnitude.value())
   for index in 0..bytes.size.ceil_div(8) {
+    spec end = max(bytes.size - 8 * index, 0)
+    spec unwritten = packed_from(magnitude.limbs, index) * 16 + carried
+
+    invariant carried < 16 and unwritten < pow256(end)
+    invariant unwritten * pow256(bytes.size - end) + big_endian(bytes[end..]) == whole
+
     word = if magnitude.limbs.get(index) is some(limb) { bcd.from_number(limb) } else { 0 }
+    proof next_word(magnitude.limbs, index, word, carried)
+    spec (before, stored) = (bytes, (word <<% 4) | carried)
     store_ending_at(edit bytes, bytes.size - 8 * index, (word <<% 4) | carried)
     carried = word >> 60
+    proof word_is_stored(
+      before,
+      bytes,
+      bytes.size - 8 * index,
+      packed_from(magnitude.limbs, index + 1) * 16 + carried,
+      stored,
+    )
   }
+
+  proof spells(self, bytes, units)
 }
 
 pub inline fn Field.sign_for(self, is_negative: Bool) -> u8 fails Problem {
@@ -176,14 +230,30 @@ inline fn load_ending_at(bytes: [u8], end: Int) -> u64 {
 
 // Stores a word in the eight bytes before `end`, apart from any that are before the start.
 pub inline fn store_ending_at(edit bytes: [u8], end: Int, word: u64) {
+  proved require 0 <= end <= bytes.size
+  claim is_stored(old bytes, bytes, end, word)
+
   if end >= 8 {
     bytes.store_be64(end - 8, word)
   } else if end >= 4 {
     bytes.store_be32(0, u32.wrap(word >> (8 * (end - 4))))
     bytes.store_be32(end - 4, u32.wrap(word))
   } else {
-    for at in 0..end { bytes[at] = u8.wrap(word >> (8 * (end - 1 - at))) }
+    for at in 0..end {
+      invariant bytes[at..] == (old bytes)[at..]
+      invariant every done in 0..at { bytes[done] == u8.wrap(word >> (8 * (end - 1 - done))) }
+
+      bytes[at] = u8.wrap(word >> (8 * (end - 1 - at)))
+    }
   }
+
+  prove if end < 8 {
+    every at in 0..end { bytes[at] == u8.wrap(word >> (8 * (end - 1 - at))) }
+  } by {
+    cases end
+  }
+
+  proof if end < 8 { bytes_make_word(bytes[..end], word) }
 }
 
 // Returns the position of the first byte that isn't two digits.

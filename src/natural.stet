@@ -46,6 +46,10 @@ pub inline fn Natural.is_odd(self) -> Bool {
 
 // Whether it has at most this many digits.
 pub inline fn Natural.fits_digits(self, digits: Size) -> Bool {
+  proved require @is_normal()
+  claim result == (@value() < pow10(digits))
+
+  proof top_limb_has_the_digits(self, digits / 16, digits % 16)
   full = digits / digits_per_word
   if @limbs.size <= full { return true }
   @limbs.size == full + 1 and @limbs[full] < powers_of_ten[digits % digits_per_word]

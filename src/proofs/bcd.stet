@@ -74,3 +74,18 @@ proof fn table_entry(number: Int) {
   require 0 <= number < 10_000
   claim is_decimal(four_digits[number]) and decimal(four_digits[number]) == number
 }
+
+// The opposite of `decimal`, so 1234 gives 0x1234.
+pub spec fn packed(number: Int) -> Int {
+  claim result >= 0 and is_decimal(result) and decimal(result) == max(number, 0)
+
+  if number <= 0 { 0 } else { 16 * packed(number / 10) + number % 10 }
+}
+
+pub proof fn packs_one_way(digits: Int) {
+  require digits >= 0, is_decimal(digits)
+  decreases digits
+  claim packed(decimal(digits)) == digits
+
+  if digits > 0 { packs_one_way(digits / 16) }
+}

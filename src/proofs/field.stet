@@ -65,3 +65,94 @@ proof fn word_of_digits(bytes: [u8], loaded: u64) {
     prove pow256(last) <= 1 << 56 by { cases last }
   }
 }
+
+// The half bytes of a number's limbs, without the lowest `words` of them.
+spec fn packed_from(limbs: [u64], words: Int) -> Int {
+  if 0 <= words <= limbs.size { bcd.packed(natural.value_of(limbs[words..])) } else { 0 }
+}
+
+// What `store_ending_at` does, to a word that has room.
+pub spec fn is_stored(before: [u8], after: [u8], end: Int, word: Int) -> Bool {
+  start = max(end - 8, 0)
+  0 <= end <= before.size
+    and after.size == before.size
+    and after[end..] == before[end..]
+    and (word >= pow256(end - start) or big_endian(after[start..end]) == word)
+}
+
+proof fn bytes_make_word(bytes: [u8], word: u64) {
+  require bytes.size < 8
+  require every at in 0..bytes.size { bytes[at] == u8.wrap(word >> (8 * (bytes.size - 1 - at))) }
+  decreases bytes.size
+  claim word >= pow256(bytes.size) or big_endian(bytes) == word
+
+  if bytes.size > 0 { bytes_make_word(bytes[..bytes.size - 1], word >> 8) }
+}
+
+proof fn next_word(limbs: [u64], index: Int, word: u64, carried: u64) {
+  require are_limbs(limbs), index >= 0, carried < 16, is_decimal(word)
+  require decimal(word) == (limbs.get(index) else 0)
+  claim packed_from(limbs, index) * 16 + carried
+    == (packed_from(limbs, index + 1) * 16 + (word >> 60)) * (1 << 64) + ((word <<% 4) | carried)
+
+  prove (word >> 60) * (1 << 64) + ((word <<% 4) | carried) == word * 16 + carried
+
+  if index < limbs.size {
+    natural.splits_at(limbs[index..], 1)
+    bcd.join(packed_from(limbs, index + 1), word, 16)
+    bcd.packs_one_way(packed_from(limbs, index + 1) * (1 << 64) + word)
+  }
+}
+
+// One step of writing: the lowest word of what's unwritten joins the bytes from `end` on.
+pub proof fn word_is_stored(before: [u8], after: [u8], end: Int, higher: Int, word: u64) {
+  spec start = max(end - 8, 0)
+  spec unwritten = higher * (1 << 64) + word
+
+  require higher >= 0, is_stored(before, after, end, word)
+
+  claim if unwritten < pow256(end) {
+    higher < pow256(start)
+      and higher * pow256(after.size - start) + big_endian(after[start..])
+        == unwritten * pow256(after.size - end) + big_endian(before[end..])
+  }
+
+  big_endian_join(after[start..end], after[end..])
+  if end >= 8 {
+    unfold pow256(end) 9
+    unfold pow256(after.size - start) 9
+  } else {
+    prove pow256(end) < 1 << 64 by { cases end }
+  }
+}
+
+proof fn two_half_bytes_each(size: Int) {
+  require size >= 0
+  decreases size
+  claim pow256(size) == pow16(2 * size)
+
+  if size > 0 { two_half_bytes_each(size - 1) }
+}
+
+pub proof fn fits_its_bytes(field: Field, magnitude: Int) {
+  require field.digits >= 1, 0 <= magnitude < pow10(field.digits)
+  claim (bcd.packed(magnitude) + 1) * 16 <= pow256(field.digits / 2 + 1)
+  claim if field.digits % 2 == 0 { bcd.packed(magnitude) < pow256(field.digits / 2) }
+
+  bcd.same_length(bcd.packed(magnitude), field.digits)
+  two_half_bytes_each(field.digits / 2)
+}
+
+pub proof fn spells(field: Field, bytes: [u8], units: Int) {
+  require field.digits >= 1, field.misfit(units) is none, bytes.size == field.digits / 2 + 1
+  require big_endian(bytes) == bcd.packed(units.abs()) * 16 + field.sign_of(units)
+  claim field.is_spelled_by(bytes, units)
+
+  last = bytes.size - 1
+  prove big_endian(bytes) == big_endian(bytes[..last]) * 256 + bytes[last]
+  prove packed_digits(bytes) == bcd.packed(units.abs()) and bytes[last] % 16 == field.sign_of(units)
+  pairs_are_decimal(bytes[..last])
+  fits_its_bytes(field, units.abs())
+  big_endian_join([bytes[0]], bytes[1..])
+  if bytes[0] >= 16 { mul_monotonic(16, bytes[0], pow256(last)) }
+}

@@ -83,7 +83,7 @@ proof fn is_normal_if_large(number: Natural) {
   if number.limbs.size > 0 { is_below_weight(number.limbs[..number.limbs.size - 1]) }
 }
 
-proof fn splits_at(limbs: [u64], at: Int) {
+pub proof fn splits_at(limbs: [u64], at: Int) {
   require 0 <= at <= limbs.size
   decreases limbs.size
   claim value_of(limbs) == value_of(limbs[..at]) + value_of(limbs[at..]) * weight(at)
@@ -203,6 +203,28 @@ proof fn lowest_limbs(number: Natural, count: Int) {
       mul_monotonic(limbs[count - 1] + 1, base / 2, weight(count - 1))
     } else {
       mul_monotonic(base / 2, limbs[count - 1], weight(count - 1))
+    }
+  }
+}
+
+proof fn top_limb_has_the_digits(number: Natural, full: Int, spare: Int) {
+  require number.is_normal(), full >= 0, 0 <= spare < 16
+  claim (number.value() < pow10(16 * full + spare))
+    == (number.limbs.size <= full
+      or (number.limbs.size == full + 1 and number.limbs[full] < pow10(spare)))
+
+  weight_in_digits(full)
+  pow10_of_sum(16 * full, spare)
+  pow10_grows(spare, 16)
+  mul_monotonic(pow10(spare), base, weight(full))
+  size_limits_value(number, full)
+  size_limits_value(number, full + 1)
+  if number.limbs.size == full + 1 {
+    is_below_weight(number.limbs[..full])
+    if number.limbs[full] < pow10(spare) {
+      mul_monotonic(number.limbs[full] + 1, pow10(spare), weight(full))
+    } else {
+      mul_monotonic(pow10(spare), number.limbs[full], weight(full))
     }
   }
 }
