@@ -50,6 +50,28 @@ pub spec fn Field.is_number_in(self, record: [u8]) -> Bool {
     and (sign is 0xA | 0xC | 0xE | 0xF or (sign is 0xB | 0xD and @signedness == :signed))
 }
 
+// Whether this is the leftmost thing that's wrong with the field in this record.
+pub spec fn Field.has_problem(self, record: [u8], problem: Problem) -> Bool {
+  last = @offset + @digits / 2
+  match problem {
+    :bad_digit(at) => @has_bad_digit(record, at) and @has_digits_before(record, at)
+    :bad_sign(at) =>
+      at == last and @has_digits_before(record, last + 1) and not @is_number_in(record)
+    else => false
+  }
+}
+
+pub spec fn Field.has_digits_before(self, record: [u8], end: Int) -> Bool {
+  every at in @offset..end { not @has_bad_digit(record, at) }
+}
+
+pub spec fn Field.has_bad_digit(self, record: [u8], at: Int) -> Bool {
+  if not @covers(at) or not 0 <= at < record.size { return false }
+
+  highest = if at == @offset and @digits % 2 == 0 { 0 } else { 9 }
+  record[at] / 16 > highest or (at < @offset + @digits / 2 and record[at] % 16 > 9)
+}
+
 // The field's digits in this record, as a whole number.
 pub spec fn Field.magnitude_in(self, record: [u8]) -> Int {
   claim result >= 0
@@ -94,6 +116,7 @@ pub spec fn packed_digits(bytes: [u8]) -> Int { big_endian(bytes) / 16 }
 pub inline fn Field.validate(self, record: [u8]) fails Problem {
   require @fits_in(record.size)
   claim succeeds == @is_number_in(record)
+  claim if fails problem { @has_problem(record, problem) }
 
   bytes = @bytes_in(record)
   last = bytes.size - 1
@@ -260,6 +283,11 @@ pub inline fn store_ending_at(edit bytes: [u8], end: Int, word: u64) {
 inline fn find_bad_pair(bytes: [u8]) -> Int? {
   claim (result is none)
     == every at in 0..bytes.size { bytes[at] / 16 <= 9 and bytes[at] % 16 <= 9 }
+  claim if result is some(first) {
+    0 <= first < bytes.size
+      and (bytes[first] / 16 > 9 or bytes[first] % 16 > 9)
+      and every at in 0..first { bytes[at] / 16 <= 9 and bytes[at] % 16 <= 9 }
+  }
 
   var at = 0
   while at + 8 <= bytes.size and bcd.bad_digits(bytes.load_be64(at)) == 0 { at += 8 }

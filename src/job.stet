@@ -35,9 +35,22 @@ pub spec fn Operation.has_numbers_in(self, record: [u8]) -> Bool {
   }
 }
 
+// Whether this is the first thing that's wrong with the operands in this record.
+pub spec fn Operation.has_problem(self, record: [u8], problem: Problem) -> Bool {
+  match self {
+    :add(both) | :multiply(both) | :divide(both) => (if both.left.is_number_in(record) {
+      both.right
+    } else {
+      both.left
+    }).has_problem(record, problem)
+    :rescale(source) => source.has_problem(record, problem)
+  }
+}
+
 pub inline fn Operation.validate(self, record: [u8]) fails Problem {
   require @fits_in(record.size)
   claim succeeds == @has_numbers_in(record)
+  claim if fails problem { @has_problem(record, problem) }
 
   match self {
     :add(both) | :multiply(both) | :divide(both) => {
