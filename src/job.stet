@@ -1,7 +1,10 @@
 // What's to be done to each record, and how its decimal points line up.
 
+part proofs/job
+
 import ./field { Field }
 import ./problem { Problem }
+import ./rounding { Rational, with_sign }
 
 pub data Operands { left: Field, right: Field }
 
@@ -61,11 +64,113 @@ pub inline fn Operation.validate(self, record: [u8]) fails Problem {
   }
 }
 
+// The operands of one record, each in units of its own last decimal place.
+pub spec data Units { left: Int, right: Int }
+
+pub spec fn Operation.units_in(self, record: [u8]) -> Units {
+  match self {
+    :add(both) | :multiply(both) | :divide(both) => Units {
+      left: both.left.units_in(record),
+      right: both.right.units_in(record),
+    }
+    :rescale(source) => Units { left: source.units_in(record), right: 0 }
+  }
+}
+
+// The answer of school arithmetic on fractions, with nothing rounded or left out.
+pub spec fn Operation.exact_answer(self, units: Units) -> Rational {
+  match self {
+    :add(both) => number(units.left, both.left).plus(number(units.right, both.right))
+    :multiply(both) => number(units.left, both.left).times(number(units.right, both.right))
+    :divide(both) => number(units.left, both.left).over(number(units.right, both.right))
+    :rescale(source) => number(units.left, source)
+  }
+}
+
+pub spec fn number(units: Int, field: Field) -> Rational {
+  Rational { top: units, bottom: 1 }.shifted(-Int(field.scale))
+}
+
+pub spec fn Operation.divides_by_zero(self, units: Units) -> Bool {
+  self is :divide(_) and units.right == 0
+}
+
+// The exact answer, rounded once, in units of the destination's last decimal place.
+pub spec fn Job.answer(self, units: Units) -> Int {
+  opaque
+
+  @operation.exact_answer(units).shifted(@destination.scale).rounded(@rounding)
+}
+
 // Turns a job into one on whole numbers. Each operand's digits get some zeros after them, and the
 // answer's last `extra_places` digits are then rounded off.
 pub data Alignment { left_zeros: Size, right_zeros: Size = 0, extra_places: Size = 0 }
 
+// The answer of the job on whole numbers, in units of the destination's last decimal place.
+pub spec fn Alignment.answer(self, operation: Operation, units: Units) -> Rational {
+  left = units.left * pow10(@left_zeros)
+  right = units.right * pow10(@right_zeros)
+  match operation {
+    :add(_) => Rational { top: left + right, bottom: pow10(@extra_places) }
+    :multiply(_) => Rational { top: left * units.right, bottom: pow10(@extra_places) }
+    :divide(_) => Rational { top: with_sign(right < 0, left), bottom: right.abs() }
+    :rescale(_) => Rational { top: left, bottom: pow10(@extra_places) }
+  }
+}
+
+// Whether it gives the job's own answer for all operands that the fields can hold, or else one that
+// overflows as that does.
+pub spec fn Alignment.suits(self, job: Job) -> Bool {
+  opaque
+
+  (job.operation is not :multiply(_) or @right_zeros == 0)
+    and (job.operation is not :divide(_) or @extra_places == 0)
+    and every units: Units {
+      if job.operation.can_hold(units) and not job.operation.divides_by_zero(units) {
+        are_alike(
+          @answer(job.operation, units).rounded(job.rounding),
+          job.answer(units),
+          pow10(job.destination.digits),
+        )
+      }
+    }
+}
+
+pub spec fn Operation.can_hold(self, units: Units) -> Bool {
+  match self {
+    :add(both) | :multiply(both) | :divide(both) =>
+      units.left.abs() < pow10(both.left.digits) and units.right.abs() < pow10(both.right.digits)
+    :rescale(source) => units.left.abs() < pow10(source.digits)
+  }
+}
+
+pub spec fn are_alike(a: Int, b: Int, limit: Int) -> Bool {
+  a == b or (a.abs() >= limit and b.abs() >= limit)
+}
+
+pub spec fn Job.has_digits(self) -> Bool {
+  @destination.digits >= 1 and match @operation {
+    :add(both) | :multiply(both) | :divide(both) => both.left.digits >= 1 and both.right.digits >= 1
+    :rescale(source) => source.digits >= 1
+  }
+}
+
 pub fn Job.alignment(self) -> Alignment {
+  claim if @has_digits() { result.suits(self) } by {
+    unfold result.suits(self)
+    prove every units: Units {
+      if @operation.can_hold(units) and not @operation.divides_by_zero(units) {
+        are_alike(
+          result.answer(@operation, units).rounded(@rounding),
+          @answer(units),
+          pow10(@destination.digits),
+        )
+      }
+    } by {
+      narrowing_is_harmless(self, result, units)
+    }
+  }
+
   places = Int(@destination.scale)
   match @operation {
     :add(Operands { left, right }) => {

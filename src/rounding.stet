@@ -5,6 +5,23 @@ part proofs/rounding
 // An exact number, for claims. Its bottom is above zero, unless it comes from dividing by zero.
 pub spec data Rational { top: Int, bottom: Int }
 
+pub spec fn Rational.plus(self, other: Rational) -> Rational {
+  Rational { top: @top * other.bottom + other.top * @bottom, bottom: @bottom * other.bottom }
+}
+
+pub spec fn Rational.times(self, other: Rational) -> Rational {
+  Rational { top: @top * other.top, bottom: @bottom * other.bottom }
+}
+
+pub spec fn Rational.over(self, other: Rational) -> Rational {
+  Rational { top: with_sign(other.top < 0, @top * other.bottom), bottom: @bottom * other.top.abs() }
+}
+
+// Multiplies by 10 to the power `places`, which may be negative. pow10 is 1 below zero.
+pub spec fn Rational.shifted(self, places: Int) -> Rational {
+  Rational { top: @top * pow10(places), bottom: @bottom * pow10(-places) }
+}
+
 // The whole number that a rule picks, from the two on either side of an exact one.
 pub spec fn Rational.rounded(self, rule: Round) -> Int {
   opaque

@@ -4,3 +4,57 @@ proof fn floor_is_unique(exact: Rational, below: Int) {
   require below * exact.bottom <= exact.top < (below + 1) * exact.bottom
   claim exact.top.floor_div(exact.bottom) == below
 }
+
+pub proof fn common_factor_cancels(exact: Rational, factor: Int, rule: Round) {
+  require exact.bottom > 0, factor > 0
+
+  spec scaled = Rational { top: exact.top * factor, bottom: exact.bottom * factor }
+  claim scaled.rounded(rule) == exact.rounded(rule)
+
+  below = exact.top.floor_div(exact.bottom)
+  distance = exact.top - below * exact.bottom
+  keeps_order(0, distance, factor)
+  keeps_order(distance, exact.bottom, factor)
+  keeps_order(2 * distance, exact.bottom, factor)
+  keeps_order(0, exact.top, factor)
+  floor_is_unique(scaled, below)
+  unfold scaled.rounded(rule)
+  unfold exact.rounded(rule)
+}
+
+pub proof fn keeps_order(a: Int, b: Int, factor: Int) {
+  require factor > 0
+  claim if a < b { a * factor + factor <= b * factor }
+  claim if a == b { a * factor == b * factor }
+  claim if a > b { a * factor >= b * factor + factor }
+}
+
+// Rounding never brings a number back below a whole limit.
+pub proof fn stays_large(exact: Rational, limit: Int, rule: Round) {
+  require exact.bottom > 0, limit > 0, exact.top.abs() >= limit * exact.bottom
+  claim exact.rounded(rule).abs() >= limit
+
+  below = exact.top.floor_div(exact.bottom)
+  keeps_order(below, limit, exact.bottom)
+  keeps_order(below, -limit, exact.bottom)
+  unfold exact.rounded(rule)
+}
+
+// In (head + tail / gap) / unit, a tail of less than half the gap only matters for its sign.
+pub proof fn small_tail_only_tips(head: Int, tail: Int, gap: Int, unit: Int, rule: Round) {
+  require unit > 0, 2 * tail.abs() < gap
+
+  spec exact = Rational { top: head * gap + tail, bottom: unit * gap }
+  spec tipped = Rational { top: 4 * head + tail.sign(), bottom: 4 * unit }
+  claim exact.rounded(rule) == tipped.rounded(rule)
+
+  below = tipped.top.floor_div(tipped.bottom)
+  rest = head - below * unit
+  keeps_order(0, rest, gap)
+  keeps_order(rest, unit, gap)
+  keeps_order(2 * rest, unit, gap)
+  keeps_order(0, head, gap)
+  floor_is_unique(exact, below)
+  unfold exact.rounded(rule)
+  unfold tipped.rounded(rule)
+}
