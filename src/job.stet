@@ -102,6 +102,22 @@ pub spec fn Job.answer(self, units: Units) -> Int {
   @operation.exact_answer(units).shifted(@destination.scale).rounded(@rounding)
 }
 
+pub spec fn Job.answer_in(self, record: [u8]) -> Int { @answer(@operation.units_in(record)) }
+
+// Whether the record can be given a result.
+pub spec fn Job.accepts(self, record: [u8]) -> Bool {
+  @operation.has_numbers_in(record)
+    and not @operation.divides_by_zero(@operation.units_in(record))
+    and @destination.misfit(@answer_in(record)) is none
+}
+
+// Whether this is the first reason why it can't.
+pub spec fn Job.has_problem(self, record: [u8], problem: Problem) -> Bool {
+  if not @operation.has_numbers_in(record) { return @operation.has_problem(record, problem) }
+  if @operation.divides_by_zero(@operation.units_in(record)) { return problem == :division_by_zero }
+  @destination.misfit(@answer_in(record)) == problem
+}
+
 // Turns a job into one on whole numbers. Each operand's digits get some zeros after them, and the
 // answer's last `extra_places` digits are then rounded off.
 pub data Alignment { left_zeros: Size, right_zeros: Size = 0, extra_places: Size = 0 }

@@ -156,3 +156,18 @@ pub proof fn spells(field: Field, bytes: [u8], units: Int) {
   big_endian_join([bytes[0]], bytes[1..])
   if bytes[0] >= 16 { mul_monotonic(16, bytes[0], pow256(last)) }
 }
+
+pub proof fn has_room_for_its_number(field: Field, record: [u8]) {
+  claim if field.is_number_in(record) { field.magnitude_in(record) < pow10(field.digits) }
+
+  if field.is_number_in(record) {
+    bytes = record[field.offset..field.offset + field.digits / 2 + 1]
+    last = bytes.size - 1
+    digits_are_decimal(field, record)
+    two_half_bytes_each(last)
+    big_endian_join([bytes[0]], bytes[1..])
+    mul_monotonic(bytes[0], if field.digits % 2 == 0 { 15 } else { 255 }, pow256(last))
+    prove packed_digits(bytes) < pow16(field.digits)
+    bcd.same_length(packed_digits(bytes), field.digits)
+  }
+}

@@ -404,3 +404,27 @@ proof fn overflows_or_is_zero(whole: Int, zeros: Int, widest: Int, limit: Int, r
     rounding.stays_large(narrow, limit, rule)
   }
 }
+
+// What an alignment that suits a job means for one record.
+pub proof fn aligned_answer_serves(job: Job, alignment: Alignment, record: [u8]) {
+  spec units = job.operation.units_in(record)
+  spec aligned = alignment.answer(job.operation, units).rounded(job.rounding)
+
+  require alignment.suits(job)
+
+  claim job.operation is not :multiply(_) or alignment.right_zeros == 0
+  claim job.operation is not :divide(_) or alignment.extra_places == 0
+  claim if job.operation.has_numbers_in(record) and not job.operation.divides_by_zero(units) {
+    are_alike(aligned, job.answer_in(record), pow10(job.destination.digits))
+  }
+
+  unfold alignment.suits(job)
+  if job.operation is :add(both) | :multiply(both) | :divide(both) {
+    field.has_room_for_its_number(both.left, record)
+    field.has_room_for_its_number(both.right, record)
+  } else if job.operation is :rescale(source) {
+    field.has_room_for_its_number(source, record)
+  }
+
+  prove if job.operation.has_numbers_in(record) { job.operation.can_hold(units) }
+}
