@@ -1,8 +1,11 @@
 // Reads and writes a field of up to 31 digits as two words, with no loops. The low word has 15
 // digits and the sign. Neither direction says what's wrong with a number: it just declines.
 
+part proofs/short_field
+
 import ./bcd { powers_of_ten }
 import ./field { Field, store_ending_at }
+import ./rounding { with_sign }
 
 const max_digits = 31
 const low_word_limit = 1_000_000_000_000_000
@@ -12,6 +15,8 @@ const plus_signs: u64 = (1 << 0xA) | (1 << 0xC) | (1 << 0xE) | (1 << 0xF)
 const minus_signs: u64 = (1 << 0xB) | (1 << 0xD)
 
 pub data Number { is_negative: Bool, magnitude: i128 }
+
+pub spec fn Number.units(self) -> Int { with_sign(@is_negative, @magnitude) }
 
 // Which bits of a word are in the field's bytes, and which of those may be set.
 data Masks { present: u64, allowed: u64 }
@@ -28,7 +33,7 @@ pub type ShortField {
     and @field.offset >= 0
     and @end == @field.offset + @field.size()
   claim @high == masks_for(@field.digits - 15) and @low == masks_for(@field.digits + 1)
-  claim @signs == signs_of(@field)
+  claim @signs == signs_of(@field) and @limit == pow10(@field.digits)
 
 // Returns none if the field is too long.
 pub fn ShortField.of(field: Field) -> ShortField? {
@@ -70,6 +75,11 @@ pub inline fn ShortField.read(self, records: [u8], start: Size) -> Number? {
     start <= records.size and @field.is_number_in(records[start..])
   }
 
+  claim if result is some(number) {
+    0 <= number.magnitude < pow10(max_digits)
+      and number.units() == @field.units_in(records[start..])
+  }
+
   end = start + @end
   if not 16 <= end <= records.size { return none }
 
@@ -106,11 +116,23 @@ pub inline fn ShortField.read(self, records: [u8], start: Size) -> Number? {
   }
 
   proof masked_byte(records, end, @field.digits + 1, 0)
+  proof {
+    words_hold_the_digits(self, records, start, high, low)
+    field.has_room_for_its_number(@field, records[start..])
+    pow10_grows(@field.digits, max_digits)
+  }
+
   Number { is_negative: (minus_signs >> sign) & 1 == 1, magnitude }
 }
 
 // Fills `bytes` with the number, or returns false if any of it would be lost.
 pub inline fn ShortField.write(self, number: Number, edit bytes: [u8]) -> Bool {
+  proved require number.magnitude >= 0, bytes.size == @field.size()
+  claim if result {
+    @field.misfit(number.units()) is none and @field.is_spelled_by(bytes, number.units())
+  }
+
+  proof pow10_grows(@field.digits, max_digits)
   if number.magnitude >= @limit { return false }
   sign = @field.sign_for(number.is_negative & (number.magnitude != 0)) catch _ { return false }
 
@@ -120,29 +142,20 @@ pub inline fn ShortField.write(self, number: Number, edit bytes: [u8]) -> Bool {
     (high_word, low) = (bcd.from_number(high), rest)
   }
 
-  store_ending_at(edit bytes, bytes.size, (bcd.from_number(low) <<% 4) | u64(sign))
+  low_word = (bcd.from_number(low) <<% 4) | u64(sign)
+  proof words_spell(number.magnitude, high_word, bcd.from_number(low), sign)
+  store_ending_at(edit bytes, bytes.size, low_word)
+  spec halfway = bytes
   if bytes.size > 8 { store_ending_at(edit bytes, bytes.size - 8, high_word) }
+  proof {
+    field.fits_its_bytes(@field, number.magnitude)
+    field.word_is_stored(old bytes, halfway, bytes.size, high_word, low_word)
+    if bytes.size > 8 {
+      field.word_is_stored(halfway, bytes, bytes.size - 8, 0, high_word)
+    }
+
+    field.spells(@field, bytes, number.units())
+  }
+
   true
-}
-
-// Byte 0 is the lowest.
-spec fn byte_of(word: u64, index: Int) -> u64 {
-  if 0 <= index < 8 { (word >> (8 * index)) & 0xFF } else { 0 }
-}
-
-// Describes one byte of the word that ends at `end`, once that's masked.
-proof fn masked_byte(records: [u8], end: Int, half_bytes: Int, index: Int) {
-  require 8 <= end <= records.size, 0 <= index < 8, 2 * index < half_bytes <= 32
-
-  spec masks = masks_for(half_bytes)
-  spec loaded = records.load_be64(end - 8)
-  spec word = loaded & masks.present
-  spec byte = records[end - 1 - index]
-  claim if bcd.bad_digits(word) == 0 { byte / 16 <= 9 and byte % 16 <= 9 }
-  claim if bcd.bad_digits(word >> 4) == 0 { byte / 16 <= 9 and (index == 0 or byte % 16 <= 9) }
-  claim if (word & ~masks.allowed) == 0 and half_bytes == 2 * index + 1 { byte / 16 == 0 }
-  claim if index == 0 { (word & 0xF) == byte % 16 }
-
-  prove byte_of(loaded, index) == byte by { cases index }
-  prove byte_of(word, index) == byte_of(loaded, index)
 }

@@ -2,10 +2,12 @@
 // It declines any record that would fail or that gets too large on the way, and the calculator then
 // has the last word.
 
+part proofs/shortcut
+
 import ./bcd { max_wide_digits, powers_of_ten }
 import ./field { Field }
-import ./job { Job, Operands, Operation }
-import ./rounding { Fraction, rounds_away }
+import ./job { Alignment, Job, Operands, Operation, aligned_answer_serves }
+import ./rounding { Fraction, Rational, rounds_away }
 import ./short_field { Number, ShortField }
 
 // No term has more digits than this, so that the sum of two still fits.
@@ -13,11 +15,13 @@ const max_term_digits = max_wide_digits - 1
 
 // An operand, which is aligned by multiplying it by `factor`. That's only done below `limit`.
 type Term { source: ShortField, factor: i128, limit: i128 }
+  claim @factor >= 1 and @factor * @limit == pow10(max_term_digits)
 
 fn Term.of(field: Field, zeros: Size) -> Term? {
-  claim if result is some(term) { term.source.field == field }
+  claim if result is some(term) { term.source.field == field and term.factor == pow10(zeros) }
 
   if zeros > max_term_digits { return none }
+  proof pow10_of_sum(zeros, max_term_digits - zeros)
   Term {
     source: try ShortField.of(field),
     factor: powers_of_ten[zeros],
@@ -30,16 +34,38 @@ inline fn Term.read(self, records: [u8], start: Size) -> Number? {
     start <= records.size and @source.field.is_number_in(records[start..])
   }
 
+  claim if result is some(number) {
+    0 <= number.magnitude < pow10(max_term_digits)
+      and number.units() == @source.field.units_in(records[start..]) * @factor
+  }
+
   number = try @source.read(records, start)
   if @factor == 1 { return number }
   if number.magnitude >= @limit { return none }
+  proof rounding.keeps_order(number.magnitude, @limit, @factor)
   Number { ..number, magnitude: number.magnitude *% @factor }
 }
 
 type Step = add(Term) | multiply(Term) | divide(Term) | rescale
 
 // Dividing by `unit` drops the extra places.
-pub type Shortcut { left: Term, step: Step, unit: u64, rounding: Round, destination: ShortField }
+pub type Shortcut {
+  left: Term,
+  step: Step,
+  unit: u64,
+  rounding: Round,
+  destination: ShortField,
+  alignment: ProofOnly<Alignment>,
+}
+  claim @alignment.suits(@job()) and @unit == pow10(@alignment.extra_places)
+  claim @left.factor == pow10(@alignment.left_zeros)
+  claim if @step is :add(term) | :multiply(term) | :divide(term) {
+    term.factor == pow10(@alignment.right_zeros)
+  }
+
+pub spec fn Shortcut.job(self) -> Job {
+  Job { operation: @operation(), destination: @destination.field, rounding: @rounding }
+}
 
 pub spec fn Shortcut.operation(self) -> Operation {
   left = @left.source.field
@@ -53,7 +79,8 @@ pub spec fn Shortcut.operation(self) -> Operation {
 
 // Returns none if the job's fields are too long, or its decimal points too far apart.
 pub fn Shortcut.of(job: Job) -> Shortcut? {
-  claim if result is some(shortcut) { shortcut.operation() == job.operation }
+  proved require job.has_digits()
+  claim if result is some(shortcut) { shortcut.job() == job }
 
   alignment = job.alignment()
   zeros = alignment.right_zeros
@@ -70,16 +97,25 @@ pub fn Shortcut.of(job: Job) -> Shortcut? {
     unit: try u64.of(try powers_of_ten.get(alignment.extra_places)),
     rounding: job.rounding,
     destination: try ShortField.of(job.destination),
+    alignment: proof_only(alignment),
   }
 }
 
 // Puts the destination's new bytes in `output`, for the record at `start`, or else returns false.
 pub inline fn Shortcut.try_run(self, records: [u8], start: Size, edit output: [u8]) -> Bool {
+  proved require output.size == @job().destination.size()
   claim if result {
-    start <= records.size and @operation().has_numbers_in(records[start..])
+    start <= records.size
+      and @job().accepts(records[start..])
+      and @job().destination.is_spelled_by(output, @job().answer_in(records[start..]))
   }
 
   Ratio { top, bottom } = @exact_answer(records, start) else return false
+  proof {
+    aligned_answer_serves(@job(), @alignment, records[start..])
+    rounding.follows_each_rule(@rounding, top.is_negative, top.magnitude, 0, 1)
+  }
+
   @destination.write(if bottom == 1 { top } else { round(top, bottom, @rounding) }, edit output)
 }
 
@@ -87,6 +123,16 @@ data Ratio { top: Number, bottom: u64 }
 
 // Returns the answer in units of the destination's last place.
 inline fn Shortcut.exact_answer(self, records: [u8], start: Size) -> Ratio? {
+  claim if result is some(ratio) {
+    start <= records.size
+      and @operation().has_numbers_in(records[start..])
+      and not @operation().divides_by_zero(@operation().units_in(records[start..]))
+      and 0 <= ratio.top.magnitude < 1 << 126
+      and Rational { top: ratio.top.units(), bottom: ratio.bottom }
+        == @alignment.answer(@operation(), @operation().units_in(records[start..]))
+  }
+
+  proof aligned_answer_serves(@job(), @alignment, [])
   left = try @left.read(records, start)
   match @step {
     :add(term) => Ratio { top: sum(left, try term.read(records, start)), bottom: @unit }
@@ -100,20 +146,33 @@ inline fn Shortcut.exact_answer(self, records: [u8], start: Size) -> Ratio? {
 }
 
 inline fn sum(left: Number, right: Number) -> Number {
+  proved require left.magnitude >= 0, right.magnitude >= 0
+  claim result.magnitude >= 0 and result.units() == left.units() + right.units()
+
   total = left.magnitude + negate_if(left.is_negative != right.is_negative, right.magnitude)
   Number { is_negative: left.is_negative != (total < 0), magnitude: negate_if(total < 0, total) }
 }
 
 // This has no branch, since signs can't be predicted.
 inline fn negate_if(is_negative: Bool, number: i128) -> i128 {
+  proved require number > i128.min_value()
+  claim result == rounding.with_sign(is_negative, number) by { cases is_negative }
+
   mask = i128(-Int(is_negative))
-  (number ^ mask) -% mask
+  number -% (number & mask) -% (number & mask)
 }
 
 inline fn product(left: Number, right: Number) -> Number? {
+  proved require left.magnitude >= 0
+  claim if result is some(number) {
+    0 <= number.magnitude < 1 << 126 and number.units() == left.units() * right.units()
+  }
+
   // This keeps the product below 2^126.
   factor = try u64.of(right.magnitude)
   if u64(left.magnitude >> 64).bit_width() + factor.bit_width() > 62 { return none }
+  proof widths_add_up(u64(left.magnitude >> 64), factor)
+  proof product_grows(left.magnitude, factor, ((left.magnitude >> 64) + 1) * (1 << 64) - 1, factor)
   Number {
     is_negative: left.is_negative != right.is_negative,
     magnitude: left.magnitude *% i128(factor),
@@ -127,9 +186,18 @@ inline fn quotient(left: Number, right: Number) -> Ratio? {
 }
 
 inline fn round(top: Number, bottom: u64, rule: Round) -> Number {
+  proved require 0 <= top.magnitude < 1 << 126, bottom > 0
+  claim result.magnitude >= 0
+  claim result.units() == Rational { top: top.units(), bottom }.rounded(rule)
+
   var high = u64(0), carried = u64(top.magnitude >> 64)
   if carried >= bottom { (high, carried) = (carried / bottom, carried % bottom) }
   (low, rest) = carried.div_wide(u64.wrap(top.magnitude), bottom)
+  spec whole = high * (1 << 64) + low
+  prove whole * bottom + rest == top.magnitude
+  prove high < 1 << 62
+  prove ((i128(high) <<% 64) | i128(low)) == whole
   goes_up = rounds_away(rule, Fraction.of(rest, bottom), top.is_negative, low % 2 == 1)
+  proof rounding.follows_each_rule(rule, top.is_negative, whole, rest, bottom)
   Number { ..top, magnitude: ((i128(high) <<% 64) | i128(low)) + Int(goes_up) }
 }
