@@ -1,5 +1,7 @@
 // Arithmetic on the packed decimal fields of a batch of records, for programs in C.
 
+part src/proofs/packed
+
 import ./src/calculator { Calculator }
 import ./src/field { Field }
 import ./src/job { Job, Operation }
@@ -30,6 +32,22 @@ export fn apply(
   destination: Field,
   rounding: Round,
 ) fails Refusal {
+  spec job = Job { operation, destination, rounding }
+
+  // Each record gets a valid number, which is its exact answer rounded once.
+  claim if succeeds {
+    every index in 0..records.size / record_size {
+      destination.holds(
+        record_at(records, record_size, index),
+        job.answer_in(record_at(old records, record_size, index)),
+      )
+    }
+  }
+
+  // A batch is refused exactly when something is wrong with it, and the refusal says what.
+  claim succeeds == is_good(old records, record_size, job)
+  claim if fails refusal { is_refused_for(refusal, old records, record_size, job) }
+
   // All or nothing.
   claim if fails { records == old records }
 
@@ -46,8 +64,22 @@ export fn apply(
     reports_bad_data(failures, old records, record_size, operation)
   }
 
+  // A dry run gives the same answer.
+  claim if check(old records, record_size, operation, destination, rounding) succeeds { succeeds }
+  claim if check(old records, record_size, operation, destination, rounding) fails refusal {
+    fails refusal
+  }
+
   results = stage(records, record_size, Job { operation, destination, rounding })
   commit(edit records, record_size, destination, results)
+  prove every index in 0..records.size / record_size {
+    destination.holds(
+      record_at(records, record_size, index),
+      job.answer_in(record_at(old records, record_size, index)),
+    )
+  } by {
+    result_is_in_place(old records, records, record_size, job, results, index)
+  }
 }
 
 // Gives the answer that `apply` would, and writes nothing. A job whose file is too large for one
@@ -59,6 +91,10 @@ export fn check(
   destination: Field,
   rounding: Round,
 ) fails Refusal {
+  spec job = Job { operation, destination, rounding }
+  claim succeeds == is_good(records, record_size, job)
+  claim if fails refusal { is_refused_for(refusal, records, record_size, job) }
+
   _ = stage(records, record_size, Job { operation, destination, rounding })
 }
 
@@ -73,6 +109,14 @@ fn stage(records: [u8], record_size: Int, job: Job) -> List<u8> fails Refusal {
       and result.size == records.size / record_size * job.destination.size()
   }
 
+  claim if succeeds {
+    every index in 0..records.size / record_size {
+      is_staged(records, record_size, job, result, index)
+    }
+  }
+
+  claim succeeds == is_good(records, record_size, job)
+  claim if fails refusal { is_refused_for(refusal, records, record_size, job) }
   claim if succeeds { all_have_numbers(records, record_size, job.operation) }
   claim if fails :bad_records(failures) {
     reports_bad_data(failures, records, record_size, job.operation)
@@ -91,18 +135,28 @@ fn stage(records: [u8], record_size: Int, job: Job) -> List<u8> fails Refusal {
   var calculator = Calculator.new(job)
   shortcut = Shortcut.of(job)
   for index in 0..count {
+    invariant calculator.is_for(job) and results.size == count * width
+    invariant is_in_order(failures, index)
+    invariant every failure in failures { is_real(failure, records, record_size, job) }
     invariant every done in 0..index {
-      has_numbers(records, record_size, job.operation, done)
+      is_staged(records, record_size, job, results, done)
         or failures.any(failure => failure.record == done)
     }
 
     start = index * record_size
+    spec before = results
+    proof later_bytes_are_ignored(records, record_size, job, index)
     edit output = results[index * width..(index + 1) * width]
-    if shortcut is some(quick) and quick.try_run(records, start, edit output) { continue }
+    if shortcut is some(quick) and quick.try_run(records, start, edit output) {
+      proof output_is_staged(records, record_size, job, before, results, index)
+      continue
+    }
 
     calculator.run(job, records[start..start + record_size], edit output) catch problem {
       failures.push(Failure { record: index, problem })
     }
+
+    proof output_is_staged(records, record_size, job, before, results, index)
   }
 
   if not failures.is_empty() { fail :bad_records(failures) }
@@ -129,6 +183,43 @@ fn commit(edit records: [u8], record_size: Int, destination: Field, results: [u8
     start = index * record_size + destination.offset
     records[start..start + width].copy_from(results[index * width..(index + 1) * width])
   }
+}
+
+spec fn record_at(records: [u8], record_size: Int, index: Int) -> [u8] {
+  records.slice(index * record_size, (index + 1) * record_size) else []
+}
+
+spec fn has_sound_layout(records: [u8], record_size: Int, job: Job) -> Bool {
+  is_whole_records(records, record_size)
+    and job.operation.fits_in(record_size)
+    and job.destination.fits_in(record_size)
+}
+
+spec fn is_good(records: [u8], record_size: Int, job: Job) -> Bool {
+  has_sound_layout(records, record_size, job) and every index in 0..records.size / record_size {
+    job.accepts(record_at(records, record_size, index))
+  }
+}
+
+// Whether the refusal is the right one. A list has every record that would fail, once, in order and
+// with its first problem, and has no other.
+spec fn is_refused_for(refusal: Refusal, records: [u8], record_size: Int, job: Job) -> Bool {
+  if not is_whole_records(records, record_size) { return refusal is :bad_record_size }
+  if not job.operation.fits_in(record_size) { return refusal is :bad_operand }
+  if not job.destination.fits_in(record_size) { return refusal is :bad_destination }
+
+  refusal is :bad_records(failures)
+    and is_in_order(failures, records.size / record_size)
+    and (every failure in failures { is_real(failure, records, record_size, job) })
+    and every index in 0..records.size / record_size {
+      job.accepts(record_at(records, record_size, index))
+        or failures.any(failure => failure.record == index)
+    }
+}
+
+spec fn is_real(failure: Failure, records: [u8], record_size: Int, job: Job) -> Bool {
+  record = record_at(records, record_size, failure.record)
+  not job.accepts(record) and job.has_problem(record, failure.problem)
 }
 
 spec fn committed_byte(

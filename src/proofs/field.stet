@@ -171,3 +171,19 @@ pub proof fn has_room_for_its_number(field: Field, record: [u8]) {
     bcd.same_length(packed_digits(bytes), field.digits)
   }
 }
+
+// A field means the same wherever it's put, and whatever is around it.
+pub proof fn only_its_bytes_matter(a: Field, a_record: [u8], b: Field, b_record: [u8]) {
+  spec size = a.digits / 2 + 1
+
+  require a.digits == b.digits >= 1, a.signedness == b.signedness
+  require 0 <= a.offset <= a_record.size - size, 0 <= b.offset <= b_record.size - size
+  require a_record[a.offset..a.offset + size] == b_record[b.offset..b.offset + size]
+
+  claim a.is_number_in(a_record) == b.is_number_in(b_record)
+  claim a.units_in(a_record) == b.units_in(b_record) and a.sign_in(a_record) == b.sign_in(b_record)
+
+  pairs_are_decimal(a_record[a.offset..a.offset + size - 1])
+  pairs_are_decimal(b_record[b.offset..b.offset + size - 1])
+  prove a_record[a.offset..a.offset + size - 1] == b_record[b.offset..b.offset + size - 1]
+}

@@ -1,0 +1,97 @@
+part of packed
+
+// Whether a record is good, and its answer is in its place among the results.
+spec fn is_staged(records: [u8], record_size: Int, job: Job, results: [u8], index: Int) -> Bool {
+  record = record_at(records, record_size, index)
+  job.accepts(record)
+    and job.destination.is_spelled_by(
+      record_at(results, job.destination.digits / 2 + 1, index),
+      job.answer_in(record),
+    )
+}
+
+// The shortcut is given the rest of the batch, and not just one record.
+proof fn later_bytes_are_ignored(records: [u8], record_size: Int, job: Job, index: Int) {
+  require has_sound_layout(records, record_size, job), 0 <= index < records.size / record_size
+
+  spec record = record_at(records, record_size, index)
+  spec rest = records[index * record_size..]
+  claim 0 <= index * record_size and (index + 1) * record_size <= records.size
+  claim job.accepts(rest) == job.accepts(record) and job.answer_in(rest) == job.answer_in(record)
+
+  mul_monotonic(index + 1, records.size / record_size, record_size)
+  if job.operation is :add(both) | :multiply(both) | :divide(both) {
+    field.only_its_bytes_matter(both.left, record, both.left, rest)
+    field.only_its_bytes_matter(both.right, record, both.right, rest)
+  } else if job.operation is :rescale(source) {
+    field.only_its_bytes_matter(source, record, source, rest)
+  }
+}
+
+// Writing one result leaves the earlier ones alone.
+proof fn output_is_staged(
+  records: [u8],
+  record_size: Int,
+  job: Job,
+  before: [u8],
+  after: [u8],
+  index: Int,
+) {
+  spec width = job.destination.digits / 2 + 1
+
+  require width > 0, index >= 0, before.size == after.size, index * width <= after.size
+  require after[..index * width] == before[..index * width]
+
+  claim every done in 0..index {
+    is_staged(records, record_size, job, after, done)
+      == is_staged(records, record_size, job, before, done)
+  } by {
+    mul_monotonic(done + 1, index, width)
+    prove record_at(after, width, done) == record_at(before, width, done)
+  }
+}
+
+proof fn result_is_in_place(
+  before: [u8],
+  after: [u8],
+  record_size: Int,
+  job: Job,
+  results: [u8],
+  index: Int,
+) {
+  spec width = job.destination.digits / 2 + 1
+
+  require has_sound_layout(before, record_size, job), after.size == before.size
+  require 0 <= index < before.size / record_size,
+    is_staged(before, record_size, job, results, index)
+  require every at in 0..after.size {
+    after[at] == committed_byte(before, record_size, job.destination, results, at)
+  }
+
+  claim job.destination.holds(
+    record_at(after, record_size, index),
+    job.answer_in(record_at(before, record_size, index)),
+  )
+
+  mul_monotonic(index + 1, before.size / record_size, record_size)
+  (record, output) = (record_at(after, record_size, index), record_at(results, width, index))
+  offset = job.destination.offset
+  prove output.size == width and record.size == record_size
+  prove every at in 0..width { record[offset + at] == output[at] } by {
+    index_splits(index, offset + at, record_size)
+    prove after[index * record_size + offset + at] == committed_byte(
+      before,
+      record_size,
+      job.destination,
+      results,
+      index * record_size + offset + at,
+    )
+  }
+
+  field.only_its_bytes_matter(
+    job.destination,
+    record,
+    Field { ..job.destination, offset: 0 },
+    output,
+  )
+}
