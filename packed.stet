@@ -64,6 +64,10 @@ export fn apply(
     reports_bad_data(failures, old records, record_size, operation)
   }
 
+  // Whatever the layout and the bytes, it comes to one of those ends.
+  claim never panics
+  claim terminates
+
   // A dry run gives the same answer.
   claim if check(old records, record_size, operation, destination, rounding) succeeds { succeeds }
   claim if check(old records, record_size, operation, destination, rounding) fails refusal {
@@ -94,6 +98,8 @@ export fn check(
   spec job = Job { operation, destination, rounding }
   claim succeeds == is_good(records, record_size, job)
   claim if fails refusal { is_refused_for(refusal, records, record_size, job) }
+  claim never panics
+  claim terminates
 
   _ = stage(records, record_size, Job { operation, destination, rounding })
 }

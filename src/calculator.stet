@@ -28,7 +28,8 @@ pub spec fn Calculator.is_for(self, job: Job) -> Bool {
 }
 
 pub fn Calculator.new(job: Job) -> Calculator {
-  claim if job.has_digits() { result.is_for(job) }
+  proved require job.is_possible()
+  claim result.is_for(job)
 
   // With a few more zeros, the places to round off are whole limbs, and need no division.
   alignment = job.alignment()
@@ -45,7 +46,7 @@ pub fn Calculator.new(job: Job) -> Calculator {
 // Puts the destination's new bytes in `output`.
 pub fn Calculator.run(edit self, job: Job, record: [u8], edit output: [u8]) fails Problem {
   require job.operation.fits_in(record.size)
-  proved require job.destination.digits >= 1, @is_for(job)
+  proved require job.is_possible(), output.size == job.destination.size(), @is_for(job)
   claim succeeds == job.accepts(record)
   claim if succeeds { job.destination.is_spelled_by(output, job.answer_in(record)) }
   claim if fails problem { job.has_problem(record, problem) }

@@ -164,15 +164,14 @@ pub spec fn are_alike(a: Int, b: Int, limit: Int) -> Bool {
   a == b or (a.abs() >= limit and b.abs() >= limit)
 }
 
-pub spec fn Job.has_digits(self) -> Bool {
-  @destination.digits >= 1 and match @operation {
-    :add(both) | :multiply(both) | :divide(both) => both.left.digits >= 1 and both.right.digits >= 1
-    :rescale(source) => source.digits >= 1
-  }
+// Whether a record that's small enough to be in memory could have all of its fields.
+pub spec fn Job.is_possible(self) -> Bool {
+  @operation.fits_in(1 << 56) and @destination.fits_in(1 << 56)
 }
 
 pub fn Job.alignment(self) -> Alignment {
-  claim if @has_digits() { result.suits(self) } by {
+  proved require @is_possible()
+  claim result.suits(self) by {
     unfold result.suits(self)
     prove every units: Units {
       if @operation.can_hold(units) and not @operation.divides_by_zero(units) {

@@ -330,6 +330,7 @@ fn divide_window(edit window: [u64], divisor: [u64]) -> u64 {
 
   // The guess is never too small, and is at most 2 too large.
   top = divisor.size
+  proof top_limb_is_no_larger(window, divisor)
   (ratio, _) = divide_product(window[top], base, window[top - 1], divisor[top - 1])
   var guess = min(ratio, base - 1), owed = u64(0)
   proof guess_is_not_too_small(window, divisor, ratio)
@@ -411,8 +412,9 @@ inline fn multiply_add(a: u64, b: u64, extra: u64) -> (u64, u64) {
   divide_product(a, b, extra, base)
 }
 
-// Returns the quotient and remainder of (a * b + extra) / divisor. The quotient has to fit a u64.
+// Returns the quotient and remainder of (a * b + extra) / divisor.
 inline fn divide_product(a: u64, b: u64, extra: u64, divisor: u64) -> (u64, u64) {
+  proved require a * b + extra < divisor * (1 << 64)
   claim result.0 * divisor + result.1 == a * b + extra and result.1 < divisor
 
   low = a *% b +% extra

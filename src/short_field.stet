@@ -30,7 +30,7 @@ pub type ShortField {
   limit: i128,
 }
   claim 1 <= @field.digits <= max_digits
-    and @field.offset >= 0
+    and 0 <= @field.offset <= 1 << 56
     and @end == @field.offset + @field.size()
   claim @high == masks_for(@field.digits - 15) and @low == masks_for(@field.digits + 1)
   claim @signs == signs_of(@field) and @limit == pow10(@field.digits)
@@ -38,6 +38,7 @@ pub type ShortField {
 // Returns none if the field is too long.
 pub fn ShortField.of(field: Field) -> ShortField? {
   require field.digits >= 1, field.offset >= 0
+  proved require field.offset <= 1 << 56
   claim if result is some(short) { short.field == field }
 
   if field.digits > max_digits { return none }

@@ -18,6 +18,7 @@ type Term { source: ShortField, factor: i128, limit: i128 }
   claim @factor >= 1 and @factor * @limit == pow10(max_term_digits)
 
 fn Term.of(field: Field, zeros: Size) -> Term? {
+  proved require field.fits_in(1 << 56)
   claim if result is some(term) { term.source.field == field and term.factor == pow10(zeros) }
 
   if zeros > max_term_digits { return none }
@@ -79,7 +80,7 @@ pub spec fn Shortcut.operation(self) -> Operation {
 
 // Returns none if the job's fields are too long, or its decimal points too far apart.
 pub fn Shortcut.of(job: Job) -> Shortcut? {
-  proved require job.has_digits()
+  proved require job.is_possible()
   claim if result is some(shortcut) { shortcut.job() == job }
 
   alignment = job.alignment()

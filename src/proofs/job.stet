@@ -4,7 +4,7 @@ part of job
 // the decimal points. Then each gap is narrowed in turn.
 
 proof fn narrowing_is_harmless(job: Job, alignment: Alignment, units: Units) {
-  require job.has_digits(), is_narrowed(job, alignment)
+  require job.is_possible(), is_narrowed(job, alignment)
   require job.operation.can_hold(units), not job.operation.divides_by_zero(units)
   claim are_alike(
     alignment.answer(job.operation, units).rounded(job.rounding),

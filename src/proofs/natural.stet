@@ -108,6 +108,20 @@ proof fn factor_leaves_no_carry(divisor: [u64], factor: Int) {
   mul_monotonic(factor * (divisor[top] + 1), base, weight(top))
 }
 
+proof fn top_limb_is_no_larger(window: [u64], divisor: [u64]) {
+  spec top = divisor.size
+
+  require top > 0, window.size == top + 1, are_limbs(divisor)
+  require value_of(window) < base * value_of(divisor)
+
+  claim window[top] <= divisor[top - 1]
+
+  is_below_weight(divisor[..top - 1])
+  if window[top] > divisor[top - 1] {
+    mul_monotonic(divisor[top - 1] + 1, window[top], weight(top))
+  }
+}
+
 proof fn guess_is_not_too_small(window: [u64], divisor: [u64], ratio: Int) {
   spec top = divisor.size
 
