@@ -197,8 +197,8 @@ spec fn record_at(records: [u8], record_size: Int, index: Int) -> [u8] {
 
 spec fn has_sound_layout(records: [u8], record_size: Int, job: Job) -> Bool {
   is_whole_records(records, record_size)
-    and job.operation.fits_in(record_size)
-    and job.destination.fits_in(record_size)
+    and job.operation.is_inside(record_size)
+    and job.destination.is_inside(record_size)
 }
 
 spec fn is_good(records: [u8], record_size: Int, job: Job) -> Bool {
@@ -211,8 +211,8 @@ spec fn is_good(records: [u8], record_size: Int, job: Job) -> Bool {
 // with its first problem, and has no other.
 spec fn is_refused_for(refusal: Refusal, records: [u8], record_size: Int, job: Job) -> Bool {
   if not is_whole_records(records, record_size) { return refusal is :bad_record_size }
-  if not job.operation.fits_in(record_size) { return refusal is :bad_operand }
-  if not job.destination.fits_in(record_size) { return refusal is :bad_destination }
+  if not job.operation.is_inside(record_size) { return refusal is :bad_operand }
+  if not job.destination.is_inside(record_size) { return refusal is :bad_destination }
 
   refusal is :bad_records(failures)
     and is_in_order(failures, records.size / record_size)

@@ -29,7 +29,14 @@ const alternate_minus: u8 = 0xB
 
 pub inline fn Field.size(self) -> Int { @digits / 2 + 1 }
 
+// Whether it has a digit, and all of its bytes are in a record of this size.
+pub spec fn Field.is_inside(self, record_size: Int) -> Bool {
+  @digits >= 1 and @offset >= 0 and @offset + @digits / 2 < record_size
+}
+
 pub fn Field.fits_in(self, record_size: Int) -> Bool {
+  claim result == @is_inside(record_size)
+
   @digits >= 1 and 0 <= @offset <= record_size and @size() <= record_size - @offset
 }
 

@@ -22,7 +22,17 @@ pub type Operation =
 pub data Job { operation: Operation, destination: Field, rounding: Round }
 
 // Whether each field that it reads is inside the record.
+pub spec fn Operation.is_inside(self, record_size: Int) -> Bool {
+  match self {
+    :add(both) | :multiply(both) | :divide(both) =>
+      both.left.is_inside(record_size) and both.right.is_inside(record_size)
+    :rescale(source) => source.is_inside(record_size)
+  }
+}
+
 pub fn Operation.fits_in(self, record_size: Int) -> Bool {
+  claim result == @is_inside(record_size)
+
   match self {
     :add(both) | :multiply(both) | :divide(both) =>
       both.left.fits_in(record_size) and both.right.fits_in(record_size)
@@ -118,6 +128,30 @@ pub spec fn Job.has_problem(self, record: [u8], problem: Problem) -> Bool {
   @destination.misfit(@answer_in(record)) == problem
 }
 
+// The harm that mustn't be done, whatever the rule. Nobody gains or loses a whole unit of the last
+// place, so no leading digit is lost and an exact answer is left alone. No debt becomes a credit,
+// and no credit a debt.
+pub proof fn keeps_the_amount(job: Job, before: [u8], after: [u8]) {
+  require job.accepts(before), job.destination.holds(after, job.answer_in(before))
+
+  spec exact =
+    job.operation.exact_answer(job.operation.units_in(before)).shifted(job.destination.scale)
+  spec written = job.destination.units_in(after)
+  claim -exact.bottom < written * exact.bottom - exact.top < exact.bottom
+  claim written == 0 or written.sign() == exact.top.sign()
+
+  unfold job.answer(job.operation.units_in(before))
+  has_a_bottom(job, job.operation.units_in(before))
+  magnitude = exact.top.abs()
+  rounding.follows_each_rule(
+    job.rounding,
+    exact.top < 0,
+    magnitude / exact.bottom,
+    magnitude % exact.bottom,
+    exact.bottom,
+  )
+}
+
 // Turns a job into one on whole numbers. Each operand's digits get some zeros after them, and the
 // answer's last `extra_places` digits are then rounded off.
 pub data Alignment { left_zeros: Size, right_zeros: Size = 0, extra_places: Size = 0 }
@@ -166,7 +200,7 @@ pub spec fn are_alike(a: Int, b: Int, limit: Int) -> Bool {
 
 // Whether a record that's small enough to be in memory could have all of its fields.
 pub spec fn Job.is_possible(self) -> Bool {
-  @operation.fits_in(1 << 56) and @destination.fits_in(1 << 56)
+  @operation.is_inside(1 << 56) and @destination.is_inside(1 << 56)
 }
 
 pub fn Job.alignment(self) -> Alignment {

@@ -18,7 +18,7 @@ type Term { source: ShortField, factor: i128, limit: i128 }
   claim @factor >= 1 and @factor * @limit == pow10(max_term_digits)
 
 fn Term.of(field: Field, zeros: Size) -> Term? {
-  proved require field.fits_in(1 << 56)
+  proved require field.is_inside(1 << 56)
   claim if result is some(term) { term.source.field == field and term.factor == pow10(zeros) }
 
   if zeros > max_term_digits { return none }

@@ -428,3 +428,10 @@ pub proof fn aligned_answer_serves(job: Job, alignment: Alignment, record: [u8])
 
   prove if job.operation.has_numbers_in(record) { job.operation.can_hold(units) }
 }
+
+proof fn has_a_bottom(job: Job, units: Units) {
+  require not job.operation.divides_by_zero(units)
+  claim job.operation.exact_answer(units).shifted(job.destination.scale).bottom > 0
+
+  prove job.operation.exact_answer(units).bottom > 0
+}
