@@ -23,6 +23,42 @@ test "bad records are all listed, and the good ones aren't written" {
   expect records == before
 }
 
+test "each kind of problem stops the batch, and is listed once" {
+  left = Field { offset: 0, digits: 3, scale: 0 }
+  ratio = Operation.divide(job.Operands { left, right: Field { offset: 2, digits: 3, scale: 1 } })
+  share = Field { offset: 4, digits: 3, scale: 0, signedness: :unsigned }
+  hex = [
+    "100c020c4040",  // 100 / 2.0 is fine.
+    "1a0c02044040",  // Both operands are bad.
+    "100c02044040",
+    "000c000d4040",
+    "100d001c4040",  // -1000 is both too long and negative.
+    "001d020c4040",  // -0.5 rounds to -1.
+    "001d030c4040",  // -0.33 rounds to 0, which is fine.
+  ]
+
+  before = bytes_of(hex.join(""))
+  var records = copy before
+  expect apply(edit records, 6, ratio, share, :half_up) fails :bad_records([
+    Failure { record: 1, problem: :bad_digit(0) },
+    Failure { record: 2, problem: :bad_sign(3) },
+    Failure { record: 3, problem: :division_by_zero },
+    Failure { record: 4, problem: :overflow },
+    Failure { record: 5, problem: :negative_result },
+  ])
+
+  expect records == before
+}
+
+// The shortcut can't read the first few records, so they go to the calculator.
+test "a record's place in the batch doesn't change its result" {
+  price = Field { offset: 0, digits: 3, scale: 2 }
+  square = Operation.multiply(job.Operands { left: price, right: Field { ..price, scale: 3 } })
+  var records = bytes_of("150d".repeat(12))
+  apply(edit records, 2, square, price, :half_even)
+  expect codec.hex(records) == "022c".repeat(12)
+}
+
 test "a layout that doesn't fit is refused" {
   var records = bytes_of("aa01235c4040bb")
   for size in [0, -7, 6, 8, Int.min_value(), Int.max_value()] {

@@ -97,6 +97,28 @@ static void test_no_stray_loads_or_stores(void) {
   munmap(pages, 3 * page);
 }
 
+// The proofs say that the other bytes keep their values, which storing them again wouldn't break.
+// Here they're read-only, first on one side of the destination and then on the other.
+static void test_the_rest_of_a_record_is_never_stored_to(void) {
+  size_t page = sysconf(_SC_PAGESIZE), record_size = 3 * page;
+  uint8_t *record = mmap(NULL, record_size, PROT_READ | PROT_WRITE, MAP_PRIVATE | MAP_ANONYMOUS, -1, 0);
+  EXPECT(record != MAP_FAILED);
+  packed_Operation move = {.kind = packed_Operation_rescale, .rescale = {.offset = 100, .digits = 1}};
+  record[100] = 0x7D;
+  EXPECT(mprotect(record, page, PROT_READ) == 0 && mprotect(record + 2 * page, page, PROT_READ) == 0);
+  for (int digits = 1; digits <= 70; digits++) {
+    size_t size = digits / 2 + 1;
+    for (int is_at_end = 0; is_at_end <= 1; is_at_end++) {
+      packed_Field field = {.offset = is_at_end ? 2 * page - size : page, .digits = digits};
+      memset(record + page, 0x40, page);
+      packed_MutableBytes batch = {record, record_size};
+      EXPECT(packed_apply(batch, record_size, &move, &field, packed_Round_down).kind == packed_NothingOrRefusal_ok);
+      EXPECT(record[field.offset + size - 1] == 0x7D);
+    }
+  }
+  munmap(record, record_size);
+}
+
 static void test_an_empty_batch_needs_no_buffer(void) {
   EXPECT(set_squares((packed_MutableBytes){NULL, 0}).kind == packed_NothingOrRefusal_ok);
 }
@@ -105,6 +127,19 @@ static void test_an_unknown_rule_or_operation_stops_the_call(void) {
   packed_MutableBytes batch = new_batch(1);
   packed_Operation known = {.kind = packed_Operation_rescale, .rescale = source}, unknown = {.kind = 9};
   EXPECT(packed_TRY(NULL, packed_apply(batch, RECORD_SIZE, &known, &square, 9)) == packed_PANICKED);
+  EXPECT(packed_TRY(NULL, packed_apply(batch, RECORD_SIZE, &unknown, &square, packed_Round_up)) == packed_PANICKED);
+  EXPECT(all_are(before, batch.data, 1));
+  free(batch.data);
+}
+
+// The proofs only know of signed and unsigned fields, but C can pass any byte.
+static void test_an_unknown_signedness_stops_the_call(void) {
+  packed_MutableBytes batch = new_batch(1);
+  packed_Field odd_source = source, odd_square = square;
+  odd_source.signedness = odd_square.signedness = 2;
+  packed_Operation known = {.kind = packed_Operation_add, .add = {source, source}};
+  packed_Operation unknown = {.kind = packed_Operation_add, .add = {source, odd_source}};
+  EXPECT(packed_TRY(NULL, packed_apply(batch, RECORD_SIZE, &known, &odd_square, packed_Round_up)) == packed_PANICKED);
   EXPECT(packed_TRY(NULL, packed_apply(batch, RECORD_SIZE, &unknown, &square, packed_Round_up)) == packed_PANICKED);
   EXPECT(all_are(before, batch.data, 1));
   free(batch.data);
@@ -146,8 +181,10 @@ int main(void) {
   test_the_last_of_ten_million_records_stops_them_all();
   test_a_million_bad_records_are_all_listed();
   test_no_stray_loads_or_stores();
+  test_the_rest_of_a_record_is_never_stored_to();
   test_an_empty_batch_needs_no_buffer();
   test_an_unknown_rule_or_operation_stops_the_call();
+  test_an_unknown_signedness_stops_the_call();
   test_running_out_of_memory_changes_nothing();
   test_threads_can_take_neighboring_batches();
 }
