@@ -154,13 +154,12 @@ inline fn sum(left: Number, right: Number) -> Number {
   Number { is_negative: left.is_negative != (total < 0), magnitude: negate_if(total < 0, total) }
 }
 
-// This has no branch, since signs can't be predicted.
+// Signs can't be predicted. With no overflow to test for, the compiler needs no branch here.
 inline fn negate_if(is_negative: Bool, number: i128) -> i128 {
   proved require number > i128.min_value()
-  claim result == rounding.with_sign(is_negative, number) by { cases is_negative }
+  claim result == rounding.with_sign(is_negative, number)
 
-  mask = i128(-Int(is_negative))
-  number -% (number & mask) -% (number & mask)
+  if is_negative { 0 -% number } else { number }
 }
 
 inline fn product(left: Number, right: Number) -> Number? {
