@@ -19,6 +19,7 @@ pub type Calculator {
   answer: Natural = Natural {},
 }
 
+// Whether its zeros are those of an alignment for this job, padded to whole limbs.
 pub spec fn Calculator.is_for(self, job: Job) -> Bool {
   padding = @dropped_limbs * digits_per_word - @alignment.extra_places
   @alignment.suits(job)
@@ -140,7 +141,6 @@ inline fn Calculator.set_truncated_answer(edit self, job: Job, record: [u8]) -> 
       spec (top, bottom) = (@left.value(), @right.value())
       @left.divide(edit @right, edit @answer)
       is_negative = left.is_negative_in(record) != right.is_negative_in(record)
-      prove aligned == Rational { top: with_sign(is_negative, top), bottom }
       proof divides_to(
         is_negative,
         top,

@@ -249,11 +249,7 @@ inline fn load_ending_at(bytes: [u8], end: Int) -> u64 {
   if bytes.size >= 8 { return bytes.load_be64(0) >> 1 >> (63 - 8 * end) }
 
   var word = u64(0)
-  for at, byte in bytes[..end] {
-    invariant word == big_endian(bytes[..at])
-
-    word = (word <<% 8) | u64(byte)
-  }
+  for byte in bytes[..end] { word = (word <<% 8) | u64(byte) }
 
   word
 }
@@ -270,7 +266,6 @@ pub inline fn store_ending_at(edit bytes: [u8], end: Int, word: u64) {
     bytes.store_be32(end - 4, u32.wrap(word))
   } else {
     for at in 0..end {
-      invariant bytes[at..] == (old bytes)[at..]
       invariant every done in 0..at { bytes[done] == u8.wrap(word >> (8 * (end - 1 - done))) }
 
       bytes[at] = u8.wrap(word >> (8 * (end - 1 - at)))
@@ -279,8 +274,6 @@ pub inline fn store_ending_at(edit bytes: [u8], end: Int, word: u64) {
 
   prove if end < 8 {
     every at in 0..end { bytes[at] == u8.wrap(word >> (8 * (end - 1 - at))) }
-  } by {
-    cases end
   }
 
   proof if end < 8 { bytes_make_word(bytes[..end], word) }

@@ -141,7 +141,6 @@ pub proof fn keeps_the_amount(job: Job, before: [u8], after: [u8]) {
   claim written == 0 or written.sign() == exact.top.sign()
 
   unfold job.answer(job.operation.units_in(before))
-  has_a_bottom(job, job.operation.units_in(before))
   magnitude = exact.top.abs()
   rounding.follows_each_rule(
     job.rounding,
@@ -206,7 +205,6 @@ pub spec fn Job.is_possible(self) -> Bool {
 pub fn Job.alignment(self) -> Alignment {
   proved require @is_possible()
   claim result.suits(self) by {
-    unfold result.suits(self)
     prove every units: Units {
       if @operation.can_hold(units) and not @operation.divides_by_zero(units) {
         are_alike(

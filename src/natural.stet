@@ -61,11 +61,7 @@ pub inline fn Natural.trim(edit self) {
   claim if are_limbs(old @limbs) { @is_normal() }
 
   var size = @limbs.size
-  while size > 0 and @limbs[size - 1] == 0 {
-    invariant value_of(@limbs[..size]) == @value()
-
-    size -= 1
-  }
+  while size > 0 and @limbs[size - 1] == 0 { size -= 1 }
 
   @limbs.truncate(size)
 }
@@ -78,7 +74,6 @@ pub inline fn Natural.is_below(self, other: Natural) -> Bool {
     size_limits_value(self, other.limbs.size)
     size_limits_value(other, @limbs.size)
     is_below_weight(@limbs)
-    is_below_weight(other.limbs)
   }
 
   if @limbs.size != other.limbs.size { return @limbs.size < other.limbs.size }
@@ -97,7 +92,6 @@ pub inline fn Natural.increment(edit self) {
   claim @is_normal() and @value() == (old self).value() + 1
 
   for at, edit limb in @limbs {
-    invariant are_limbs(@limbs) and @limbs[at..] == (old @limbs)[at..]
     invariant @value() + weight(at) == (old self).value() + 1
 
     spec before = @limbs
@@ -117,17 +111,12 @@ pub inline fn Natural.add(edit self, other: Natural) {
 
   while @limbs.size < other.limbs.size {
     invariant are_limbs(@limbs) and @value() == (old self).value()
-    invariant @limbs.size <= max((old self).limbs.size, other.limbs.size)
 
     @limbs.push(0)
   }
 
   if add_limbs(edit @limbs, other.limbs) { @limbs.push(1) }
-  proof {
-    size_limits_value(old self, @limbs.size - 1)
-    size_limits_value(other, @limbs.size - 1)
-    is_normal_if_large(self)
-  }
+  proof is_normal_if_large(self)
 }
 
 pub inline fn Natural.subtract(edit self, other: Natural) {
@@ -177,7 +166,6 @@ pub inline fn Natural.set_to_product(edit self, left: Natural, right: Natural) {
         == so_far + factor * weight(row) * value_of(right.limbs[..column])
 
       spec before = @limbs
-      proof product_grows(factor, limb, base - 1, base - 1)
       (carry, @limbs[row + column]) = multiply_add(factor, limb, @limbs[row + column] + carry)
       proof {
         one_limb_changes(before, @limbs, row + column)
@@ -206,15 +194,9 @@ pub inline fn Natural.drop_limbs(edit self, count: Size) -> Fraction {
 
   // The lower limbs can only break a tie, so they count as half of one if any isn't zero.
   halves = 2 * @limbs[count - 1] + u64(@limbs[..count - 1].any(limb => limb != 0))
-  for at in count..@limbs.size {
-    invariant every moved in 0..at - count { @limbs[moved] == (old @limbs)[moved + count] }
-    invariant @limbs[at..] == (old @limbs)[at..]
-
-    @limbs[at - count] = @limbs[at]
-  }
+  for at in count..@limbs.size { @limbs[at - count] = @limbs[at] }
 
   @limbs.truncate(@limbs.size - count)
-  prove @limbs == (old @limbs)[count..]
   Fraction.of(halves, 2 * base)
 }
 
@@ -230,7 +212,6 @@ pub inline fn Natural.divide(edit self, edit divisor: Natural, edit quotient: Na
 
   quotient.limbs.clear()
   proof {
-    size_limits_value(self, @limbs.size)
     size_limits_value(divisor, @limbs.size)
     size_limits_value(divisor, divisor.limbs.size - 1)
   }
@@ -239,7 +220,6 @@ pub inline fn Natural.divide(edit self, edit divisor: Natural, edit quotient: Na
 
   for size in divisor.limbs.size..@limbs.size + 1 {
     invariant quotient.limbs.size == size - divisor.limbs.size and quotient.value() == 0
-    invariant every limb in quotient.limbs { limb == 0 }
 
     quotient.limbs.push(0)
   }
@@ -273,16 +253,15 @@ pub inline fn Natural.divide(edit self, edit divisor: Natural, edit quotient: Na
     @limbs.push(carry)
     proof {
       weight_of_sum(divisor.limbs.size - 1, quotient.limbs.size)
-      mul_monotonic(weight(divisor.limbs.size - 1), bottom, weight(quotient.limbs.size))
-      prove top < bottom * weight(quotient.limbs.size)
       mul_monotonic(top + 1, bottom * weight(quotient.limbs.size), factor)
     }
 
     for at in reverse 0..quotient.limbs.size {
-      invariant are_limbs(@limbs) and are_limbs(quotient.limbs)
       invariant every lower in 0..at { quotient.limbs[lower] == 0 }
-      invariant @value() < divisor.value() * weight(at)
       invariant quotient.value() * divisor.value() + @value() == top * factor
+
+      // What's left is too small to change the limbs of the quotient that are already there.
+      invariant @value() < divisor.value() * weight(at)
 
       spec (rest, before) = (@limbs, quotient.limbs)
       proof window_is_small(@limbs, at, divisor.limbs)
@@ -306,12 +285,8 @@ pub inline fn Natural.into_fraction_of(edit self, unit: Natural) -> Fraction {
   proved require @is_normal(), unit.is_normal(), @value() < unit.value()
   claim result == Fraction.exactly((old self).value(), unit.value())
 
-  proof size_limits_value(self, 0)
   if @is_zero() { return :zero }
-  proof {
-    size_limits_value(self, @limbs.size - 1)
-    is_below_weight(@limbs)
-  }
+  proof is_below_weight(@limbs)
 
   if multiply_limbs(edit @limbs, 2) != 0 { @limbs.push(1) }
   prove @value() == 2 * (old self).value()
@@ -339,7 +314,6 @@ fn divide_window(edit window: [u64], divisor: [u64]) -> u64 {
     invariant value_of(window[..at]) - owed * weight(at)
       == value_of((old window)[..at]) - guess * value_of(divisor[..at])
 
-    proof product_grows(guess, limb, base - 1, base - 1)
     spec owed_before = owed
     (high, low) = multiply_add(guess, limb, owed)
     borrow = u64(window[at] < low)
@@ -354,10 +328,7 @@ fn divide_window(edit window: [u64], divisor: [u64]) -> u64 {
     invariant are_limbs(window) and guess < base and rest < value_of(divisor)
     invariant rest == value_of(old window) - guess * value_of(divisor)
 
-    proof {
-      is_below_weight(window[..top])
-      mul_monotonic(window[top] + 1, owed, weight(top))
-    }
+    proof is_below_weight(window[..top])
 
     guess -= 1
     owed -= u64(add_limbs(edit window[..top], divisor))
@@ -375,13 +346,9 @@ inline fn multiply_limbs(edit limbs: [u64], factor: u64) -> u64 {
 
   var carry = u64(0)
   for at, edit limb in limbs {
-    invariant carry < base and are_limbs(limbs) and limbs[at..] == (old limbs)[at..]
     invariant value_of(limbs[..at]) + carry * weight(at) == value_of((old limbs)[..at]) * factor
 
-    spec sum = limb * factor + carry
-    proof product_grows(limb, factor, base - 1, base - 1)
     (carry, limb) = multiply_add(limb, factor, carry)
-    proof multiply_both_sides(carry * base + limb, sum, weight(at))
   }
 
   carry

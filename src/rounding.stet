@@ -111,7 +111,4 @@ pub proof fn follows_each_rule(rule: Round, is_negative: Bool, whole: Int, rest:
     :half_down => -unit <= 2 * growth < unit
     :half_even => -unit < 2 * growth < unit or (-unit <= 2 * growth <= unit and rounded % 2 == 0)
   }
-
-  unfold exact.rounded(rule)
-  floor_is_unique(exact, if is_negative { -whole - Int(rest > 0) } else { whole })
 }

@@ -22,7 +22,6 @@ fn Term.of(field: Field, zeros: Size) -> Term? {
   claim if result is some(term) { term.source.field == field and term.factor == pow10(zeros) }
 
   if zeros > max_term_digits { return none }
-  proof pow10_of_sum(zeros, max_term_digits - zeros)
   Term {
     source: try ShortField.of(field),
     factor: powers_of_ten[zeros],
@@ -64,6 +63,7 @@ pub type Shortcut {
     term.factor == pow10(@alignment.right_zeros)
   }
 
+// The job that it was made for.
 pub spec fn Shortcut.job(self) -> Job {
   Job { operation: @operation(), destination: @destination.field, rounding: @rounding }
 }
@@ -194,8 +194,6 @@ inline fn round(top: Number, bottom: u64, rule: Round) -> Number {
   if carried >= bottom { (high, carried) = (carried / bottom, carried % bottom) }
   (low, rest) = carried.div_wide(u64.wrap(top.magnitude), bottom)
   spec whole = high * (1 << 64) + low
-  prove whole * bottom + rest == top.magnitude
-  prove high < 1 << 62
   prove ((i128(high) <<% 64) | i128(low)) == whole
   goes_up = rounds_away(rule, Fraction.of(rest, bottom), top.is_negative, low % 2 == 1)
   proof rounding.follows_each_rule(rule, top.is_negative, whole, rest, bottom)

@@ -19,12 +19,6 @@ pub proof fn same_length(packed: Int, count: Int) {
   if count > 0 { same_length(packed / 16, count - 1) }
 }
 
-pub proof fn word_is_decimal(word: u64) {
-  claim is_decimal(word) == (bad_digits(word) == 0)
-
-  unfold is_decimal(word) 17
-}
-
 // One of the groups of `bits` bits in a word, counting from the right.
 spec fn lane(word: u64, bits: Int, at: Int) -> u64 {
   require 0 < bits <= 32, 0 <= at, bits * at < 64
@@ -52,21 +46,10 @@ proof fn steps_join_digits(word: u64, twos: u64, fours: u64, eights: u64) {
 
   prove every at in 0..8 {
     decimal(word >> (8 * at)) == 100 * decimal(word >> (8 * at) >> 8) + lane(twos, 8, at)
-  } by {
-    cases at
   }
 
   prove every at in 0..4 {
     decimal(word >> (16 * at)) == 10_000 * decimal(word >> (16 * at) >> 16) + lane(fours, 16, at)
-  } by {
-    cases at
-  }
-
-  prove every at in 0..2 {
-    decimal(word >> (32 * at))
-      == 100_000_000 * decimal(word >> (32 * at) >> 32) + lane(eights, 32, at)
-  } by {
-    cases at
   }
 }
 

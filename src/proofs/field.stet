@@ -12,10 +12,7 @@ proof fn pairs_are_decimal(bytes: [u8]) {
   claim is_decimal(big_endian(bytes))
     == every at in 0..bytes.size { bytes[at] / 16 <= 9 and bytes[at] % 16 <= 9 }
 
-  if bytes.size > 0 {
-    pairs_are_decimal(bytes[..bytes.size - 1])
-    bcd.join(big_endian(bytes[..bytes.size - 1]), bytes[bytes.size - 1], 2)
-  }
+  if bytes.size > 0 { pairs_are_decimal(bytes[..bytes.size - 1]) }
 }
 
 pub proof fn digits_are_decimal(field: Field, record: [u8]) {
@@ -37,7 +34,7 @@ proof fn shift_splits(higher: Int, word: u64, spilled: u64, places: Int) {
   claim decimal(before) == decimal(after) * bcd.base + decimal(limb)
   claim if is_decimal(before) { is_decimal(after) and decimal(limb) < bcd.base }
 
-  prove before == after * (1 << 64) + limb and spills < pow16(places) by { cases places }
+  prove before == after * (1 << 64) + limb and spills < pow16(places)
   bcd.join(after, limb, 16)
   if is_decimal(limb) { bcd.same_length(limb, 16) }
 }
@@ -56,13 +53,9 @@ proof fn word_of_digits(bytes: [u8], loaded: u64) {
   prove packed_digits(bytes) == big_endian(bytes[..last]) * 16 + bytes[last] / 16
   if last >= 8 {
     big_endian_join(bytes[..last - 7], bytes[last - 7..last])
-    big_endian_join([bytes[last - 8]], bytes[last - 7..last])
     prove loaded == bytes[last - 8] * (1 << 56) + big_endian(bytes[last - 7..last])
     prove big_endian(bytes[..last])
       == big_endian(bytes[..last - 7]) * (1 << 56) + big_endian(bytes[last - 7..last])
-    prove big_endian(bytes[..last - 7]) == big_endian(bytes[..last - 8]) * 256 + bytes[last - 8]
-  } else {
-    prove pow256(last) <= 1 << 56 by { cases last }
   }
 }
 
@@ -95,8 +88,6 @@ proof fn next_word(limbs: [u64], index: Int, word: u64, carried: u64) {
   claim packed_from(limbs, index) * 16 + carried
     == (packed_from(limbs, index + 1) * 16 + (word >> 60)) * (1 << 64) + ((word <<% 4) | carried)
 
-  prove (word >> 60) * (1 << 64) + ((word <<% 4) | carried) == word * 16 + carried
-
   if index < limbs.size {
     natural.splits_at(limbs[index..], 1)
     bcd.join(packed_from(limbs, index + 1), word, 16)
@@ -118,12 +109,7 @@ pub proof fn word_is_stored(before: [u8], after: [u8], end: Int, higher: Int, wo
   }
 
   big_endian_join(after[start..end], after[end..])
-  if end >= 8 {
-    unfold pow256(end) 9
-    unfold pow256(after.size - start) 9
-  } else {
-    prove pow256(end) < 1 << 64 by { cases end }
-  }
+  if end >= 8 { unfold pow256(after.size - start) 9 }
 }
 
 proof fn two_half_bytes_each(size: Int) {
@@ -167,7 +153,6 @@ pub proof fn has_room_for_its_number(field: Field, record: [u8]) {
     two_half_bytes_each(last)
     big_endian_join([bytes[0]], bytes[1..])
     mul_monotonic(bytes[0], if field.digits % 2 == 0 { 15 } else { 255 }, pow256(last))
-    prove packed_digits(bytes) < pow16(field.digits)
     bcd.same_length(packed_digits(bytes), field.digits)
   }
 }
@@ -182,8 +167,4 @@ pub proof fn only_its_bytes_matter(a: Field, a_record: [u8], b: Field, b_record:
 
   claim a.is_number_in(a_record) == b.is_number_in(b_record)
   claim a.units_in(a_record) == b.units_in(b_record) and a.sign_in(a_record) == b.sign_in(b_record)
-
-  pairs_are_decimal(a_record[a.offset..a.offset + size - 1])
-  pairs_are_decimal(b_record[b.offset..b.offset + size - 1])
-  prove a_record[a.offset..a.offset + size - 1] == b_record[b.offset..b.offset + size - 1]
 }

@@ -12,7 +12,6 @@ proof fn narrowing_is_harmless(job: Job, alignment: Alignment, units: Units) {
     pow10(job.destination.digits),
   )
 
-  unfold job.answer(units)
   (left, right, rule) = (units.left, units.right, job.rounding)
   (places, digits) = (Int(job.destination.scale), job.destination.digits)
   if job.operation is :add(both) {
@@ -27,7 +26,6 @@ proof fn narrowing_is_harmless(job: Job, alignment: Alignment, units: Units) {
     }
   } else if job.operation is :multiply(both) {
     widest_gap(both.left.digits, both.right.digits, digits)
-    product_grows(left.abs(), right.abs(), pow10(both.left.digits), pow10(both.right.digits))
     exact_product(units, both, places, rule)
     shift_narrows(
       Rational { top: left * right, bottom: 1 },
@@ -103,22 +101,14 @@ proof fn widest_gap(left: Int, right: Int, destination: Int) {
   claim 100 * pow10(left) * pow10(right) <= widest and pow10(right) * pow10(destination) <= widest
 
   all = left + right + destination
-  prove widest == 100 * pow10(all)
   pow10_of_sum(left, right)
   pow10_of_sum(right, destination)
-  pow10_grows(left, all)
-  pow10_grows(right, all)
-  pow10_grows(destination, all)
   pow10_grows(left + right, all)
   pow10_grows(right + destination, all)
 }
 
 proof fn three_powers(a: Int, b: Int, c: Int) {
   claim pow10(a) * pow10(b) * pow10(c) == pow10(max(a, 0) + max(b, 0) + max(c, 0))
-
-  prove pow10(a) == pow10(max(a, 0))
-    and pow10(b) == pow10(max(b, 0))
-    and pow10(c) == pow10(max(c, 0))
 
   pow10_of_sum(max(a, 0), max(b, 0))
   pow10_of_sum(max(a, 0) + max(b, 0), max(c, 0))
@@ -136,11 +126,6 @@ proof fn shifts_add_up(start: Rational, a: Int, b: Int, c: Int, rule: Round) {
   three_powers(shift, common, 0)
   three_powers(-shift, common, 0)
   multiply_both_sides(pow10(a) * pow10(b) * pow10(c), pow10(shift) * pow10(common), start.top)
-  multiply_both_sides(
-    pow10(-a) * pow10(-b) * pow10(-c),
-    pow10(-shift) * pow10(common),
-    start.bottom,
-  )
   rounding.common_factor_cancels(start.shifted(shift), pow10(common), rule)
 }
 
@@ -159,7 +144,6 @@ proof fn exact_quotient(units: Units, both: Operands, places: Int, rule: Round) 
   claim Operation.divide(both).exact_answer(units).shifted(places).rounded(rule)
     == start.shifted(places - both.left.scale + both.right.scale).rounded(rule)
 
-  rounding.keeps_order(units.right, 0, pow10(-Int(both.right.scale)))
   shifts_add_up(start, -Int(both.left.scale), both.right.scale, places, rule)
 }
 
@@ -216,14 +200,10 @@ proof fn shift_narrows(start: Rational, shift: Int, widest: Int, limit: Int, rul
 
   if shift > widest and start.top != 0 {
     pow10_grows(widest, shift)
-    rounding.keeps_order(start.top, 0, pow10(shift))
-    rounding.keeps_order(start.top, 0, pow10(widest))
     rounding.stays_large(wide, limit, rule)
     rounding.stays_large(narrow, limit, rule)
   } else if shift < -widest {
     pow10_grows(widest, -shift)
-    rounding.keeps_order(start.bottom, 0, pow10(-shift))
-    rounding.keeps_order(start.bottom, 0, pow10(widest))
     rounding.small_tail_only_tips(0, start.top, wide.bottom, 1, rule)
     rounding.small_tail_only_tips(0, start.top, narrow.bottom, 1, rule)
   }
@@ -280,10 +260,6 @@ proof fn both_are_finer(high: Int, low: Int, apart: Int, dropped: Int, widest: I
   if dropped > widest {
     top = high * pow10(near) + low
     pow10_of_sum(near, widest)
-    pow10_grows(widest, near + widest)
-    pow10_grows(near + widest, near + dropped)
-    mul_monotonic(100 * high.abs(), pow10(widest), pow10(near))
-    rounding.keeps_order(high, 0, pow10(near))
     rounding.small_tail_only_tips(0, top, pow10(near + widest), 1, rule)
     rounding.small_tail_only_tips(0, top, pow10(near + dropped), 1, rule)
   }
@@ -324,6 +300,7 @@ proof fn one_is_finer(
   spec narrow = split_sum(high, low, min(zeros, widest), min(dropped, widest))
   claim are_alike(narrow.rounded(rule), wide.rounded(rule), limit)
 
+  // Either both sums overflow, or `high` is worth the same in both.
   if zeros > widest and high != 0 {
     high_overflows(high, low, zeros, dropped, widest, limit)
     high_overflows(high, low, widest, min(dropped, widest), widest, limit)
@@ -332,8 +309,6 @@ proof fn one_is_finer(
   } else {
     pow10_of_sum(zeros, dropped)
     pow10_of_sum(zeros, min(dropped, widest))
-    prove wide == finer_sum(high * pow10(zeros), low, dropped, 0)
-    prove narrow == finer_sum(high * pow10(zeros), low, min(dropped, widest), 0)
     tail_narrows(high * pow10(zeros), low, dropped, 0, widest, rule)
   }
 }
@@ -346,9 +321,6 @@ proof fn high_overflows(high: Int, low: Int, zeros: Int, dropped: Int, widest: I
 
   pow10_of_sum(zeros, dropped)
   pow10_grows(widest, zeros)
-  pow10_grows(widest, zeros + dropped)
-  mul_monotonic(100 * limit, pow10(zeros), pow10(dropped))
-  rounding.keeps_order(high, 0, pow10(zeros + dropped))
 }
 
 // (high * 10^apart + low) * 10^zeros
@@ -375,7 +347,8 @@ proof fn neither_is_finer(
   (far, near) = (high * pow10(apart) + low, high * pow10(min(apart, widest)) + low)
   pow10_of_sum(apart, zeros)
   pow10_of_sum(min(apart, widest), min(zeros, widest))
-  prove wide.top == far * pow10(zeros) and narrow.top == near * pow10(min(zeros, widest))
+
+  // Either both sums overflow, or they differ only in the zeros at their ends.
   if apart > widest and high != 0 {
     high_overflows(high, low, apart, 0, widest, limit)
     high_overflows(high, low, widest, 0, widest, limit)
@@ -384,7 +357,6 @@ proof fn neither_is_finer(
     rounding.stays_large(wide, limit, rule)
     rounding.stays_large(narrow, limit, rule)
   } else {
-    prove far == near
     overflows_or_is_zero(far, zeros, widest, limit, rule)
   }
 }
@@ -395,14 +367,6 @@ proof fn overflows_or_is_zero(whole: Int, zeros: Int, widest: Int, limit: Int, r
   spec wide = Rational { top: whole * pow10(zeros), bottom: 1 }
   spec narrow = Rational { top: whole * pow10(min(zeros, widest)), bottom: 1 }
   claim are_alike(narrow.rounded(rule), wide.rounded(rule), limit)
-
-  if zeros > widest and whole != 0 {
-    pow10_grows(widest, zeros)
-    rounding.keeps_order(whole, 0, pow10(zeros))
-    rounding.keeps_order(whole, 0, pow10(widest))
-    rounding.stays_large(wide, limit, rule)
-    rounding.stays_large(narrow, limit, rule)
-  }
 }
 
 // What an alignment that suits a job means for one record.
@@ -419,19 +383,12 @@ pub proof fn aligned_answer_serves(job: Job, alignment: Alignment, record: [u8])
   }
 
   unfold alignment.suits(job)
+
+  // A valid operand has no more digits than its field.
   if job.operation is :add(both) | :multiply(both) | :divide(both) {
     field.has_room_for_its_number(both.left, record)
     field.has_room_for_its_number(both.right, record)
   } else if job.operation is :rescale(source) {
     field.has_room_for_its_number(source, record)
   }
-
-  prove if job.operation.has_numbers_in(record) { job.operation.can_hold(units) }
-}
-
-proof fn has_a_bottom(job: Job, units: Units) {
-  require not job.operation.divides_by_zero(units)
-  claim job.operation.exact_answer(units).shifted(job.destination.scale).bottom > 0
-
-  prove job.operation.exact_answer(units).bottom > 0
 }

@@ -25,10 +25,7 @@ proof fn is_below_weight(limbs: [u64]) {
   claim value_of(limbs) < weight(limbs.size)
 
   top = limbs.size - 1
-  if top >= 0 {
-    is_below_weight(limbs[..top])
-    mul_monotonic(limbs[top], base - 1, weight(top))
-  }
+  if top >= 0 { is_below_weight(limbs[..top]) }
 }
 
 // A number has no more limbs than it needs.
@@ -38,14 +35,7 @@ pub proof fn size_limits_value(number: Natural, size: Int) {
     (number.value() < weight(size)) == (number.limbs.size <= size)
   }
 
-  top = number.limbs.size - 1
   is_below_weight(number.limbs)
-  if 0 <= size <= top {
-    weight_of_sum(size, top - size)
-    mul_monotonic(1, number.limbs[top], weight(top))
-  }
-
-  if size > top { weight_of_sum(top + 1, size - top - 1) }
 }
 
 proof fn top_limb_decides(a: [u64], b: [u64]) {
@@ -57,9 +47,6 @@ proof fn top_limb_decides(a: [u64], b: [u64]) {
   claim if a[top] > b[top] { value_of(a) > value_of(b) }
 
   is_below_weight(a[..top])
-  is_below_weight(b[..top])
-  if a[top] < b[top] { mul_monotonic(a[top] + 1, b[top], weight(top)) }
-  if a[top] > b[top] { mul_monotonic(b[top] + 1, a[top], weight(top)) }
 }
 
 proof fn one_limb_changes(before: [u64], after: [u64], at: Int) {
@@ -69,11 +56,7 @@ proof fn one_limb_changes(before: [u64], after: [u64], at: Int) {
   claim value_of(after) - value_of(before) == (Int(after[at]) - before[at]) * weight(at)
 
   top = before.size - 1
-  if at < top {
-    one_limb_changes(before[..top], after[..top], at)
-  } else {
-    prove after[..top] == before[..top]
-  }
+  if at < top { one_limb_changes(before[..top], after[..top], at) }
 }
 
 proof fn is_normal_if_large(number: Natural) {
@@ -104,7 +87,6 @@ proof fn factor_leaves_no_carry(divisor: [u64], factor: Int) {
   claim value_of(divisor) <= value_of(divisor) * factor < weight(divisor.size)
 
   is_below_weight(divisor[..top])
-  mul_monotonic(value_of(divisor) + 1, (divisor[top] + 1) * weight(top), factor)
   mul_monotonic(factor * (divisor[top] + 1), base, weight(top))
 }
 
@@ -117,9 +99,6 @@ proof fn top_limb_is_no_larger(window: [u64], divisor: [u64]) {
   claim window[top] <= divisor[top - 1]
 
   is_below_weight(divisor[..top - 1])
-  if window[top] > divisor[top - 1] {
-    mul_monotonic(divisor[top - 1] + 1, window[top], weight(top))
-  }
 }
 
 proof fn guess_is_not_too_small(window: [u64], divisor: [u64], ratio: Int) {
@@ -131,13 +110,11 @@ proof fn guess_is_not_too_small(window: [u64], divisor: [u64], ratio: Int) {
   claim value_of(window) < (ratio + 1) * value_of(divisor)
 
   is_below_weight(window[..top - 1])
-  prove value_of(window) < (window[top] * base + window[top - 1] + 1) * weight(top - 1)
   mul_monotonic(
     window[top] * base + window[top - 1] + 1,
     (ratio + 1) * divisor[top - 1],
     weight(top - 1),
   )
-  mul_monotonic(divisor[top - 1] * weight(top - 1), value_of(divisor), ratio + 1)
 }
 
 // In long division, there's nothing left above the window.
@@ -171,7 +148,6 @@ proof fn window_changes(before: [u64], after: [u64], at: Int, divisor: [u64], ti
   splits_at(after, end)
   splits_at(after[..end], at)
   is_below_weight(before[..at])
-  mul_monotonic(value_of(after[at..end]) + 1, value_of(divisor), weight(at))
 }
 
 proof fn is_zero_if_all_are(limbs: [u64]) {
@@ -198,26 +174,11 @@ proof fn lowest_limbs(number: Natural, count: Int) {
       )
   }
 
-  if count > limbs.size {
-    size_limits_value(number, 0)
-    size_limits_value(number, count - 1)
-    division_is_unique(number.value(), weight(count), 0, number.value())
-  } else if count > 0 {
+  if 0 < count <= limbs.size {
     splits_at(limbs, count)
     is_below_weight(limbs[..count])
-    division_is_unique(
-      number.value(),
-      weight(count),
-      value_of(limbs[count..]),
-      value_of(limbs[..count]),
-    )
     is_below_weight(limbs[..count - 1])
     is_zero_if_all_are(limbs[..count - 1])
-    if limbs[count - 1] < base / 2 {
-      mul_monotonic(limbs[count - 1] + 1, base / 2, weight(count - 1))
-    } else {
-      mul_monotonic(base / 2, limbs[count - 1], weight(count - 1))
-    }
   }
 }
 
@@ -229,16 +190,7 @@ proof fn top_limb_has_the_digits(number: Natural, full: Int, spare: Int) {
 
   weight_in_digits(full)
   pow10_of_sum(16 * full, spare)
-  pow10_grows(spare, 16)
-  mul_monotonic(pow10(spare), base, weight(full))
   size_limits_value(number, full)
   size_limits_value(number, full + 1)
-  if number.limbs.size == full + 1 {
-    is_below_weight(number.limbs[..full])
-    if number.limbs[full] < pow10(spare) {
-      mul_monotonic(number.limbs[full] + 1, pow10(spare), weight(full))
-    } else {
-      mul_monotonic(pow10(spare), number.limbs[full], weight(full))
-    }
-  }
+  if number.limbs.size == full + 1 { is_below_weight(number.limbs[..full]) }
 }

@@ -19,7 +19,7 @@ proof fn later_bytes_are_ignored(records: [u8], record_size: Int, job: Job, inde
   claim 0 <= index * record_size and (index + 1) * record_size <= records.size
   claim job.accepts(rest) == job.accepts(record) and job.answer_in(rest) == job.answer_in(record)
 
-  mul_monotonic(index + 1, records.size / record_size, record_size)
+  // Each operand is inside the record, so it has the same bytes in both.
   if job.operation is :add(both) | :multiply(both) | :divide(both) {
     field.only_its_bytes_matter(both.left, record, both.left, rest)
     field.only_its_bytes_matter(both.right, record, both.right, rest)
@@ -45,9 +45,6 @@ proof fn output_is_staged(
   claim every done in 0..index {
     is_staged(records, record_size, job, after, done)
       == is_staged(records, record_size, job, before, done)
-  } by {
-    mul_monotonic(done + 1, index, width)
-    prove record_at(after, width, done) == record_at(before, width, done)
   }
 }
 
@@ -73,25 +70,8 @@ proof fn result_is_in_place(
     job.answer_in(record_at(before, record_size, index)),
   )
 
-  mul_monotonic(index + 1, before.size / record_size, record_size)
   (record, output) = (record_at(after, record_size, index), record_at(results, width, index))
   offset = job.destination.offset
   prove output.size == width and record.size == record_size
-  prove every at in 0..width { record[offset + at] == output[at] } by {
-    index_splits(index, offset + at, record_size)
-    prove after[index * record_size + offset + at] == committed_byte(
-      before,
-      record_size,
-      job.destination,
-      results,
-      index * record_size + offset + at,
-    )
-  }
-
-  field.only_its_bytes_matter(
-    job.destination,
-    record,
-    Field { ..job.destination, offset: 0 },
-    output,
-  )
+  prove every at in 0..width { record[offset + at] == output[at] }
 }

@@ -14,12 +14,6 @@ pub proof fn common_factor_cancels(exact: Rational, factor: Int, rule: Round) {
   below = exact.top.floor_div(exact.bottom)
   distance = exact.top - below * exact.bottom
   keeps_order(0, distance, factor)
-  keeps_order(distance, exact.bottom, factor)
-  keeps_order(2 * distance, exact.bottom, factor)
-  keeps_order(0, exact.top, factor)
-  floor_is_unique(scaled, below)
-  unfold scaled.rounded(rule)
-  unfold exact.rounded(rule)
 }
 
 pub proof fn keeps_order(a: Int, b: Int, factor: Int) {
@@ -33,11 +27,6 @@ pub proof fn keeps_order(a: Int, b: Int, factor: Int) {
 pub proof fn stays_large(exact: Rational, limit: Int, rule: Round) {
   require exact.bottom > 0, limit > 0, exact.top.abs() >= limit * exact.bottom
   claim exact.rounded(rule).abs() >= limit
-
-  below = exact.top.floor_div(exact.bottom)
-  keeps_order(below, limit, exact.bottom)
-  keeps_order(below, -limit, exact.bottom)
-  unfold exact.rounded(rule)
 }
 
 // In (head + tail / gap) / unit, a tail of less than half the gap only matters for its sign.
@@ -49,12 +38,5 @@ pub proof fn small_tail_only_tips(head: Int, tail: Int, gap: Int, unit: Int, rul
   claim exact.rounded(rule) == tipped.rounded(rule)
 
   below = tipped.top.floor_div(tipped.bottom)
-  rest = head - below * unit
-  keeps_order(0, rest, gap)
-  keeps_order(rest, unit, gap)
-  keeps_order(2 * rest, unit, gap)
-  keeps_order(0, head, gap)
   floor_is_unique(exact, below)
-  unfold exact.rounded(rule)
-  unfold tipped.rounded(rule)
 }

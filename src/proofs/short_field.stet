@@ -18,7 +18,7 @@ proof fn masked_byte(records: [u8], end: Int, half_bytes: Int, index: Int) {
   claim if (word & ~masks.allowed) == 0 and half_bytes == 2 * index + 1 { byte / 16 == 0 }
   claim if index == 0 { (word & 0xF) == byte % 16 }
 
-  prove byte_of(loaded, index) == byte by { cases index }
+  prove byte_of(loaded, index) == byte
   prove byte_of(word, index) == byte_of(loaded, index)
 }
 
@@ -63,8 +63,8 @@ proof fn words_spell(magnitude: Int, high: u64, low: u64, sign: u8) {
   require magnitude == bcd.decimal(high) * low_word_limit + bcd.decimal(low)
   claim high * (1 << 64) + ((low <<% 4) | u64(sign)) == bcd.packed(magnitude) * 16 + sign
 
-  bcd.same_length(low, 15)
   prove ((low <<% 4) | u64(sign)) == low * 16 + sign
+
   bcd.join(high, low, 15)
   bcd.packs_one_way(high * (1 << 60) + low)
 }
