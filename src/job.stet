@@ -50,14 +50,16 @@ pub spec fn Operation.has_numbers_in(self, record: [u8]) -> Bool {
 
 // Whether this is the first thing that's wrong with the operands in this record.
 pub spec fn Operation.has_problem(self, record: [u8], problem: Problem) -> Bool {
-  match self {
-    :add(both) | :multiply(both) | :divide(both) => (if both.left.is_number_in(record) {
+  culprit = match self {
+    :add(both) | :multiply(both) | :divide(both) => if both.left.is_number_in(record) {
       both.right
     } else {
       both.left
-    }).has_problem(record, problem)
-    :rescale(source) => source.has_problem(record, problem)
+    }
+    :rescale(source) => source
   }
+
+  culprit.has_problem(record, problem)
 }
 
 pub inline fn Operation.validate(self, record: [u8]) fails Problem {
@@ -254,5 +256,5 @@ pub fn Job.alignment(self) -> Alignment {
 // Once two decimal points are further apart than all of a job's digits can span, the higher number
 // either overflows or leaves the lower one only to tip the rounding. A wider gap would change
 // nothing, so it's narrowed. That makes time and memory depend on the digits, and not on the
-// scales.
+// scales. `Job.alignment` claims that no answer changes, and proofs/job.stet has the reasons.
 fn limit_gap(gap: Int, all_digits: Int) -> Int { gap.clamp(-all_digits - 2, all_digits + 2) }
