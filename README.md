@@ -52,7 +52,7 @@ int main(void) {
 - **An operation** is `add`, `multiply` or `divide` with two fields, or `rescale` with one.
 - **A rounding rule** is `up` (away from zero), `down` (truncation), `ceiling`, `floor`, or to the nearest with ties going away from zero (`half_up`, COBOL's ROUNDED), toward zero (`half_down`) or to the even digit (`half_even`).
 - **A record fails** with a `bad_digit`, a `bad_sign`, `division_by_zero`, `overflow`, or a `negative_result` in an unsigned field. Records and offsets count from 0. A layout that doesn't fit is refused before any record is read.
-- **Running out of memory aborts the process,** as does an operation or a rule that isn't one of the header's constants. Either happens before anything is written. To carry on instead, make the call inside `packed_TRY` (see packed_rt.h).
+- **Running out of memory aborts the process,** as does an operation, a rule or a signedness that isn't one of the header's constants. Either happens before anything is written. To carry on instead, make the call inside `packed_TRY` (see packed_rt.h).
 
 Threads may work on different batches at once. NOTES.md has the sign codes and the other fine points.
 
@@ -60,14 +60,28 @@ Threads may work on different batches at once. NOTES.md has the sign codes and t
 On one core of a busy 2.1 GHz Xeon, [the benchmark](hosts/c/benchmark.c) took 45 to 95 ns a record for everyday amounts in fields of up to 31 digits, and about 300 ns to divide 30 digits by 31. Multiplying and dividing take time in the square of the length: half a second for 100,000 digits, and 40 seconds for a million. A call holds all of the new destination fields, and any failures, in memory until it ends.
 
 ## What's proved
-- A refused batch is unchanged, and an accepted one is unchanged outside the destination field.
-- Once writing has begun, it can't panic or run out of memory, and each record gets the result that was set aside for it.
-- A batch with a bad digit or sign in any operand is never accepted. A list of bad records has every such record, is in order, and names none twice.
-- Given an answer's sign, its whole part and how the rest compares with a half, the choice of which way to round follows each of the seven rules. Working those out is only tested.
+These hold for every batch, every layout and every scale, and for fields of any length. The claims are at the top of `apply` and `check` in packed.stet.
+
+- **Each result is the exact answer, rounded once by the chosen rule.** It's worked out from the operands as they were before the call, and written as a valid number with the right sign code. A record's place in the batch makes no difference.
+- **Nobody gains or loses a whole unit of the last place,** so no leading digit is lost, and a debt never becomes a credit or a credit a debt. Under the three rules that round to the nearest, the error is at most half a unit.
+- **A batch is refused exactly when something is wrong with it:** a layout that doesn't fit, or a record with a bad digit, a bad sign, a division by zero, an overflow or a negative result in an unsigned field. Every other batch is accepted.
+- **The refusal is the right one.** A list of bad records has every record that would fail, once and in order, and no other. Each has its first problem, in the order that NOTES.md gives, and a bad digit or sign has its offset.
+- **A refused batch is unchanged,** and an accepted one is unchanged outside the destination field.
+- **`packed_check` gives the answer that `packed_apply` would.**
+- **Both calls always end, and never panic.** They may run out of memory, but not once writing has begun.
+
+## Where the proofs stop
+- They rest on a few short definitions, which are what to read in a review: `Job.answer`, `Job.accepts` and `Job.has_problem` in src/job.stet, `Rational.rounded` in src/rounding.stet, and `Field.is_number_in`, `Field.units_in` and `Field.holds` in src/field.stet. That these mean what other decimal software means is only tested. That they mean what the bank's files mean is an open question in NOTES.md.
+- They're about the Stet code, and trust its compiler and standard library. The C caller has to pass true sizes, and leave the batch alone during a call.
+- They say nothing about how long a call takes or how much memory it needs, or about which records get the fast 128-bit shortcut.
+
+## What's checked at run time
+That each operation, rule and signedness from C is one of the header's constants. One that isn't stops the call before it writes anything.
 
 ## What's only tested
-- The arithmetic: that each result is exact and rounded once, and is written with the right digits and sign.
-- That an overflow, a division by zero or a lost minus sign fails its record, that each problem is the right one, and that no good record or sound layout is refused.
-- That no call panics while it calculates. Indexes and ordinary sums are checked as it runs, so a slip in one would stop the call before it wrote anything.
+- That bytes outside the destination aren't even stored to with the values that they had, and that nothing outside the batch is read.
+- That running out of memory inside `packed_TRY` changes nothing, and that threads can work on neighboring batches.
+- That everyday amounts take the shortcut, and that far-apart decimal points cost no extra time or memory.
+- The words that `packed_describe` gives.
 
 The tests compare the library with a plain model on big integers, and the built library with Python's `decimal` on 100,000 jobs of up to 40,000 digits. Tests in C cover ten million records, read-only and guarded memory, running out of memory, and threads. test/hosts.sh runs the ones that need C or Python.
