@@ -16,6 +16,9 @@ compile interest
 compile tests
 "$work/tests"
 
+compile costs
+"$work/costs"
+
 compile driver
 python3 -B hosts/c/reference.py "$work/driver"
 
