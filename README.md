@@ -57,7 +57,7 @@ int main(void) {
 Threads may work on different batches at once. NOTES.md has the sign codes and the other fine points.
 
 ## Speed
-On one core of a busy 2.1 GHz Xeon, [the benchmark](hosts/c/benchmark.c) took 45 to 95 ns a record for everyday amounts in fields of up to 31 digits, and about 300 ns to divide 30 digits by 31. Multiplying and dividing take time in the square of the length: half a second for 100,000 digits, and 40 seconds for a million. A call holds all of the new destination fields, and any failures, in memory until it ends.
+On one core of a busy 2.1 GHz Xeon, [the benchmark](hosts/c/benchmark.c) took 45 to 95 ns a record for everyday amounts in fields of up to 31 digits, and about 300 ns to divide 30 digits by 31. Multiplying two long numbers, or dividing by a long one, can take time in the square of the length, even if the result then overflows: half a second for 100,000 digits, and 40 seconds for a million. With a short factor or divisor, the time is in proportion to the fields' lengths, whatever their scales. A call holds all of the new destination fields, and any failures, in memory until it ends.
 
 ## What's proved
 These hold for every batch, every layout and every scale, and for fields of any length. The claims are at the top of `apply` and `check` in packed.stet.
@@ -81,7 +81,8 @@ That each operation, rule and signedness from C is one of the header's constants
 ## What's only tested
 - That bytes outside the destination aren't even stored to with the values that they had, and that nothing outside the batch is read.
 - That running out of memory inside `packed_TRY` changes nothing, and that threads can work on neighboring batches.
-- That everyday amounts take the shortcut, and that far-apart decimal points cost no extra time or memory.
+- That everyday amounts take the shortcut.
+- That a sum, a rescaling, or a job with a short factor or divisor stays quick and small, however far apart its decimal points are.
 - The words that `packed_describe` gives.
 
 The tests compare the library with a plain model on big integers, and the built library with Python's `decimal` on 100,000 jobs of up to 40,000 digits. Tests in C cover ten million records, read-only and guarded memory, running out of memory, and threads. test/hosts.sh runs the ones that need C or Python.

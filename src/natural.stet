@@ -158,6 +158,12 @@ pub inline fn Natural.set_to_product(edit self, left: Natural, right: Natural) {
     invariant @limbs.size == row + right.limbs.size and are_limbs(@limbs)
     invariant @value() == value_of(left.limbs[..row]) * right.value()
 
+    // Lining up the decimal points can put any number of zeros after the left factor.
+    if factor == 0 {
+      @limbs.push(0)
+      continue
+    }
+
     spec so_far = @value()
     var carry = u64(0)
     for column, limb in right.limbs {
@@ -256,6 +262,15 @@ pub inline fn Natural.divide(edit self, edit divisor: Natural, edit quotient: Na
       mul_monotonic(top + 1, bottom * weight(quotient.limbs.size), factor)
     }
 
+    // Lining up the decimal points can put any number of zeros after the divisor. They'd take
+    // nothing away, so each step leaves them out.
+    zeros = divisor.limbs.find_where(limb => limb != 0) else panic("the divisor isn't zero")
+    significant = divisor.limbs[zeros..]
+    proof {
+      is_zero_if_all_are(divisor.limbs[..zeros])
+      splits_at(divisor.limbs, zeros)
+    }
+
     for at in reverse 0..quotient.limbs.size {
       invariant every lower in 0..at { quotient.limbs[lower] == 0 }
       invariant quotient.value() * divisor.value() + @value() == top * factor
@@ -264,12 +279,16 @@ pub inline fn Natural.divide(edit self, edit divisor: Natural, edit quotient: Na
       invariant @value() < divisor.value() * weight(at)
 
       spec (rest, before) = (@limbs, quotient.limbs)
-      proof window_is_small(@limbs, at, divisor.limbs)
+      proof {
+        weight_of_sum(at, zeros)
+        window_is_small(@limbs, at + zeros, significant)
+      }
+
       quotient.limbs[at] =
-        divide_window(edit @limbs[at..at + divisor.limbs.size + 1], divisor.limbs)
+        divide_window(edit @limbs[at + zeros..at + divisor.limbs.size + 1], significant)
       proof {
         one_limb_changes(before, quotient.limbs, at)
-        window_changes(rest, @limbs, at, divisor.limbs, quotient.limbs[at])
+        window_changes(rest, @limbs, at + zeros, significant, quotient.limbs[at])
       }
     }
 
