@@ -58,7 +58,7 @@ static void print_field(const Account *account, packed_Field field) {
 int main(void) {
   Account accounts[] = {
     {"ALVAREZ", {[8] = 0x01, 0x00, 0x10, 0x0C}, {0x04, 0x50, 0x00, 0x0C}, {0}},
-    {"BANERJI", {[9] = 0x25, 0x0A, 0x0D}, {0x19, 0x90, 0x00, 0x0C}, {0}},
+    {"BANERJI", {[9] = 0x25, 0x0A, 0x0B}, {0x19, 0x90, 0x00, 0x0C}, {0}},
     {"CENTRAL", {0x98, 0x76, 0x54, 0x32, 0x10, 0x98, 0x76, 0x54, 0x32, 0x10, 0x99, 0x9C},
      {0x31, 0x25, 0x00, 0x0C}, {0}},
   };
