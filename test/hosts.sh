@@ -13,6 +13,9 @@ compile() {
 compile interest
 "$work/interest" | diff hosts/c/interest.expected -
 
+compile signs
+"$work/signs" | diff hosts/c/signs.expected -
+
 compile tests
 "$work/tests"
 

@@ -78,4 +78,6 @@ int main(void) {
     print_field(&accounts[i], interest);
     putchar('\n');
   }
+
+  return EXIT_SUCCESS;
 }
