@@ -44,8 +44,8 @@ static bool set_interest(Account *accounts, size_t count) {
 // Prints a valid field whose decimal point is among its digits.
 static void print_field(const Account *account, packed_Field field) {
   const uint8_t *bytes = (const uint8_t *)account + field.offset;
-  int last = field.digits / 2, count = 2 * last + 1;
-  putchar((bytes[last] & 0xF) == 0xD ? '-' : '+');
+  int last = field.digits / 2, count = 2 * last + 1, sign = bytes[last] & 0xF;
+  putchar(sign == 0xB || sign == 0xD ? '-' : '+');
   bool has_begun = false;
   for (int i = 0; i < count; i++) {
     int digit = i % 2 ? bytes[i / 2] & 0xF : bytes[i / 2] >> 4;
