@@ -68,7 +68,7 @@ These hold for every batch, every layout and every scale, and for fields of any 
 - **The refusal is the right one.** A list of bad records has every record that would fail, once and in order, and no other. Each has its first problem, in the order that NOTES.md gives, and a bad digit or sign has its offset.
 - **A refused batch is unchanged,** and an accepted one is unchanged outside the destination field.
 - **`packed_check` gives the answer that `packed_apply` would.**
-- **Both calls always end, and never panic.** They may run out of memory, but not once writing has begun.
+- **Both calls always end, and never panic.** They may run out of memory, but not partway through the writing.
 
 ## Where the proofs stop
 - They rest on a few short definitions, which are what to read in a review: `Job.answer`, `Job.accepts` and `Job.has_problem` in src/job.stet, `Rational.rounded` in src/rounding.stet, and `Field.is_number_in`, `Field.units_in` and `Field.holds` in src/field.stet. That these mean what other decimal software means is only tested. That they mean what the bank's files mean is an open question in NOTES.md.
@@ -80,7 +80,8 @@ That each operation, rule and signedness from C is one of the header's constants
 
 ## What's only tested
 - That bytes outside the destination aren't even stored to with the values that they had, and that nothing outside the batch is read.
-- That running out of memory inside `packed_TRY` changes nothing, and that threads can work on neighboring batches.
+- That nothing is allocated after the writing, so that running out of memory inside `packed_TRY` changes nothing.
+- That threads can work on neighboring batches.
 - That everyday amounts take the shortcut.
 - That a sum, a rescaling, or a job with a short factor or divisor stays quick and small, however far apart its decimal points are.
 - The words that `packed_describe` gives.

@@ -19,6 +19,9 @@ compile signs
 compile tests
 "$work/tests"
 
+compile allocations
+"$work/allocations"
+
 compile costs
 "$work/costs"
 

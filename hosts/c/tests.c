@@ -5,10 +5,8 @@
 #include <string.h>
 #include <sys/mman.h>
 #include <unistd.h>
+#include "expect.h"
 #include "packed.h"
-
-#define EXPECT(condition) \
-  ((condition) ? (void)0 : (printf("%s:%d: failed: %s\n", __FILE__, __LINE__, #condition), exit(1)))
 
 // Most tests square the first two bytes of a five-byte record into the other three.
 enum { RECORD_SIZE = 5 };

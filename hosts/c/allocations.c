@@ -1,0 +1,66 @@
+// Tests each block that a call allocates. It replaces the allocator of the whole library, since a
+// heap's own allocator isn't asked for every small block.
+#include <stdlib.h>
+#include <string.h>
+#include "expect.h"
+#include "packed.h"
+
+enum { UNLIMITED = -1 };
+static int blocks_left = UNLIMITED;
+
+static bool may_allocate(void) {
+  if (blocks_left == 0) return false;
+  if (blocks_left != UNLIMITED) blocks_left--;
+  return true;
+}
+
+static void *allocate(size_t size) { return may_allocate() ? malloc(size) : NULL; }
+static void *allocate_zeros(size_t size) { return may_allocate() ? calloc(1, size) : NULL; }
+static void *resize(void *block, size_t size) { return may_allocate() ? realloc(block, size) : NULL; }
+
+static const packed_Allocator rationed = {allocate, allocate_zeros, resize, free};
+
+// Each record is one field, which is both of the operands and the destination.
+enum { COUNT = 100, MAX_DIGITS = 70 };
+static uint8_t records[COUNT * (MAX_DIGITS / 2 + 1)], before[sizeof records];
+
+static void fill_with_threes(int digits) {
+  size_t size = digits / 2 + 1;
+  memset(records, 0, sizeof records);
+  for (size_t i = 1; i <= COUNT; i++) records[i * size - 1] = 0x3F;
+  memcpy(before, records, sizeof records);
+}
+
+// Every operation changes every record, if only its sign from F to C.
+static packed_NothingOrRefusal run(uint8_t kind, int digits) {
+  size_t size = digits / 2 + 1;
+  packed_Field field = {.digits = digits};
+  packed_Operation operation = {.kind = kind, .add = {field, field}};  // The cases share a union.
+  return packed_apply((packed_MutableBytes){records, COUNT * size}, size, &operation, &field, packed_Round_down);
+}
+
+static packed_TryStatus run_with_blocks(int blocks, uint8_t kind, int digits) {
+  blocks_left = blocks;
+  packed_TryStatus status = packed_TRY(NULL, run(kind, digits));
+  blocks_left = UNLIMITED;
+  return status;
+}
+
+static void test_no_failed_allocation_changes_the_batch(void) {
+  for (uint8_t kind = packed_Operation_add; kind <= packed_Operation_rescale; kind++) {
+    for (int digits = 1; digits <= MAX_DIGITS; digits++) {
+      fill_with_threes(digits);
+      for (int blocks = 0;; blocks++) {
+        packed_TryStatus status = run_with_blocks(blocks, kind, digits);
+        if (status == packed_RETURNED) break;
+        EXPECT(status == packed_OUT_OF_MEMORY && !memcmp(records, before, sizeof records));
+      }
+      EXPECT(memcmp(records, before, sizeof records));
+    }
+  }
+}
+
+int main(void) {
+  packed_use_allocator(&rationed);
+  test_no_failed_allocation_changes_the_batch();
+}

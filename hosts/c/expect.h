@@ -1,0 +1,6 @@
+// Ends a test program at the first condition that's false.
+#include <stdio.h>
+#include <stdlib.h>
+
+#define EXPECT(condition) \
+  ((condition) ? (void)0 : (printf("%s:%d: failed: %s\n", __FILE__, __LINE__, #condition), exit(1)))
