@@ -52,7 +52,8 @@ int main(void) {
 - **An operation** is `add`, `multiply` or `divide` with two fields, or `rescale` with one.
 - **A rounding rule** is `up` (away from zero), `down` (truncation), `ceiling`, `floor`, or to the nearest with ties going away from zero (`half_up`, COBOL's ROUNDED), toward zero (`half_down`) or to the even digit (`half_even`).
 - **A record fails** with a `bad_digit`, a `bad_sign`, `division_by_zero`, `overflow`, or a `negative_result` in an unsigned field. Records and offsets count from 0. A layout that doesn't fit is refused before any record is read.
-- **Running out of memory aborts the process,** as does an operation, a rule or a signedness that isn't one of the header's constants. Either happens before anything is written. To carry on instead, make the call inside `packed_TRY` (see packed_rt.h).
+- **Running out of memory aborts the process,** as does an operation, a rule or a signedness that isn't one of the header's constants, or a `packed_Operation` or destination `packed_Field` that's itself stored inside the batch. Each happens before anything is written.
+- **To carry on instead,** make the call inside `packed_TRY(&heap, …)` (see packed_rt.h). A refusal then belongs to that heap, so free it with `packed_free_heap(&heap)`. A plain `packed_drop_Refusal` of it would crash. With NULL for the heap, you drop a refusal as usual, but a call that stops leaks its memory.
 
 Threads may work on different batches at once. NOTES.md has the sign codes and the other fine points.
 
@@ -76,7 +77,7 @@ These hold for every batch, every layout and every scale, and for fields of any 
 - They say nothing about how long a call takes or how much memory it needs, or about which records get the fast 128-bit shortcut.
 
 ## What's checked at run time
-That each operation, rule and signedness from C is one of the header's constants. One that isn't stops the call before it writes anything.
+That each operation, rule and signedness from C is one of the header's constants, and that the structs given to `packed_apply` lie outside the batch. Otherwise the call stops before it writes anything.
 
 ## What's only tested
 - That bytes outside the destination aren't even stored to with the values that they had, and that nothing outside the batch is read.

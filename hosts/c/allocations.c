@@ -6,7 +6,7 @@
 #include "packed.h"
 
 enum { UNLIMITED = -1 };
-static int blocks_left = UNLIMITED;
+static int blocks_left = UNLIMITED, blocks_held;
 
 static bool may_allocate(void) {
   if (blocks_left == 0) return false;
@@ -14,11 +14,21 @@ static bool may_allocate(void) {
   return true;
 }
 
-static void *allocate(size_t size) { return may_allocate() ? malloc(size) : NULL; }
-static void *allocate_zeros(size_t size) { return may_allocate() ? calloc(1, size) : NULL; }
+static void *hold(void *block) {
+  blocks_held += block != NULL;
+  return block;
+}
+
+static void release(void *block) {
+  blocks_held -= block != NULL;
+  free(block);
+}
+
+static void *allocate(size_t size) { return may_allocate() ? hold(malloc(size)) : NULL; }
+static void *allocate_zeros(size_t size) { return may_allocate() ? hold(calloc(1, size)) : NULL; }
 static void *resize(void *block, size_t size) { return may_allocate() ? realloc(block, size) : NULL; }
 
-static const packed_Allocator rationed = {allocate, allocate_zeros, resize, free};
+static const packed_Allocator rationed = {allocate, allocate_zeros, resize, release};
 
 // Each record is one field, which is both of the operands and the destination.
 enum { COUNT = 100, MAX_DIGITS = 70 };
@@ -60,7 +70,38 @@ static void test_no_failed_allocation_changes_the_batch(void) {
   }
 }
 
+static void test_a_plain_call_leaks_nothing(void) {
+  for (uint8_t kind = packed_Operation_add; kind <= packed_Operation_rescale; kind++) {
+    int held_before = blocks_held;
+    fill_with_threes(MAX_DIGITS);
+    EXPECT(run(kind, MAX_DIGITS).kind == packed_NothingOrRefusal_ok && blocks_held == held_before);
+
+    records[sizeof records - 1] = 0xFF;
+    packed_NothingOrRefusal outcome = run(kind, MAX_DIGITS);
+    EXPECT(outcome.kind == packed_NothingOrRefusal_failed && blocks_held > held_before);
+    packed_Text why = packed_describe(&outcome.failed.bad_records.data[0].problem);
+    packed_drop_Text(&why);
+    packed_drop_Refusal(&outcome.failed);
+    EXPECT(blocks_held == held_before);
+  }
+}
+
+// This is what README.md tells a caller of packed_TRY to do.
+static void test_a_heap_keeps_its_refusal_until_it_is_freed(void) {
+  static packed_NothingOrRefusal outcome;
+  int held_before = blocks_held;
+  memset(records, 0xFF, sizeof records);
+  packed_Heap heap = {0};
+  EXPECT(packed_TRY(&heap, outcome = run(packed_Operation_add, MAX_DIGITS)) == packed_RETURNED);
+  EXPECT(outcome.kind == packed_NothingOrRefusal_failed && outcome.failed.bad_records.size == COUNT);
+  for (int i = 0; i < COUNT; i++) EXPECT(outcome.failed.bad_records.data[i].record == i);
+  packed_free_heap(&heap);
+  EXPECT(blocks_held == held_before);
+}
+
 int main(void) {
   packed_use_allocator(&rationed);
   test_no_failed_allocation_changes_the_batch();
+  test_a_plain_call_leaks_nothing();
+  test_a_heap_keeps_its_refusal_until_it_is_freed();
 }
