@@ -98,23 +98,51 @@ static void test_no_stray_loads_or_stores(void) {
 // The proofs say that the other bytes keep their values, which storing them again wouldn't break.
 // Here they're read-only, first on one side of the destination and then on the other.
 static void test_the_rest_of_a_record_is_never_stored_to(void) {
-  size_t page = sysconf(_SC_PAGESIZE), record_size = 3 * page;
-  uint8_t *record = mmap(NULL, record_size, PROT_READ | PROT_WRITE, MAP_PRIVATE | MAP_ANONYMOUS, -1, 0);
-  EXPECT(record != MAP_FAILED);
+  size_t page = sysconf(_SC_PAGESIZE), record_size = 3 * page, batch_size = 4 * record_size;
+  uint8_t *records = mmap(NULL, batch_size, PROT_READ | PROT_WRITE, MAP_PRIVATE | MAP_ANONYMOUS, -1, 0);
+  EXPECT(records != MAP_FAILED);
+  uint8_t *end = records + batch_size;
   packed_Operation move = {.kind = packed_Operation_rescale, .rescale = {.offset = 100, .digits = 1}};
-  record[100] = 0x7D;
-  EXPECT(mprotect(record, page, PROT_READ) == 0 && mprotect(record + 2 * page, page, PROT_READ) == 0);
+  for (uint8_t *record = records; record < end; record += record_size) {
+    record[100] = 0x7D;
+    EXPECT(mprotect(record, page, PROT_READ) == 0 && mprotect(record + 2 * page, page, PROT_READ) == 0);
+  }
   for (int digits = 1; digits <= 70; digits++) {
     size_t size = digits / 2 + 1;
     for (int is_at_end = 0; is_at_end <= 1; is_at_end++) {
       packed_Field field = {.offset = is_at_end ? 2 * page - size : page, .digits = digits};
-      memset(record + page, 0x40, page);
-      packed_MutableBytes batch = {record, record_size};
+      for (uint8_t *record = records; record < end; record += record_size) memset(record + page, 0x40, page);
+      packed_MutableBytes batch = {records, batch_size};
       EXPECT(packed_apply(batch, record_size, &move, &field, packed_Round_down).kind == packed_NothingOrRefusal_ok);
-      EXPECT(record[field.offset + size - 1] == 0x7D);
+      for (uint8_t *record = records; record < end; record += record_size) {
+        EXPECT(record[field.offset + size - 1] == 0x7D);
+      }
     }
   }
-  munmap(record, record_size);
+  munmap(records, batch_size);
+}
+
+// The same for a batch of short records, each of which is a destination with a one-byte operand on
+// one side. The batch is placed so that the operand at its very start or end is read-only.
+static void test_the_rest_of_a_short_record_is_never_stored_to(void) {
+  size_t page = sysconf(_SC_PAGESIZE), count = 20;
+  uint8_t *pages = mmap(NULL, 3 * page, PROT_READ | PROT_WRITE, MAP_PRIVATE | MAP_ANONYMOUS, -1, 0);
+  EXPECT(pages != MAP_FAILED);
+  memset(pages, 0x7B, 3 * page);
+  EXPECT(mprotect(pages, page, PROT_READ) == 0 && mprotect(pages + 2 * page, page, PROT_READ) == 0);
+  for (int digits = 1; digits <= 70; digits++) {
+    size_t size = digits / 2 + 1, record_size = size + 1, batch_size = count * record_size;
+    for (int is_at_end = 0; is_at_end <= 1; is_at_end++) {
+      packed_Field field = {.offset = is_at_end ? 0 : 1, .digits = digits};
+      packed_Field operand = {.offset = is_at_end ? size : 0, .digits = 1};
+      packed_Operation move = {.kind = packed_Operation_rescale, .rescale = operand};
+      memset(pages + page, 0x7B, page);
+      packed_MutableBytes batch = {is_at_end ? pages + 2 * page + 1 - batch_size : pages + page - 1, batch_size};
+      EXPECT(packed_apply(batch, record_size, &move, &field, packed_Round_down).kind == packed_NothingOrRefusal_ok);
+      for (size_t i = 0; i < count; i++) EXPECT(batch.data[i * record_size + field.offset + size - 1] == 0x7D);
+    }
+  }
+  munmap(pages, 3 * page);
 }
 
 static void test_an_empty_batch_needs_no_buffer(void) {
@@ -141,6 +169,20 @@ static void test_an_unknown_signedness_stops_the_call(void) {
   EXPECT(packed_TRY(NULL, packed_apply(batch, RECORD_SIZE, &unknown, &square, packed_Round_up)) == packed_PANICKED);
   EXPECT(all_are(before, batch.data, 1));
   free(batch.data);
+}
+
+// Otherwise a result could overwrite the layout while the call was still using it.
+static void test_a_layout_inside_the_batch_stops_the_call(void) {
+  static struct { uint8_t bytes[RECORD_SIZE]; packed_Operation operation; packed_Field destination; } record;
+  packed_Operation operation = {.kind = packed_Operation_rescale, .rescale = source};
+  memcpy(record.bytes, before, RECORD_SIZE);
+  record.operation = operation;
+  record.destination = square;
+  packed_MutableBytes batch = {(uint8_t *)&record, sizeof record};
+  packed_Round rule = packed_Round_up;
+  EXPECT(packed_TRY(NULL, packed_apply(batch, sizeof record, &record.operation, &square, rule)) == packed_PANICKED);
+  EXPECT(packed_TRY(NULL, packed_apply(batch, sizeof record, &operation, &record.destination, rule)) == packed_PANICKED);
+  EXPECT(all_are(before, record.bytes, 1));
 }
 
 static void test_running_out_of_memory_changes_nothing(void) {
@@ -180,9 +222,11 @@ int main(void) {
   test_a_million_bad_records_are_all_listed();
   test_no_stray_loads_or_stores();
   test_the_rest_of_a_record_is_never_stored_to();
+  test_the_rest_of_a_short_record_is_never_stored_to();
   test_an_empty_batch_needs_no_buffer();
   test_an_unknown_rule_or_operation_stops_the_call();
   test_an_unknown_signedness_stops_the_call();
+  test_a_layout_inside_the_batch_stops_the_call();
   test_running_out_of_memory_changes_nothing();
   test_threads_can_take_neighboring_batches();
 }
