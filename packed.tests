@@ -1,5 +1,6 @@
 import codec
 import random
+import sim
 import ./src/model { bytes_of }
 import ./src/samples
 
@@ -57,6 +58,18 @@ test "a record's place in the batch doesn't change its result" {
   var records = bytes_of("150d".repeat(12))
   apply(edit records, 2, square, price, :half_even)
   expect codec.hex(records) == "022c".repeat(12)
+}
+
+// The answers are the same either way, but only the calculator allocates room for its numbers.
+test "a batch of everyday amounts never needs the calculator" {
+  count = 64
+  balance = Field { offset: 0, digits: 31, scale: 2 }
+  both = job.Operands { left: balance, right: Field { offset: 16, digits: 7, scale: 6 } }
+  for operation in [Operation.add(both), :multiply(both), :divide(both), :rescale(balance)] {
+    var records = bytes_of(("0000000123456789012345678901234d" + "1050000c").repeat(count))
+    allocated = sim.bytes_allocated(() => apply(edit records, 20, operation, balance, :half_even))
+    expect allocated == count * balance.size()
+  }
 }
 
 test "a layout that doesn't fit is refused" {
