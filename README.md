@@ -61,7 +61,7 @@ Threads may work on different batches at once. NOTES.md has the sign codes and t
 On one core of a busy 2.1 GHz Xeon, [the benchmark](hosts/c/benchmark.c) took 45 to 95 ns a record for everyday amounts in fields of up to 31 digits, and about 300 ns to divide 30 digits by 31. Multiplying two long numbers, or dividing by a long one, can take time in the square of the length, even if the result then overflows: half a second for 100,000 digits, and 40 seconds for a million. With a short factor or divisor, the time is in proportion to the fields' lengths, whatever their scales. A call holds all of the new destination fields, and any failures, in memory until it ends.
 
 ## What's proved
-These hold for every batch, every layout and every scale, and for fields of any length. The claims are at the top of `apply` and `check` in packed.stet.
+These hold for every batch, every layout and every scale, and for fields of any length. The claims are at the top of `apply` and `check` in packed.stet, and `keeps_the_amount` in src/job.stet derives the second point from them.
 
 - **Each result is the exact answer, rounded once by the chosen rule.** It's worked out from the operands as they were before the call, and written as a valid number with the right sign code. A record's place in the batch makes no difference.
 - **Nobody gains or loses a whole unit of the last place,** so no leading digit is lost, and a debt never becomes a credit or a credit a debt. Under the three rules that round to the nearest, the error is at most half a unit.
@@ -72,7 +72,7 @@ These hold for every batch, every layout and every scale, and for fields of any 
 - **Both calls always end, and never panic.** They may run out of memory, but not partway through the writing.
 
 ## Where the proofs stop
-- They rest on a few short definitions, which are what to read in a review: `Job.answer`, `Job.accepts` and `Job.has_problem` in src/job.stet, `Rational.rounded` in src/rounding.stet, and `Field.is_number_in`, `Field.units_in` and `Field.holds` in src/field.stet. That these mean what other decimal software means is only tested. That they mean what the bank's files mean is an open question in NOTES.md.
+- They rest on a few short definitions, which are what to read in a review: `is_good` and `is_refused_for` in packed.stet, `Job.answer`, `Job.accepts` and `Job.has_problem` in src/job.stet, `Rational.rounded` in src/rounding.stet, and `Field.covers`, `Field.is_number_in`, `Field.units_in` and `Field.holds` in src/field.stet. That these mean what other decimal software means is only tested. That they mean what the bank's files mean is an open question in NOTES.md.
 - They're about the Stet code, and trust its compiler and standard library. The C caller has to pass true sizes, and leave the batch alone during a call.
 - They say nothing about how long a call takes or how much memory it needs, or about which records get the fast 128-bit shortcut.
 

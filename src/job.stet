@@ -142,6 +142,11 @@ pub proof fn keeps_the_amount(job: Job, before: [u8], after: [u8]) {
   claim -exact.bottom < written * exact.bottom - exact.top < exact.bottom
   claim written == 0 or written.sign() == exact.top.sign()
 
+  // A rule that rounds to the nearest is never out by more than half a unit.
+  claim if job.rounding is :half_up | :half_down | :half_even {
+    2 * (written * exact.bottom - exact.top).abs() <= exact.bottom
+  }
+
   unfold job.answer(job.operation.units_in(before))
   magnitude = exact.top.abs()
   rounding.follows_each_rule(
