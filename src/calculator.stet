@@ -132,10 +132,7 @@ inline fn Calculator.set_truncated_answer(edit self, job: Job, record: [u8]) -> 
     :divide(Operands { left, right }) => {
       left.read(record, @left_zeros, edit @left)
       right.read(record, @right_zeros, edit @right)
-      proof {
-        natural.size_limits_value(@right, 0)
-        rounding.keeps_order(right.magnitude_in(record), 0, pow10(@right_zeros))
-      }
+      proof { natural.size_limits_value(@right, 0) }
 
       if @right.is_zero() { fail :division_by_zero }
       spec (top, bottom) = (@left.value(), @right.value())

@@ -147,7 +147,6 @@ pub proof fn keeps_the_amount(job: Job, before: [u8], after: [u8]) {
     2 * (written * exact.bottom - exact.top).abs() <= exact.bottom
   }
 
-  unfold job.answer(job.operation.units_in(before))
   magnitude = exact.top.abs()
   rounding.follows_each_rule(
     job.rounding,

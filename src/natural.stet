@@ -238,12 +238,8 @@ pub inline fn Natural.divide(edit self, edit divisor: Natural, edit quotient: Na
       invariant quotient.value() * only + rest * weight(at) + value_of(@limbs[..at]) == top
 
       spec before = quotient.limbs
-      spec carried = rest
       (quotient.limbs[at], rest) = divide_product(rest, base, limb, only)
-      proof {
-        one_limb_changes(before, quotient.limbs, at)
-        multiply_both_sides(quotient.limbs[at] * only + rest, carried * base + limb, weight(at))
-      }
+      proof { one_limb_changes(before, quotient.limbs, at) }
     }
 
     @limbs.clear()

@@ -40,6 +40,7 @@ proof fn steps_join_digits(word: u64, twos: u64, fours: u64, eights: u64) {
     lane(fours, 16, at) == 100 * lane(twos, 8, 2 * at + 1) + lane(twos, 8, 2 * at)
   } by bits
 
+  // Likewise, each group of eight digits is made of two groups of four.
   prove every at in 0..2 {
     lane(eights, 32, at) == 10_000 * lane(fours, 16, 2 * at + 1) + lane(fours, 16, 2 * at)
   } by bits

@@ -36,8 +36,6 @@ proof fn narrowing_is_harmless(job: Job, alignment: Alignment, units: Units) {
     )
   } else if job.operation is :divide(both) {
     widest_gap(both.left.digits, both.right.digits, digits)
-    mul_monotonic(right.abs(), pow10(both.right.digits), pow10(digits))
-    rounding.keeps_order(right, 0, pow10(alignment.right_zeros))
     exact_quotient(units, both, places, rule)
     shift_narrows(
       Rational { top: with_sign(right < 0, left), bottom: right.abs() },
@@ -204,6 +202,8 @@ proof fn shift_narrows(start: Rational, shift: Int, widest: Int, limit: Int, rul
     rounding.stays_large(narrow, limit, rule)
   } else if shift < -widest {
     pow10_grows(widest, -shift)
+
+    // Both are less than half a unit, so only their sign matters.
     rounding.small_tail_only_tips(0, start.top, wide.bottom, 1, rule)
     rounding.small_tail_only_tips(0, start.top, narrow.bottom, 1, rule)
   }

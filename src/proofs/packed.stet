@@ -72,6 +72,5 @@ proof fn result_is_in_place(
 
   (record, output) = (record_at(after, record_size, index), record_at(results, width, index))
   offset = job.destination.offset
-  prove output.size == width and record.size == record_size
   prove every at in 0..width { record[offset + at] == output[at] }
 }
