@@ -6,7 +6,8 @@ SPEC.md doesn't settle these, so each has a working answer until the owner gives
 - **Which sign codes do the bank's files use?** IBM's are assumed. A, C, E and F are read as plus, and B and D as minus. C or D is written to a signed field, and F to an unsigned one.
 - **Is a negative result in an unsigned field an error?** Here it fails the batch. COBOL would drop the sign, which turns a debt into a credit.
 - **Is a field of blanks or of zero bytes a zero?** Here it's bad data, since it has no sign.
-- **Which rounding rules are wanted?** There are seven, and no default.
+- **Which rounding rules are wanted?** There are seven, and each call has to pass one.
+- **Should an operation or a rule that C leaves as zero be refused?** Here zero is the header's first constant. So `{.divide = {a, b}}` with no `.kind` adds, and a zeroed `packed_Round` rounds away from zero, both with no error. Reserving zero would catch that, but it renumbers the constants for every caller.
 
 ## Rules that must always hold
 1. **Every result is exact, and rounded once** by the rule that the job chose.

@@ -49,8 +49,8 @@ int main(void) {
 | `packed_describe` | Puts a record's problem in words. The text has a size and no zero byte. Free it with `packed_drop_Text`. |
 
 - **A field** takes `digits / 2 + 1` bytes, and `scale` is its number of decimal places, which may be negative. It's signed unless you set `.signedness = packed_Signedness_unsigned`. The destination may overlap the operands, and what it held before doesn't matter.
-- **An operation** is `add`, `multiply` or `divide` with two fields, or `rescale` with one.
-- **A rounding rule** is `up` (away from zero), `down` (truncation), `ceiling`, `floor`, or to the nearest with ties going away from zero (`half_up`, COBOL's ROUNDED), toward zero (`half_down`) or to the even digit (`half_even`).
+- **An operation** is `add`, `multiply` or `divide` with two fields, or `rescale` with one. Always set `.kind`, which is `add` if it's left as zero.
+- **A rounding rule** is `up` (away from zero), `down` (truncation), `ceiling`, `floor`, or to the nearest with ties going away from zero (`half_up`, COBOL's ROUNDED), toward zero (`half_down`) or to the even digit (`half_even`). A rule that's left as zero is `up`.
 - **A record fails** with a `bad_digit`, a `bad_sign`, `division_by_zero`, `overflow`, or a `negative_result` in an unsigned field. Records and offsets count from 0. A layout that doesn't fit is refused before any record is read.
 - **Running out of memory aborts the process,** as does an operation, a rule or a signedness that isn't one of the header's constants, or a `packed_Operation` or destination `packed_Field` that's itself stored inside the batch. Each happens before anything is written.
 - **To carry on instead,** make the call inside `packed_TRY(&heap, …)` (see packed_rt.h). A refusal then belongs to that heap, so free it with `packed_free_heap(&heap)`. A plain `packed_drop_Refusal` of it would crash. With NULL for the heap, you drop a refusal as usual, but a call that stops leaks its memory.
@@ -87,4 +87,4 @@ That each operation, rule and signedness from C is one of the header's constants
 - That a sum, a rescaling, or a job with a short factor or divisor stays quick and small, however far apart its decimal points are.
 - The words that `packed_describe` gives.
 
-The tests compare the library with a plain model on big integers, and the built library with Python's `decimal` on 100,000 jobs of up to 40,000 digits. Tests in C cover ten million records, read-only and guarded memory, running out of memory, and threads. test/hosts.sh runs the ones that need C or Python.
+The tests compare the library with a plain model on big integers, and the built library with Python's `decimal` on 100,000 jobs of up to 40,000 digits. Tests in C cover ten million records, read-only and guarded memory, running out of memory, leaks, threads, and the cost of million-digit fields. test/hosts.sh runs the ones that need C or Python.
