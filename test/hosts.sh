@@ -19,6 +19,9 @@ compile signs
 compile tests
 "$work/tests"
 
+compile zeros
+"$work/zeros"
+
 compile allocations
 "$work/allocations"
 

@@ -1,0 +1,77 @@
+// Tests calls that leave something out, which C fills with zero.
+#include <string.h>
+#include "expect.h"
+#include "packed.h"
+
+typedef struct {
+  int64_t record_size;
+  packed_Operation operation;
+  packed_Field destination;
+  packed_Round rounding;
+} Settings;
+
+#define BATCH(...) ((packed_MutableBytes){(uint8_t[]){__VA_ARGS__}, sizeof((uint8_t[]){__VA_ARGS__})})
+
+enum { ACCEPTED = -1, MAX_BATCH_SIZE = 64 };
+
+// Most records here are three fields of one digit.
+static const packed_Field left = {.offset = 0, .digits = 1};
+static const packed_Field right = {.offset = 1, .digits = 1};
+static const packed_Field result = {.offset = 2, .digits = 1};
+
+// Returns ACCEPTED or the kind of the refusal, which it drops.
+static int verdict_of(packed_NothingOrRefusal outcome) {
+  if (outcome.kind == packed_NothingOrRefusal_ok) return ACCEPTED;
+  int kind = outcome.failed.kind;
+  packed_drop_Refusal(&outcome.failed);
+  return kind;
+}
+
+static packed_NothingOrRefusal check(Settings job, packed_MutableBytes batch) {
+  packed_Bytes view = {batch.data, batch.size};
+  return packed_check(view, job.record_size, &job.operation, &job.destination, job.rounding);
+}
+
+static packed_NothingOrRefusal apply(Settings job, packed_MutableBytes batch) {
+  return packed_apply(batch, job.record_size, &job.operation, &job.destination, job.rounding);
+}
+
+// Applies a job, and expects that a dry run agrees and that a refusal changes nothing.
+static int run(Settings job, packed_MutableBytes batch) {
+  uint8_t before[MAX_BATCH_SIZE];
+  EXPECT(batch.size <= sizeof before);
+  memcpy(before, batch.data, batch.size);
+  int verdict = verdict_of(check(job, batch));
+  EXPECT(verdict_of(apply(job, batch)) == verdict);
+  EXPECT(verdict == ACCEPTED || !memcmp(batch.data, before, batch.size));
+  return verdict;
+}
+
+static void test_an_operation_needs_its_kind(void) {
+  packed_MutableBytes batch = BATCH(0x6C, 0x2C, 0x0C);
+  Settings job = {3, {.divide = {left, right}}, result, packed_Round_half_even};
+  EXPECT(run(job, batch) != ACCEPTED);
+  job.operation.kind = packed_Operation_divide;
+  EXPECT(run(job, batch) == ACCEPTED && !memcmp(batch.data, "\x6C\x2C\x3C", 3));
+  job.operation.kind = packed_Operation_add;
+  EXPECT(run(job, batch) == ACCEPTED && !memcmp(batch.data, "\x6C\x2C\x8C", 3));
+}
+
+static void test_a_job_needs_its_rule(void) {
+  packed_MutableBytes batch = BATCH(0x01, 0x00, 0x1C, 0x00, 0x00);
+  Settings job = {
+    .record_size = 5,
+    .operation = {.kind = packed_Operation_rescale, .rescale = {.offset = 0, .digits = 5, .scale = 3}},
+    .destination = {.offset = 3, .digits = 3, .scale = 2},
+  };
+  EXPECT(run(job, batch) != ACCEPTED);
+  job.rounding = packed_Round_up;
+  EXPECT(run(job, batch) == ACCEPTED && !memcmp(batch.data, "\x01\x00\x1C\x10\x1C", 5));
+  job.rounding = packed_Round_half_even;
+  EXPECT(run(job, batch) == ACCEPTED && !memcmp(batch.data, "\x01\x00\x1C\x10\x0C", 5));
+}
+
+int main(void) {
+  test_an_operation_needs_its_kind();
+  test_a_job_needs_its_rule();
+}
