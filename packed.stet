@@ -21,6 +21,10 @@ pub type Refusal =
   | bad_operand
   // The destination has no digits, or isn't wholly inside the record.
   | bad_destination
+  // The operation's kind was left as zero.
+  | no_operation
+  // The rounding rule was left as zero.
+  | no_rounding
 
 // Sets the destination field of every record to the exact result of the operation, rounded once.
 // If any record would fail, it changes nothing. The destination may overlap the operands, and what

@@ -50,7 +50,7 @@ static int run(Settings job, packed_MutableBytes batch) {
 static void test_an_operation_needs_its_kind(void) {
   packed_MutableBytes batch = BATCH(0x6C, 0x2C, 0x0C);
   Settings job = {3, {.divide = {left, right}}, result, packed_Round_half_even};
-  EXPECT(run(job, batch) != ACCEPTED);
+  EXPECT(run(job, batch) == packed_Refusal_no_operation);
   job.operation.kind = packed_Operation_divide;
   EXPECT(run(job, batch) == ACCEPTED && !memcmp(batch.data, "\x6C\x2C\x3C", 3));
   job.operation.kind = packed_Operation_add;
@@ -64,14 +64,53 @@ static void test_a_job_needs_its_rule(void) {
     .operation = {.kind = packed_Operation_rescale, .rescale = {.offset = 0, .digits = 5, .scale = 3}},
     .destination = {.offset = 3, .digits = 3, .scale = 2},
   };
-  EXPECT(run(job, batch) != ACCEPTED);
+  EXPECT(run(job, batch) == packed_Refusal_no_rounding);
   job.rounding = packed_Round_up;
   EXPECT(run(job, batch) == ACCEPTED && !memcmp(batch.data, "\x01\x00\x1C\x10\x1C", 5));
   job.rounding = packed_Round_half_even;
   EXPECT(run(job, batch) == ACCEPTED && !memcmp(batch.data, "\x01\x00\x1C\x10\x0C", 5));
 }
 
+// Each thing that a call can leave as zero, in the order of their refusals.
+enum { KIND = 1, RULE = 2, RECORD_SIZE = 4, OPERANDS = 8, DESTINATION = 16, EVERYTHING = 31 };
+
+static Settings leave_out(int parts, Settings job) {
+  if (parts & KIND) job.operation.kind = 0;
+  if (parts & RULE) job.rounding = 0;
+  if (parts & RECORD_SIZE) job.record_size = 0;
+  if (parts & OPERANDS) job.operation.add = (packed_Operands){0};
+  if (parts & DESTINATION) job.destination = (packed_Field){0};
+  return job;
+}
+
+static int refusal_for(int parts) {
+  if (parts & KIND) return packed_Refusal_no_operation;
+  if (parts & RULE) return packed_Refusal_no_rounding;
+  if (parts & RECORD_SIZE) return packed_Refusal_bad_record_size;
+  if (parts & OPERANDS) return packed_Refusal_bad_operand;
+  return packed_Refusal_bad_destination;
+}
+
+static void test_whatever_is_left_out_is_refused(void) {
+  packed_MutableBytes exact = BATCH(0x4C, 0x2C, 0x0C), inexact = BATCH(0x7C, 0x3D, 0x0C, 0x1C, 0x8C, 0x0C);
+  packed_MutableBytes bad = BATCH(0xAC, 0x2C, 0x0C), empty = {exact.data, 0};
+  for (uint8_t kind = packed_Operation_add; kind <= packed_Operation_rescale; kind++) {
+    for (packed_Round rule = packed_Round_up; rule <= packed_Round_half_even; rule++) {
+      Settings whole = {3, {.kind = kind, .add = {left, right}}, result, rule};  // The cases share a union.
+      for (int parts = 1; parts <= EVERYTHING; parts++) {
+        Settings job = leave_out(parts, whole);
+        int refusal = refusal_for(parts);
+        EXPECT(run(job, exact) == refusal && run(job, inexact) == refusal);
+        EXPECT(run(job, bad) == refusal && run(job, empty) == refusal);
+      }
+      EXPECT(run(whole, BATCH(0x4C, 0x2C, 0x0C)) == ACCEPTED && run(whole, empty) == ACCEPTED);
+      EXPECT(run(whole, bad) == packed_Refusal_bad_records);
+    }
+  }
+}
+
 int main(void) {
   test_an_operation_needs_its_kind();
   test_a_job_needs_its_rule();
+  test_whatever_is_left_out_is_refused();
 }
