@@ -4,8 +4,9 @@ part src/proofs/packed
 
 import ./src/calculator { Calculator }
 import ./src/field { Field }
-import ./src/job { Job, Operation }
+import ./src/job { Job }
 import ./src/problem { Problem }
+import ./src/request { Operation, Request, Round }
 import ./src/shortcut { Shortcut }
 
 // A record that can't be given a result. `record` is its position in the batch, from 0.
@@ -36,11 +37,14 @@ export fn apply(
   destination: Field,
   rounding: Round,
 ) fails Refusal {
-  spec job = Job { operation, destination, rounding }
+  spec request = Request { operation, destination, rounding }
+
+  // No amount is written by an operation or a rule that the caller didn't choose.
+  claim if operation is :unset or rounding is :unset { fails and records == old records }
 
   // Each record gets a valid number, which is its exact answer rounded once.
   claim if succeeds {
-    every index in 0..records.size / record_size {
+    request.job() is some(job) and every index in 0..records.size / record_size {
       destination.holds(
         record_at(records, record_size, index),
         job.answer_in(record_at(old records, record_size, index)),
@@ -49,8 +53,8 @@ export fn apply(
   }
 
   // A batch is refused exactly when something is wrong with it, and the refusal says what.
-  claim succeeds == is_good(old records, record_size, job)
-  claim if fails refusal { is_refused_for(refusal, old records, record_size, job) }
+  claim succeeds == is_good(old records, record_size, request)
+  claim if fails refusal { is_refused_for(refusal, old records, record_size, request) }
 
   // All or nothing.
   claim if fails { records == old records }
@@ -63,9 +67,13 @@ export fn apply(
   }
 
   // Bad data always stops the batch, and is always reported.
-  claim if succeeds { all_have_numbers(old records, record_size, operation) }
+  claim if succeeds {
+    request.job() is some(job) and all_have_numbers(old records, record_size, job.operation)
+  }
+
   claim if fails :bad_records(failures) {
-    reports_bad_data(failures, old records, record_size, operation)
+    request.job() is some(job)
+      and reports_bad_data(failures, old records, record_size, job.operation)
   }
 
   // Whatever the layout and the bytes, it comes to one of those ends.
@@ -78,15 +86,19 @@ export fn apply(
     fails refusal
   }
 
-  results = stage(records, record_size, Job { operation, destination, rounding })
+  results = stage(records, record_size, Request { operation, destination, rounding })
   commit(edit records, record_size, destination, results)
-  prove every index in 0..records.size / record_size {
-    destination.holds(
-      record_at(records, record_size, index),
-      job.answer_in(record_at(old records, record_size, index)),
-    )
-  } by {
-    result_is_in_place(old records, records, record_size, job, results, index)
+  proof {
+    if request.job() is some(job) {
+      prove every index in 0..records.size / record_size {
+        destination.holds(
+          record_at(records, record_size, index),
+          job.answer_in(record_at(old records, record_size, index)),
+        )
+      } by {
+        result_is_in_place(old records, records, record_size, job, results, index)
+      }
+    }
   }
 }
 
@@ -99,39 +111,45 @@ export fn check(
   destination: Field,
   rounding: Round,
 ) fails Refusal {
-  spec job = Job { operation, destination, rounding }
-  claim succeeds == is_good(records, record_size, job)
-  claim if fails refusal { is_refused_for(refusal, records, record_size, job) }
+  spec request = Request { operation, destination, rounding }
+  claim succeeds == is_good(records, record_size, request)
+  claim if fails refusal { is_refused_for(refusal, records, record_size, request) }
   claim never panics
   claim terminates
 
-  _ = stage(records, record_size, Job { operation, destination, rounding })
+  _ = stage(records, record_size, Request { operation, destination, rounding })
 }
 
 // Returns a problem in words, for an operator.
 export fn describe(problem: Problem) -> Text { "{problem}" }
 
 // Returns each record's new destination field, end to end.
-fn stage(records: [u8], record_size: Int, job: Job) -> List<u8> fails Refusal {
+fn stage(records: [u8], record_size: Int, request: Request) -> List<u8> fails Refusal {
   claim if succeeds {
     is_whole_records(records, record_size)
-      and job.destination.fits_in(record_size)
-      and result.size == records.size / record_size * job.destination.size()
+      and request.destination.fits_in(record_size)
+      and result.size == records.size / record_size * request.destination.size()
   }
 
   claim if succeeds {
-    every index in 0..records.size / record_size {
+    request.job() is some(job) and every index in 0..records.size / record_size {
       is_staged(records, record_size, job, result, index)
     }
   }
 
-  claim succeeds == is_good(records, record_size, job)
-  claim if fails refusal { is_refused_for(refusal, records, record_size, job) }
-  claim if succeeds { all_have_numbers(records, record_size, job.operation) }
-  claim if fails :bad_records(failures) {
-    reports_bad_data(failures, records, record_size, job.operation)
+  claim succeeds == is_good(records, record_size, request)
+  claim if fails refusal { is_refused_for(refusal, records, record_size, request) }
+  claim if succeeds {
+    request.job() is some(job) and all_have_numbers(records, record_size, job.operation)
   }
 
+  claim if fails :bad_records(failures) {
+    request.job() is some(job) and reports_bad_data(failures, records, record_size, job.operation)
+  }
+
+  operation = request.operation.chosen() else fail :no_operation
+  rounding = request.rounding.chosen() else fail :no_rounding
+  job = Job { operation, destination: request.destination, rounding }
   if record_size < 1 or records.size % record_size != 0 { fail :bad_record_size }
   if not job.operation.fits_in(record_size) { fail :bad_operand }
   if not job.destination.fits_in(record_size) { fail :bad_destination }
@@ -205,7 +223,8 @@ spec fn has_sound_layout(records: [u8], record_size: Int, job: Job) -> Bool {
     and job.destination.is_inside(record_size)
 }
 
-spec fn is_good(records: [u8], record_size: Int, job: Job) -> Bool {
+spec fn is_good(records: [u8], record_size: Int, request: Request) -> Bool {
+  job = request.job() else return false
   has_sound_layout(records, record_size, job) and every index in 0..records.size / record_size {
     job.accepts(record_at(records, record_size, index))
   }
@@ -213,7 +232,14 @@ spec fn is_good(records: [u8], record_size: Int, job: Job) -> Bool {
 
 // Whether the refusal is the right one. A list has every record that would fail, once, in order and
 // with its first problem, and has no other.
-spec fn is_refused_for(refusal: Refusal, records: [u8], record_size: Int, job: Job) -> Bool {
+spec fn is_refused_for(
+  refusal: Refusal,
+  records: [u8],
+  record_size: Int,
+  request: Request,
+) -> Bool {
+  if request.operation is :unset { return refusal is :no_operation }
+  job = request.job() else return refusal is :no_rounding
   if not is_whole_records(records, record_size) { return refusal is :bad_record_size }
   if not job.operation.is_inside(record_size) { return refusal is :bad_operand }
   if not job.destination.is_inside(record_size) { return refusal is :bad_destination }
@@ -244,12 +270,12 @@ spec fn committed_byte(
   results.get(at / record_size * destination.size() + at % record_size - destination.offset)
 }
 
-spec fn has_numbers(records: [u8], record_size: Int, operation: Operation, index: Int) -> Bool {
+spec fn has_numbers(records: [u8], record_size: Int, operation: job.Operation, index: Int) -> Bool {
   records.slice(index * record_size, (index + 1) * record_size) is some(record)
     and operation.has_numbers_in(record)
 }
 
-spec fn all_have_numbers(records: [u8], record_size: Int, operation: Operation) -> Bool {
+spec fn all_have_numbers(records: [u8], record_size: Int, operation: job.Operation) -> Bool {
   is_whole_records(records, record_size) and every index in 0..records.size / record_size {
     has_numbers(records, record_size, operation, index)
   }
@@ -259,7 +285,7 @@ spec fn reports_bad_data(
   failures: [Failure],
   records: [u8],
   record_size: Int,
-  operation: Operation,
+  operation: job.Operation,
 ) -> Bool {
   is_whole_records(records, record_size)
     and failures.size > 0

@@ -84,6 +84,14 @@ test "a layout that doesn't fit is refused" {
   expect codec.hex(records) == "aa01235c4040bb"
 }
 
+test "a missing operation is refused first, and then a missing rule" {
+  var records = bytes_of("aa01235c4040bb")
+  size = each(7, 0)
+  expect apply(edit records, size, :unset, rounded, each(Round.all)) fails :no_operation
+  expect apply(edit records, size, :rescale(amount), rounded, :unset) fails :no_rounding
+  expect codec.hex(records) == "aa01235c4040bb"
+}
+
 test "an empty batch succeeds, however long its fields are" {
   var records = List<u8>()
   huge = Field { offset: 0, digits: Int.max_value(), scale: 0 }
@@ -113,13 +121,25 @@ test "a whole batch agrees with the model" (seed: Int) {
       after.extend(record)
     }
 
-    Job { operation, destination, rounding } = job
+    Request { operation, destination, rounding } = request_for(job)
     refusal: Refusal? = if failures.is_empty() { none } else { :bad_records(failures) }
     var records = copy before
     expect refusal_of(() => check(records, size, operation, destination, rounding)) == refusal
     expect refusal_of(() => apply(edit records, size, operation, destination, rounding)) == refusal
     expect records == if failures.is_empty() { after } else { before }
   }
+}
+
+fn request_for(job: Job) -> Request {
+  operation: Operation = match job.operation {
+    :add(both) => :add(both)
+    :multiply(both) => :multiply(both)
+    :divide(both) => :divide(both)
+    :rescale(source) => :rescale(source)
+  }
+
+  rounding = Round.from_name(job.rounding.name) else panic("C has no name for this rule")
+  Request { operation, destination: job.destination, rounding }
 }
 
 fn refusal_of(call: fn() fails Refusal) -> Refusal? {

@@ -8,16 +8,8 @@ import ./rounding { Rational, with_sign }
 
 pub data Operands { left: Field, right: Field }
 
-// A calculation, with the fields that it reads.
-pub type Operation =
-  // left + right
-  | add(Operands)
-  // left * right
-  | multiply(Operands)
-  // left / right
-  | divide(Operands)
-  // The same number, with the destination's digits and decimal places.
-  | rescale(Field)
+// A calculation that the caller has chosen, with the fields that it reads. See request.stet.
+pub type Operation = add(Operands) | multiply(Operands) | divide(Operands) | rescale(Field)
 
 pub data Job { operation: Operation, destination: Field, rounding: Round }
 

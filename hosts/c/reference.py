@@ -12,7 +12,7 @@ from decimal import Decimal
 Field = namedtuple("Field", "offset digits scale is_unsigned")
 Job = namedtuple("Job", "operation rule left right destination record")
 
-# These two are in the order of their constants in packed.h.
+# These two are in the order of their constants in packed.h, which count from 1.
 OPERATIONS = ["add", "multiply", "divide", "rescale"]
 RULES = ["UP", "DOWN", "CEILING", "FLOOR", "HALF_UP", "HALF_DOWN", "HALF_EVEN"]
 
@@ -78,7 +78,7 @@ def any_job(longest):
 
 
 def job_line(job):
-    numbers = [OPERATIONS.index(job.operation), RULES.index(job.rule), *job.left, *job.right, *job.destination]
+    numbers = [1 + OPERATIONS.index(job.operation), 1 + RULES.index(job.rule), *job.left, *job.right, *job.destination]
     return f"{' '.join(map(str, numbers))} {len(job.record)} {job.record.hex()}\n"
 
 
