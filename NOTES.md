@@ -7,7 +7,6 @@ SPEC.md doesn't settle these, so each has a working answer until the owner gives
 - **Is a negative result in an unsigned field an error?** Here it fails the batch. COBOL would drop the sign, which turns a debt into a credit.
 - **Is a field of blanks or of zero bytes a zero?** Here it's bad data, since it has no sign.
 - **Which rounding rules are wanted?** There are seven, and each call has to pass one.
-- **Should an operation or a rule that C leaves as zero be refused?** Here zero is the header's first constant. So `{.divide = {a, b}}` with no `.kind` adds, and a zeroed `packed_Round` rounds away from zero, both with no error. Reserving zero would catch that, but it renumbers the constants for every caller.
 
 ## Rules that must always hold
 1. **Every result is exact, and rounded once** by the rule that the job chose.
@@ -16,6 +15,8 @@ SPEC.md doesn't settle these, so each has a working answer until the owner gives
 4. **All or nothing.** If any record fails, no byte of the batch changes.
 5. **Nothing outside the destination field is ever written.**
 6. **Operators get the whole list:** every record that would fail, once, in order, and no other.
+7. **No amount is ever written by an operation or a rounding rule that the caller left as zero.**
+8. **The header's names keep their meanings,** though their numbers may change. A call that names its operation and its rule gets the answer that it always did.
 
 ## Other rules
 - A field with an even number of digits begins with a spare half byte. Anything but 0 there is a bad digit, since ignoring it could lose a leading digit.
@@ -23,4 +24,5 @@ SPEC.md doesn't settle these, so each has a working answer until the owner gives
 - Minus zero is read as zero. A result that's zero after rounding is written with a plus sign, and fits an unsigned field.
 - Zero divided by zero is a division by zero.
 - A record is listed with its first problem, in this order: the left operand, the right operand, division by zero, overflow, a negative result in an unsigned field. Within an operand, it's the leftmost bad half byte.
-- An empty batch succeeds, if its layout is sound.
+- An empty batch succeeds, if it has an operation, a rule and a sound layout.
+- A value that isn't zero or one of the header's constants stops the call, ahead of any refusal. But an operation whose kind is zero has no operands, so whatever they hold is ignored.

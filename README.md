@@ -48,11 +48,13 @@ int main(void) {
 | `packed_check` | Gives the same answer, and writes nothing. |
 | `packed_describe` | Puts a record's problem in words. The text has a size and no zero byte. Free it with `packed_drop_Text`. |
 
-- **A field** takes `digits / 2 + 1` bytes, and `scale` is its number of decimal places, which may be negative. It's signed unless you set `.signedness = packed_Signedness_unsigned`. The destination may overlap the operands, and what it held before doesn't matter.
-- **An operation** is `add`, `multiply` or `divide` with two fields, or `rescale` with one. Always set `.kind`, which is `add` if it's left as zero.
-- **A rounding rule** is `up` (away from zero), `down` (truncation), `ceiling`, `floor`, or to the nearest with ties going away from zero (`half_up`, COBOL's ROUNDED), toward zero (`half_down`) or to the even digit (`half_even`). A rule that's left as zero is `up`.
+- **A field** takes `digits / 2 + 1` bytes, and `scale` is its number of decimal places, which may be negative. It's signed if `.signedness` is left as zero, and unsigned with `packed_Signedness_unsigned`. The destination may overlap the operands, and what it held before doesn't matter.
+- **An operation** is `add`, `multiply` or `divide` with two fields, or `rescale` with one.
+- **A rounding rule** is `up` (away from zero), `down` (truncation), `ceiling`, `floor`, or to the nearest with ties going away from zero (`half_up`, COBOL's ROUNDED), toward zero (`half_down`) or to the even digit (`half_even`).
+- **Zero is no operation and no rounding rule.** An operation whose `.kind` is left as zero is refused with `no_operation`, and a rule that's left as zero with `no_rounding`, even if the batch is empty or nothing needs rounding. These are ordinary refusals, which need no `packed_TRY` and are dropped as usual. No record is read or changed.
+- **If several things are wrong,** the refusal is the first of `no_operation`, `no_rounding`, `bad_record_size`, `bad_operand`, `bad_destination` and `bad_records`.
 - **A record fails** with a `bad_digit`, a `bad_sign`, `division_by_zero`, `overflow`, or a `negative_result` in an unsigned field. Records and offsets count from 0. A layout that doesn't fit is refused before any record is read.
-- **Running out of memory aborts the process,** as does an operation, a rule or a signedness that isn't one of the header's constants, or a `packed_Operation` or destination `packed_Field` that's itself stored inside the batch. Each happens before anything is written.
+- **Running out of memory aborts the process,** as does an operation, a rule or a signedness that isn't zero or one of the header's constants, or a `packed_Operation` or destination `packed_Field` that's itself stored inside the batch. Each happens before anything is written.
 - **To carry on instead,** make the call inside `packed_TRY(&heap, …)` (see packed_rt.h). A refusal then belongs to that heap, so free it with `packed_free_heap(&heap)`. A plain `packed_drop_Refusal` of it would crash. With NULL for the heap, you drop a refusal as usual, but a call that stops leaks its memory.
 
 Threads may work on different batches at once. NOTES.md has the sign codes and the other fine points.
@@ -61,25 +63,26 @@ Threads may work on different batches at once. NOTES.md has the sign codes and t
 On one core of a busy 2.1 GHz Xeon, [the benchmark](hosts/c/benchmark.c) took 45 to 95 ns a record for everyday amounts in fields of up to 31 digits, and about 300 ns to divide 30 digits by 31. Multiplying two long numbers, or dividing by a long one, can take time in the square of the length, even if the result then overflows: half a second for 100,000 digits, and 40 seconds for a million. With a short factor or divisor, the time is in proportion to the fields' lengths, whatever their scales. A call holds all of the new destination fields, and any failures, in memory until it ends.
 
 ## What's proved
-These hold for every batch, every layout and every scale, and for fields of any length. The claims are at the top of `apply` and `check` in packed.stet, and `keeps_the_amount` in src/job.stet derives the second point from them.
+These hold for every batch, every layout and every scale, and for fields of any length. The claims are at the top of `apply` and `check` in packed.stet, and `keeps_the_amount` in src/job.stet derives the second point from them. Those in src/request.stet say that the job has the operation and the rule that the caller named.
 
 - **Each result is the exact answer, rounded once by the chosen rule.** It's worked out from the operands as they were before the call, and written as a valid number with the right sign code. A record's place in the batch makes no difference.
 - **Nobody gains or loses a whole unit of the last place,** so no leading digit is lost, and a debt never becomes a credit or a credit a debt. Under the three rules that round to the nearest, the error is at most half a unit.
-- **A batch is refused exactly when something is wrong with it:** a layout that doesn't fit, or a record with a bad digit, a bad sign, a division by zero, an overflow or a negative result in an unsigned field. Every other batch is accepted.
-- **The refusal is the right one.** A list of bad records has every record that would fail, once and in order, and no other. Each has its first problem, in the order that NOTES.md gives, and a bad digit or sign has its offset.
+- **A batch is refused exactly when something is wrong with it:** no operation, no rounding rule, a layout that doesn't fit, or a record with a bad digit, a bad sign, a division by zero, an overflow or a negative result in an unsigned field. Every other batch is accepted.
+- **The refusal is the right one,** which is the first in the order above. A list of bad records has every record that would fail, once and in order, and no other. Each has its first problem, in the order that NOTES.md gives, and a bad digit or sign has its offset.
 - **A refused batch is unchanged,** and an accepted one is unchanged outside the destination field.
 - **`packed_check` gives the answer that `packed_apply` would.**
 - **Both calls always end, and never panic.** They may run out of memory, but not partway through the writing.
 
 ## Where the proofs stop
-- They rest on a few short definitions, which are what to read in a review: `is_good` and `is_refused_for` in packed.stet, `Job.answer`, `Job.accepts` and `Job.has_problem` in src/job.stet, `Rational.rounded` in src/rounding.stet, and `Field.covers`, `Field.is_number_in`, `Field.units_in` and `Field.holds` in src/field.stet. That these mean what other decimal software means is only tested. That they mean what the bank's files mean is an open question in NOTES.md.
+- They rest on a few short definitions, which are what to read in a review: `is_good` and `is_refused_for` in packed.stet, `Request.job` in src/request.stet, `Job.answer`, `Job.accepts` and `Job.has_problem` in src/job.stet, `Rational.rounded` in src/rounding.stet, and `Field.covers`, `Field.is_number_in`, `Field.units_in` and `Field.holds` in src/field.stet. That these mean what other decimal software means is only tested. No sample of the bank's real files has been tried.
 - They're about the Stet code, and trust its compiler and standard library. The C caller has to pass true sizes, and leave the batch alone during a call.
 - They say nothing about how long a call takes or how much memory it needs, or about which records get the fast 128-bit shortcut.
 
 ## What's checked at run time
-That each operation, rule and signedness from C is one of the header's constants, and that the structs given to `packed_apply` lie outside the batch. Otherwise the call stops before it writes anything.
+That each operation, rule and signedness from C is zero or one of the header's constants, and that the structs given to `packed_apply` lie outside the batch. Otherwise the call stops before it writes anything.
 
 ## What's only tested
+- That a kind or a rule that C leaves as zero arrives as `unset`, which is the case that's proved to be refused, and that no record is read then.
 - That bytes outside the destination aren't even stored to with the values that they had, and that nothing outside the batch is read.
 - That nothing is allocated after the writing, so that running out of memory inside `packed_TRY` changes nothing.
 - That threads can work on neighboring batches.
@@ -87,4 +90,4 @@ That each operation, rule and signedness from C is one of the header's constants
 - That a sum, a rescaling, or a job with a short factor or divisor stays quick and small, however far apart its decimal points are.
 - The words that `packed_describe` gives.
 
-The tests compare the library with a plain model on big integers, and the built library with Python's `decimal` on 100,000 jobs of up to 40,000 digits. Tests in C cover ten million records, read-only and guarded memory, running out of memory, leaks, threads, and the cost of million-digit fields. test/hosts.sh runs the ones that need C or Python.
+The tests compare the library with a plain model on big integers, and the built library with Python's `decimal` on 100,000 jobs of up to 40,000 digits. Tests in C cover settings that are left as zero, ten million records, read-only and guarded memory, running out of memory, leaks, threads, and the cost of million-digit fields. test/hosts.sh runs the ones that need C or Python.
