@@ -1,12 +1,7 @@
 # Notes
 
 ## Open questions
-SPEC.md doesn't settle these, so each has a working answer until the owner gives one.
-
-- **Which sign codes do the bank's files use?** IBM's are assumed. A, C, E and F are read as plus, and B and D as minus. C or D is written to a signed field, and F to an unsigned one.
-- **Is a negative result in an unsigned field an error?** Here it fails the batch. COBOL would drop the sign, which turns a debt into a credit.
-- **Is a field of blanks or of zero bytes a zero?** Here it's bad data, since it has no sign.
-- **Which rounding rules are wanted?** There are seven, and each call has to pass one.
+None.
 
 ## Rules that must always hold
 1. **Every result is exact, and rounded once** by the rule that the job chose.
@@ -19,6 +14,10 @@ SPEC.md doesn't settle these, so each has a working answer until the owner gives
 8. **The header's names keep their meanings,** though their numbers may change. A call that names its operation and its rule gets the answer that it always did.
 
 ## Other rules
+- The sign codes are IBM's. A, C, E and F are read as plus, and B and D as minus. C or D is written to a signed field, and F to an unsigned one.
+- A negative result in an unsigned field fails its record. COBOL would drop the sign, which turns a debt into a credit.
+- A field of blanks or of zero bytes is bad data, since it has no sign.
+- There are seven rounding rules, and no default.
 - A field with an even number of digits begins with a spare half byte. Anything but 0 there is a bad digit, since ignoring it could lose a leading digit.
 - A minus sign in an operand that's declared unsigned is a bad sign, even on a zero.
 - Minus zero is read as zero. A result that's zero after rounding is written with a plus sign, and fits an unsigned field.
