@@ -205,6 +205,8 @@ proof fn shift_narrows(start: Rational, shift: Int, widest: Int, limit: Int, rul
 
     // Both are less than half a unit, so only their sign matters.
     rounding.small_tail_only_tips(0, start.top, wide.bottom, 1, rule)
+
+    // The narrowed one has the same sign, so it rounds the same way.
     rounding.small_tail_only_tips(0, start.top, narrow.bottom, 1, rule)
   }
 }
