@@ -12,6 +12,9 @@ None.
 6. **Operators get the whole list:** every record that would fail, once, in order, and no other.
 7. **No amount is ever written by an operation or a rounding rule that the caller left as zero.**
 8. **The header's names keep their meanings,** though their numbers may change. A call that names its operation and its rule gets the answer that it always did.
+9. **Each step's amount is its formula's exact value,** on the record as the earlier steps left it, rounded once.
+10. **A posting is never half made.** If any step fails on any record, or memory runs out, no byte changes. Otherwise only the steps' destinations are written.
+11. **A posting agrees with the single operations.** Within the scale limit, steps that `packed_apply` could make one after another succeed exactly when those calls all would, and leave the same bytes.
 
 ## Other rules
 - The sign codes are IBM's. A, C, E and F are read as plus, and B and D as minus. C or D is written to a signed field, and F to an unsigned one.
@@ -25,3 +28,7 @@ None.
 - A record is listed with its first problem, in this order: the left operand, the right operand, division by zero, overflow, a negative result in an unsigned field. Within an operand, it's the leftmost bad half byte.
 - An empty batch succeeds, if it has an operation, a rule and a sound layout.
 - A value that isn't zero or one of the header's constants stops the call, ahead of any refusal. But an operation whose kind is zero has no operands, so whatever they hold is ignored.
+- In a posting, a record fails at its first failing step, even if a later one would overwrite that result. Within a step, bad data comes first, taking the formula's fields from left to right. Then comes a division by zero anywhere in it, then overflow, then a negative result.
+- A posting's bytes need to be valid only when a step reads them.
+- A formula with no terms was left out, which is `no_operation`. A term whose kind is zero is a part that was left out, which is `bad_formula` even if it's the only term.
+- A constant may have leading zeros, and `-0` is zero. The scale limit doesn't apply to its places. Any other byte in it, such as a plus, a blank, a zero byte or one that isn't ASCII, makes a `bad_formula`.
