@@ -7,11 +7,11 @@ import ./field { Field }
 import ./job { Job }
 import ./problem { Problem }
 
-data Ratio { top: Integer, bottom: Integer }
+pub data Ratio { top: Integer, bottom: Integer }
 
 fn power_of_ten(n: Int) -> Integer { Integer.from_int(10).pow(max(n, 0)) }
 
-fn value_of(field: Field, record: [u8]) -> Ratio fails Problem {
+pub fn value_of(field: Field, record: [u8]) -> Ratio fails Problem {
   hex = codec.hex(record[field.offset..field.offset + field.digits / 2 + 1])
   digits = hex[..hex.size - 1]
   sign = hex[hex.size - 1..]
@@ -28,34 +28,41 @@ fn value_of(field: Field, record: [u8]) -> Ratio fails Problem {
   Ratio { top: whole.mul(power_of_ten(-field.scale)), bottom: power_of_ten(field.scale) }
 }
 
+pub fn Ratio.plus(self, other: Ratio) -> Ratio {
+  Ratio {
+    top: @top.mul(other.bottom).add(other.top.mul(@bottom)),
+    bottom: @bottom.mul(other.bottom),
+  }
+}
+
+pub fn Ratio.minus(self, other: Ratio) -> Ratio { @plus(Ratio { ..other, top: other.top.neg() }) }
+
+pub fn Ratio.times(self, other: Ratio) -> Ratio {
+  Ratio { top: @top.mul(other.top), bottom: @bottom.mul(other.bottom) }
+}
+
+pub fn Ratio.over(self, other: Ratio) -> Ratio {
+  Ratio { top: @top.mul(other.bottom), bottom: @bottom.mul(other.top) }
+}
+
 fn exact_answer(job: Job, record: [u8]) -> Ratio fails Problem {
   match job.operation {
-    :add(both) => {
-      a = value_of(both.left, record)
-      b = value_of(both.right, record)
-      Ratio { top: a.top.mul(b.bottom).add(b.top.mul(a.bottom)), bottom: a.bottom.mul(b.bottom) }
-    }
-    :multiply(both) => {
-      a = value_of(both.left, record)
-      b = value_of(both.right, record)
-      Ratio { top: a.top.mul(b.top), bottom: a.bottom.mul(b.bottom) }
-    }
-    :divide(both) => {
-      a = value_of(both.left, record)
-      b = value_of(both.right, record)
-      Ratio { top: a.top.mul(b.bottom), bottom: a.bottom.mul(b.top) }
-    }
+    :add(both) => value_of(both.left, record).plus(value_of(both.right, record))
+    :multiply(both) => value_of(both.left, record).times(value_of(both.right, record))
+    :divide(both) => value_of(both.left, record).over(value_of(both.right, record))
     :rescale(source) => value_of(source, record)
   }
 }
 
 // Returns the bytes that the destination should get.
 pub fn result_for(job: Job, record: [u8]) -> List<u8> fails Problem {
-  exact = exact_answer(job, record)
-  field = job.destination
+  rounded_bytes(exact_answer(job, record), job.destination, job.rounding)
+}
+
+pub fn rounded_bytes(exact: Ratio, field: Field, rule: Round) -> List<u8> fails Problem {
   top = exact.top.mul(power_of_ten(field.scale))
   bottom = exact.bottom.mul(power_of_ten(-field.scale))
-  rounded = top.div_rounded(bottom, job.rounding) else fail :division_by_zero
+  rounded = top.div_rounded(bottom, rule) else fail :division_by_zero
 
   digits = rounded.abs().decimal()
   if digits.size > field.digits { fail :overflow }

@@ -185,6 +185,18 @@ pub inline fn Natural.set_to_product(edit self, left: Natural, right: Natural) {
   @trim()
 }
 
+// The product is built in `spare`, which is left with the old limbs for next time.
+pub fn Natural.multiply(edit self, factor: Natural, edit spare: Natural) {
+  spare.set_to_product(self, factor)
+  swap(edit self, edit spare)
+}
+
+pub fn Natural.set_to_power_of_ten(edit self, zeros: Size) {
+  @limbs.clear()
+  for _ in 0..zeros / digits_per_word { @limbs.push(0) }
+  @limbs.push(u64(powers_of_ten[zeros % digits_per_word]))
+}
+
 // Removes the lowest `count` limbs, and returns what they came to.
 pub inline fn Natural.drop_limbs(edit self, count: Size) -> Fraction {
   proved require @is_normal()

@@ -70,3 +70,9 @@ test "every division of three awkward limbs by two" {
     expect_exact_division(dividend, divisor)
   }
 }
+
+test "a power of ten replaces whatever was there" (shapes: Shapes, zeros: u8) {
+  var number = natural(shapes)
+  number.set_to_power_of_ten(zeros)
+  expect number.exact() == big.Integer.from_int(10).pow(zeros)
+}
