@@ -1,6 +1,7 @@
 // Fractions of any length, which hold what a formula has come to so far. Like a Natural, each one
 // works in place. `spare` is scratch space, and what it holds doesn't matter.
 
+import ./constant { Constant }
 import ./field { Field }
 import ./natural { Natural }
 import ./rounding { rounds_away }
@@ -17,6 +18,17 @@ pub fn Exact.set_to_field(edit self, field: Field, record: [u8]) {
   @is_negative = field.is_negative_in(record)
   field.read(record, max(-Int(field.scale), 0), edit @top)
   @bottom.set_to_power_of_ten(max(Int(field.scale), 0))
+}
+
+// Takes the value of a valid constant, in time that's in proportion to its length.
+pub fn Exact.set_to_constant(edit self, constant: Constant, edit spare: Natural) {
+  decimals = constant.decimals else []
+  @is_negative = constant.is_negative
+  @bottom.set_to_power_of_ten(decimals.size)
+  spare.set_to_digits(constant.whole)
+  @top.set_to_product(@bottom, spare)
+  spare.set_to_digits(decimals)
+  @top.add(spare)
 }
 
 pub fn Exact.negate(edit self) { @is_negative = not @is_negative }

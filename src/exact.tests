@@ -60,3 +60,14 @@ test "each operation agrees with the model" (seed: Int) {
     expect number.written(job.destination, job.rounding) == expected
   }
 }
+
+test "a constant keeps all of its digits" (seed: Int) {
+  var rng = random.new(seed), number = Exact {}, spare = Natural {}
+  wide = Field { offset: 0, digits: 100, scale: 50 }
+  for _ in 0..10 {
+    text = samples.any_constant(edit rng, 50)
+    number.set_to_constant(Constant.of(text), edit spare)
+    expect number.written(wide, :up)
+      == model.rounded_bytes(model.value_of_constant(text), wide, :down)
+  }
+}

@@ -28,6 +28,11 @@ pub fn value_of(field: Field, record: [u8]) -> Ratio fails Problem {
   Ratio { top: whole.mul(power_of_ten(-field.scale)), bottom: power_of_ten(field.scale) }
 }
 
+pub fn value_of_constant(text: [u8]) -> Ratio {
+  top = Integer.parse_decimal(text.utf8_lossy().replace(".", "")) else panic("not a constant")
+  Ratio { top, bottom: power_of_ten(text.size - 1 - text.find_or_end('.')) }
+}
+
 pub fn Ratio.plus(self, other: Ratio) -> Ratio {
   Ratio {
     top: @top.mul(other.bottom).add(other.top.mul(@bottom)),

@@ -197,6 +197,23 @@ pub fn Natural.set_to_power_of_ten(edit self, zeros: Size) {
   @limbs.push(u64(powers_of_ten[zeros % digits_per_word]))
 }
 
+// Reads text that has nothing but digits.
+pub fn Natural.set_to_digits(edit self, digits: [u8]) {
+  @limbs.clear()
+  for index in 0..digits.size.ceil_div(digits_per_word) {
+    end = digits.size - index * digits_per_word
+    @limbs.push(limb_of(digits[max(end - digits_per_word, 0)..end]))
+  }
+
+  @trim()
+}
+
+fn limb_of(digits: [u8]) -> u64 {
+  var limb = u64(0)
+  for digit in digits { limb = 10 * limb + u64(digit - '0') }
+  limb
+}
+
 // Removes the lowest `count` limbs, and returns what they came to.
 pub inline fn Natural.drop_limbs(edit self, count: Size) -> Fraction {
   proved require @is_normal()

@@ -50,6 +50,13 @@ pub fn any_record(edit rng: Rng, job: Job, size: Int) -> List<u8> {
   record
 }
 
+pub fn any_constant(edit rng: Rng, longest: Int) -> Text {
+  sign = if rng.below(3) == 0 { "-" } else { "" }
+  whole = any_digits(edit rng, longest).pad_start(1, '0')
+  decimals = any_digits(edit rng, longest)
+  if decimals.is_empty() { "{sign}{whole}" } else { "{sign}{whole}.{decimals}" }
+}
+
 fn any_digits(edit rng: Rng, longest: Int) -> Text {
   size = if rng.below(3) == 0 { longest } else { rng.below(longest + 1) }
   var digits = ""
