@@ -4,8 +4,10 @@
 import big { Integer }
 import codec
 import ./field { Field }
+import ./formula { Term }
 import ./job { Job }
 import ./problem { Problem }
+import ./step { Step }
 
 pub data Ratio { top: Integer, bottom: Integer }
 
@@ -74,6 +76,36 @@ pub fn rounded_bytes(exact: Ratio, field: Field, rule: Round) -> List<u8> fails 
   if rounded.negative and field.signedness == :unsigned { fail :negative_result }
   sign = if field.signedness == :unsigned { "f" } else if rounded.negative { "d" } else { "c" }
   bytes_of("{digits}{sign}".pad_start(field.digits / 2 * 2 + 2, '0'))
+}
+
+// Returns the record as the step should leave it.
+pub fn after_step(step: Step, record: [u8]) -> List<u8> fails Problem {
+  for term in step.formula {
+    if term is :field(field) { _ = value_of(field, record) }
+  }
+
+  var end = step.formula.size
+  exact = formula_ending_at(step.formula, edit end, record)
+  rule = Round.from_name(step.rounding.name) else panic("the step has no rule")
+  bytes = rounded_bytes(exact, step.destination, rule)
+  concat([record[..step.destination.offset], bytes, record[step.destination.offset + bytes.size..]])
+}
+
+// Reads the terms backward as a tree, and moves `end` to where that began.
+fn formula_ending_at(terms: [Term], edit end: Int, record: [u8]) -> Ratio fails Problem {
+  end -= 1
+  term = terms[end]
+  if term is :field(field) { return value_of(field, record) }
+  if term is :constant(text) { return value_of_constant(text) }
+
+  right = formula_ending_at(terms, edit end, record)
+  left = formula_ending_at(terms, edit end, record)
+  match term {
+    :add => left.plus(right)
+    :subtract => left.minus(right)
+    :multiply => left.times(right)
+    else => if right.top.is_zero() { fail :division_by_zero } else { left.over(right) }
+  }
 }
 
 pub fn bytes_of(hex: Str) -> List<u8> { codec.from_hex(hex) else panic("not hexadecimal") }

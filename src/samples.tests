@@ -1,10 +1,13 @@
-// Makes jobs and records that favor the hard cases: ties, long carries, and results that only just
-// fit.
+// Makes jobs, steps and records that favor the hard cases: ties, long carries, and results that
+// only just fit.
 
 import random { Rng }
 import ./field { Field, Signedness }
+import ./formula { Term }
 import ./job { Job, Operands, Operation }
 import ./model
+import ./request
+import ./step { Step }
 
 // Returns a job, and the size of its records. The destination may overlap the operands.
 pub fn any_job(edit rng: Rng) -> (Job, Int) {
@@ -34,12 +37,16 @@ fn any_field(edit rng: Rng, offset: Int, longest: Int) -> Field {
 
 // Returns a record whose operands are valid, and whose other bytes are anything.
 pub fn any_record(edit rng: Rng, job: Job, size: Int) -> List<u8> {
-  var record = List.filled_by(size, _ => u8(rng.below(256)))
   fields: List<Field> = match job.operation {
     :add(both) | :multiply(both) | :divide(both) => [both.left, both.right]
     :rescale(source) => [source]
   }
 
+  record_with(edit rng, fields, size)
+}
+
+fn record_with(edit rng: Rng, fields: [Field], size: Int) -> List<u8> {
+  var record = List.filled_by(size, _ => u8(rng.below(256)))
   for field in fields {
     signs = if field.signedness == :signed { "abccddef" } else { "acef" }
     hex = "{any_digits(edit rng, field.digits)}{Char(signs[rng.below(signs.size)])}"
@@ -48,6 +55,64 @@ pub fn any_record(edit rng: Rng, job: Job, size: Int) -> List<u8> {
   }
 
   record
+}
+
+// What the steps of a posting are made from.
+pub data Posting { fields: List<Field>, constants: List<Text>, record_size: Int }
+
+pub fn any_posting(edit rng: Rng) -> Posting {
+  longest = [1, 3, 9, 18, 40][rng.below(5)]
+  var fields = List<Field>(), end = 0
+  for _ in 0..4 {
+    field = any_field(edit rng, end + rng.below(2), longest * (1 + rng.below(3)))
+    fields.push(field)
+    end = field.offset + field.size()
+  }
+
+  Posting {
+    fields,
+    constants: List.filled_by(3, _ => any_constant(edit rng, longest)),
+    record_size: end + rng.below(3),
+  }
+}
+
+// Now and then, a byte is damaged.
+pub fn Posting.any_record(self, edit rng: Rng) -> List<u8> {
+  var record = record_with(edit rng, @fields, @record_size)
+  if rng.below(6) == 0 { record[rng.below(@record_size)] = u8(rng.below(256)) }
+  record
+}
+
+// Now and then, it's moved so that it overlaps the others.
+pub fn Posting.any_field(self, edit rng: Rng) -> Field {
+  field = @fields[rng.below(@fields.size)]
+  if rng.below(12) > 0 { return field }
+  Field { ..field, offset: rng.below(@record_size - field.size() + 1) }
+}
+
+pub fn Posting.any_formula(self, edit rng: Rng) -> List<Term> {
+  var terms = List<Term>(), operands_left = 1 + rng.below(6), depth = 0
+  while operands_left > 0 or depth > 1 {
+    if depth > 1 and (operands_left == 0 or rng.below(2) == 0) {
+      terms.push([Term.add, :subtract, :multiply, :divide][rng.below(4)])
+      depth -= 1
+    } else {
+      text = @constants[rng.below(@constants.size)]
+      terms.push(if rng.below(3) == 0 { :constant(text) } else { :field(@any_field(edit rng)) })
+      operands_left -= 1
+      depth += 1
+    }
+  }
+
+  terms
+}
+
+pub fn Posting.any_step(self, edit rng: Rng, terms: [Term]) -> Step {
+  Step {
+    formula: terms,
+    destination: @any_field(edit rng),
+    rounding: request.Round.all[1 + rng.below(Round.all.size)],
+  }
 }
 
 pub fn any_constant(edit rng: Rng, longest: Int) -> Text {
