@@ -5,9 +5,11 @@ part src/proofs/packed
 import ./src/calculator { Calculator }
 import ./src/field { Field }
 import ./src/job { Job }
+import ./src/posting { PostingRefusal }
 import ./src/problem { Problem }
 import ./src/request { Operation, Request, Round }
 import ./src/shortcut { Shortcut }
+import ./src/step { Step }
 
 // A record that can't be given a result. `record` is its position in the batch, from 0.
 pub data Failure { record: Int, problem: Problem }
@@ -118,6 +120,11 @@ export fn check(
   claim terminates
 
   _ = stage(records, record_size, Request { operation, destination, rounding })
+}
+
+// Says whether the steps would succeed on every record, and writes nothing.
+export fn check_posting(records: [u8], record_size: Int, steps: [Step]) fails PostingRefusal {
+  posting.stage(records, record_size, steps)
 }
 
 // Returns a problem in words, for an operator.
