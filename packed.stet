@@ -122,9 +122,17 @@ export fn check(
   _ = stage(records, record_size, Request { operation, destination, rounding })
 }
 
-// Says whether the steps would succeed on every record, and writes nothing.
+// Runs the steps in order on every record. Each sets its destination to the exact value of its
+// formula, rounded once, and reads the record as the earlier steps left it. If any step would fail
+// on any record, it changes nothing. Fields and destinations may overlap in any way.
+export fn post(edit records: [u8], record_size: Int, steps: [Step]) fails PostingRefusal {
+  changes = posting.stage(records, record_size, steps)
+  changes.commit(edit records, record_size)
+}
+
+// Gives the answer that `post` would, and writes nothing.
 export fn check_posting(records: [u8], record_size: Int, steps: [Step]) fails PostingRefusal {
-  posting.stage(records, record_size, steps)
+  _ = posting.stage(records, record_size, steps)
 }
 
 // Returns a problem in words, for an operator.

@@ -1,6 +1,7 @@
 import codec
 import random
 import sim
+import ./src/formula { Term }
 import ./src/model { bytes_of }
 import ./src/samples
 
@@ -151,4 +152,51 @@ test describe {
   :bad_digit(12)   => "bad digit at offset 12"
   :bad_sign(3)     => "bad sign at offset 3"
   :negative_result => "the result is negative, and its field is unsigned"
+}
+
+test "a posting does what single operations would, one after another" (seed: Int) {
+  var rng = random.new(seed)
+  for _ in 0..20 {
+    sample = samples.any_posting(edit rng)
+    size = sample.record_size
+    before =
+      List.filled_by(1 + rng.below(2), _ => sample.any_record(edit rng)).flat_map(record => record)
+    var applied = copy before, all_succeed = true
+    var formulas = List<List<Term>>(), requests = List<Request>()
+    for _ in 0..1 + rng.below(3) {
+      both = job.Operands { left: sample.any_field(edit rng), right: sample.any_field(edit rng) }
+      operation =
+        [Operation.add(both), :multiply(both), :divide(both), :rescale(both.left)][rng.below(4)]
+      Step { destination, rounding, .. } = sample.any_step(edit rng, [])
+      apply(edit applied, size, operation, destination, rounding) catch _ { all_succeed = false }
+      formulas.push(formula_for(operation))
+      requests.push(Request { operation, destination, rounding })
+    }
+
+    var steps = List<Step>(), records = copy before
+    for at, request in requests {
+      steps.push(Step {
+        formula: formulas[at],
+        destination: request.destination,
+        rounding: request.rounding,
+      })
+    }
+
+    if all_succeed {
+      post(edit records, size, steps)
+      expect records == applied
+    } else {
+      expect post(edit records, size, steps) fails PostingRefusal { reason: :bad_records(_), .. }
+    }
+  }
+}
+
+fn formula_for(operation: Operation) -> List<Term> {
+  match operation {
+    :unset => []
+    :add(both) => [:field(both.left), :field(both.right), :add]
+    :multiply(both) => [:field(both.left), :field(both.right), :multiply]
+    :divide(both) => [:field(both.left), :field(both.right), :divide]
+    :rescale(source) => [:field(source)]
+  }
 }

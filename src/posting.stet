@@ -1,5 +1,6 @@
 // Runs a list of steps on every record of a batch, or says why it can't.
 
+import ./changes { Changes }
 import ./evaluator { Evaluator }
 import ./formula
 import ./problem { Problem }
@@ -29,18 +30,25 @@ pub type Reason =
 // for bad records, which each have their own.
 pub data PostingRefusal { reason: Reason, step: Int = 0 }
 
-// Runs the steps on a copy of each record.
-pub fn stage(records: [u8], record_size: Int, steps: [Step]) fails PostingRefusal {
+// Runs the steps on a copy of each record, and returns what's to be written.
+pub fn stage(records: [u8], record_size: Int, steps: [Step]) -> Changes fails PostingRefusal {
   check_settings(records.size, record_size, steps)
 
+  // With no records, nothing shows that one would fit in memory.
+  if records.is_empty() { return Changes {} }
+
+  count = records.size / record_size
+  var changes = Changes.new(steps, record_size, count)
   var evaluator = Evaluator.new(), record = List<u8>(), failures = List<StepFailure>()
-  for index in 0..records.size / record_size {
+  for index in 0..count {
     record.clear()
     record.extend(records[index * record_size..(index + 1) * record_size])
     run_steps(edit evaluator, steps, index, edit record) catch failure { failures.push(failure) }
+    changes.add(record)
   }
 
   if not failures.is_empty() { fail PostingRefusal { reason: :bad_records(failures) } }
+  changes
 }
 
 // Gives the refusals that don't depend on the data.

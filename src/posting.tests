@@ -1,7 +1,10 @@
-import ../packed { check_posting }
+import codec
+import random
+import ../packed { check_posting, post }
 import ./field { Field }
 import ./formula { Term }
 import ./model { bytes_of }
+import ./samples
 
 const a = Field { offset: 0, digits: 1, scale: 0 }
 const b = Field { offset: 1, digits: 1, scale: 0 }
@@ -17,8 +20,75 @@ fn refusal_of(call: fn() fails PostingRefusal) -> PostingRefusal? {
 }
 
 fn expect_refusal(hex: Str, record_size: Int, steps: [Step], reason: Reason, step: Int = 0) {
-  expect refusal_of(() => check_posting(bytes_of(hex), record_size, steps))
-    == PostingRefusal { reason, step }
+  refusal = PostingRefusal { reason, step }
+  var records = bytes_of(hex)
+  expect refusal_of(() => check_posting(records, record_size, steps)) == refusal
+  expect refusal_of(() => post(edit records, record_size, steps)) == refusal
+  expect codec.hex(records) == hex
+}
+
+fn posted(hex: Str, record_size: Int, steps: [Step]) -> Text {
+  var records = bytes_of(hex)
+  check_posting(records, record_size, steps)
+  post(edit records, record_size, steps)
+  codec.hex(records)
+}
+
+const balance = Field { offset: 0, digits: 7, scale: 2 }
+const rate = Field { offset: 4, digits: 5, scale: 5 }
+const days = Field { offset: 7, digits: 3, scale: 0 }
+const fee = Field { offset: 9, digits: 3, scale: 2 }
+const interest = Field { offset: 11, digits: 5, scale: 2 }
+
+const earned: List<Term> = [
+  :field(balance),
+  :field(rate),
+  :multiply,
+  :field(days),
+  :multiply,
+  :constant("365"),
+  :divide,
+]
+
+const carried: List<Term> = [:field(balance), :field(interest), :add, :field(fee), :subtract]
+
+fn month_end() -> List<Step> {
+  [
+    Step { formula: earned, destination: interest, rounding: :half_even },
+    Step { formula: carried, destination: balance, rounding: :half_even },
+  ]
+}
+
+test "a month's interest and fee are posted" {
+  expect posted("0100000c04500c031c250c404040" + "0025000d19900c030c000c404040", 14, month_end())
+    == "0100132c04500c031c250c00382c" + "0025409d19900c030c000c00409d"
+}
+
+test "each failing record is listed once, with its step, and the good one isn't written" {
+  hex = [
+    "9999999c04500c031c250c404040",
+    "0100000c04500c031c250c404040",
+    "9999999c19900c031c2a0c404040",
+    "0100000c04500c031c2a0c404040",
+  ]
+
+  expect_refusal(
+    hex.join(""),
+    14,
+    month_end(),
+    :bad_records([
+      StepFailure { record: 0, step: 1, problem: :overflow },
+      StepFailure { record: 2, step: 0, problem: :overflow },
+      StepFailure { record: 3, step: 1, problem: :bad_digit(9) },
+    ]),
+  )
+}
+
+test "a step reads the bytes as the earlier ones left them" {
+  expect posted("404040", 3, [
+    set(Field { ..a, digits: 3 }, [:constant("-123")]),
+    set(c, [:field(b), :constant("2"), :multiply]),
+  ]) == "123d6d"
 }
 
 test "a record fails at its first failing step, even if a later one would overwrite that" {
@@ -92,4 +162,44 @@ test "an empty batch has no record to fail, however long its fields are" {
   expect check_posting([], 3, [set(c, [:field(a), :constant("0"), :divide])]) succeeds
   huge = Field { ..a, digits: Int.max_value() }
   expect check_posting([], Int.max_value(), [set(huge, [:field(huge)])]) succeeds
+}
+
+test "a whole posting agrees with the model" (seed: Int) {
+  var rng = random.new(seed)
+  for _ in 0..10 {
+    sample = samples.any_posting(edit rng)
+    size = sample.record_size
+    formulas = List.filled_by(1 + rng.below(4), _ => sample.any_formula(edit rng))
+    var steps = List<Step>()
+    for terms in formulas { steps.push(sample.any_step(edit rng, terms)) }
+
+    wants_failures = rng.below(2) == 0
+    var before = List<u8>(), after = List<u8>(), failures = List<StepFailure>()
+    for _ in 0..rng.below(8) {
+      record = sample.any_record(edit rng)
+      after.extend(modeled(steps, before.size / size, record)) catch failure {
+        if not wants_failures { continue }
+        failures.push(failure)
+      }
+
+      before.extend(record)
+    }
+
+    if failures.is_empty() {
+      expect posted(codec.hex(before), size, steps) == codec.hex(after)
+    } else {
+      expect_refusal(codec.hex(before), size, steps, :bad_records(failures))
+    }
+  }
+}
+
+fn modeled(steps: [Step], index: Int, before: [u8]) -> List<u8> fails StepFailure {
+  var record = copy before
+  for at, step in steps {
+    record = model.after_step(step, record) catch problem {
+      fail StepFailure { record: index, step: at, problem }
+    }
+  }
+
+  record
 }
