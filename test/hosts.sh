@@ -22,6 +22,9 @@ compile tests
 compile zeros
 "$work/zeros"
 
+compile postings
+"$work/postings"
+
 compile allocations
 "$work/allocations"
 

@@ -3,7 +3,7 @@
 #include <stdlib.h>
 #include <string.h>
 #include "expect.h"
-#include "packed.h"
+#include "packed_formula.h"
 
 enum { UNLIMITED = -1 };
 static int blocks_left = UNLIMITED, blocks_held;
@@ -99,9 +99,52 @@ static void test_a_heap_keeps_its_refusal_until_it_is_freed(void) {
   EXPECT(blocks_held == held_before);
 }
 
+// The second step needs more room than the first, so it allocates after that has its result.
+static packed_NothingOrPostingRefusal post(void) {
+  packed_Field field = {.digits = MAX_DIGITS};
+  packed_Term amount = packed_field(field);
+  packed_Step steps[] = {
+    {packed_FORMULA(amount, packed_constant("123456789012345678901234567890.5"), packed_ADD), field, packed_Round_down},
+    {packed_FORMULA(amount, amount, amount, packed_MULTIPLY, packed_MULTIPLY, amount, packed_DIVIDE), field,
+     packed_Round_down},
+  };
+  return packed_post((packed_MutableBytes){records, sizeof records}, MAX_DIGITS / 2 + 1, (packed_StepSlice){steps, 2});
+}
+
+static packed_TryStatus post_with_blocks(int blocks) {
+  blocks_left = blocks;
+  packed_TryStatus status = packed_TRY(NULL, post());
+  blocks_left = UNLIMITED;
+  return status;
+}
+
+// It has to get by on fewer blocks than there are records.
+static void test_no_failed_allocation_leaves_half_a_posting(void) {
+  fill_with_threes(MAX_DIGITS);
+  for (int blocks = 0;; blocks++) {
+    packed_TryStatus status = post_with_blocks(blocks);
+    if (status == packed_RETURNED) break;
+    EXPECT(status == packed_OUT_OF_MEMORY && blocks < COUNT && !memcmp(records, before, sizeof records));
+  }
+  EXPECT(memcmp(records, before, sizeof records));
+}
+
+static void test_a_posting_leaks_nothing(void) {
+  int held_before = blocks_held;
+  fill_with_threes(MAX_DIGITS);
+  EXPECT(post().kind == packed_NothingOrPostingRefusal_ok && blocks_held == held_before);
+
+  packed_NothingOrPostingRefusal overflowed = post();
+  EXPECT(overflowed.kind == packed_NothingOrPostingRefusal_failed && blocks_held > held_before);
+  packed_drop_PostingRefusal(&overflowed.failed);
+  EXPECT(blocks_held == held_before);
+}
+
 int main(void) {
   packed_use_allocator(&rationed);
   test_no_failed_allocation_changes_the_batch();
   test_a_plain_call_leaks_nothing();
   test_a_heap_keeps_its_refusal_until_it_is_freed();
+  test_no_failed_allocation_leaves_half_a_posting();
+  test_a_posting_leaks_nothing();
 }
