@@ -31,6 +31,9 @@ compile allocations
 compile costs
 "$work/costs"
 
+compile posting_costs
+"$work/posting_costs"
+
 compile driver
 python3 -B hosts/c/reference.py "$work/driver"
 

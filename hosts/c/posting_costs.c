@@ -1,0 +1,109 @@
+// Times postings, and tests that they keep to their limits of time and memory.
+#include <time.h>
+#include "expect.h"
+#include "packed_formula.h"
+
+// Returns the processor's seconds for a posting that has to succeed.
+static double time_posting(packed_MutableBytes batch, size_t record_size, packed_StepSlice steps, size_t max_bytes) {
+  static packed_NothingOrPostingRefusal outcome;
+  packed_Heap heap = {.limit = max_bytes};
+  clock_t start = clock();
+  EXPECT(packed_TRY(&heap, outcome = packed_post(batch, record_size, steps)) == packed_RETURNED);
+  double seconds = (double)(clock() - start) / CLOCKS_PER_SEC;
+  EXPECT(outcome.kind == packed_NothingOrPostingRefusal_ok);
+  packed_free_heap(&heap);
+  return seconds;
+}
+
+static void store(uint8_t *record, packed_Field field, int units) {
+  uint8_t *last = record + field.offset + field.digits / 2;
+  *last = units < 0 ? 0xD : 0xC;
+  for (int place = 1, rest = abs(units); rest; place++, rest /= 10) last[-(place / 2)] |= rest % 10 << place % 2 * 4;
+}
+
+static void test_a_million_accounts_take_two_seconds_at_most(void) {
+  enum { COUNT = 1000000, RECORD_SIZE = 64 };
+  packed_Field balance = {.offset = 0, .digits = 15, .scale = 2}, rate = {.offset = 8, .digits = 5, .scale = 5};
+  packed_Field days = {.offset = 11, .digits = 3}, fee = {.offset = 13, .digits = 3, .scale = 2};
+  packed_Field interest = {.offset = 15, .digits = 11, .scale = 2};
+  packed_Step steps[] = {
+    {packed_FORMULA(packed_field(balance), packed_field(rate), packed_MULTIPLY, packed_field(days), packed_MULTIPLY,
+                    packed_constant("365"), packed_DIVIDE),
+     interest, packed_Round_half_even},
+    {packed_FORMULA(packed_field(balance), packed_field(interest), packed_ADD, packed_field(fee), packed_SUBTRACT),
+     balance, packed_Round_half_even},
+  };
+  packed_MutableBytes batch = {calloc(COUNT, RECORD_SIZE), COUNT * RECORD_SIZE};
+  EXPECT(batch.data);
+  for (uint8_t *record = batch.data; record < batch.data + batch.size; record += RECORD_SIZE) {
+    store(record, balance, rand() % 200000000 - 50000000);
+    store(record, rate, rand() % 25000);
+    store(record, days, 28 + rand() % 4);
+    store(record, fee, rand() % 1000);
+  }
+
+  // Only the destinations are held, and they're less than a quarter of a record.
+  double seconds = time_posting(batch, RECORD_SIZE, (packed_StepSlice){steps, 2}, batch.size / 4);
+  printf("a million accounts: %.2f s\n", seconds);
+  EXPECT(seconds <= 2);
+  free(batch.data);
+}
+
+typedef enum { LEANS_LEFT, LEANS_RIGHT, BALANCED } Shape;
+
+// The operands take the two scales in turn. The innermost operators are of one kind, and the rest of another.
+typedef struct { Shape shape; int scales[2]; uint8_t inner, outer; } Recipe;
+
+// Writes the terms for some of the operands, and returns where they end.
+static packed_Term *spell(Recipe recipe, int first, int count, packed_Term *next) {
+  if (count == 1) {
+    *next = packed_field((packed_Field){.offset = first % 2, .digits = 1, .scale = recipe.scales[first % 2]});
+    return next + 1;
+  }
+
+  int left = recipe.shape == LEANS_LEFT ? count - 1 : recipe.shape == LEANS_RIGHT ? 1 : count / 2;
+  next = spell(recipe, first + left, count - left, spell(recipe, first, left, next));
+  *next = (packed_Term){.kind = count == 2 ? recipe.inner : recipe.outer};
+  return next + 1;
+}
+
+static double time_longest_formula(Recipe recipe) {
+  enum { RECORD_SIZE = 101000 };  // That has room for any of the results.
+  static uint8_t record[RECORD_SIZE] = {0x7C, 0x3C};
+  packed_Term terms[2 * packed_max_operands - 1];
+  packed_TermSlice formula = {terms, spell(recipe, 0, packed_max_operands, terms) - terms};
+  packed_Field result = {.offset = 2, .digits = 2 * (RECORD_SIZE - 3), .scale = packed_max_scale};
+  packed_Step step = {formula, result, packed_Round_up};
+  return time_posting((packed_MutableBytes){record, RECORD_SIZE}, RECORD_SIZE, (packed_StepSlice){&step, 1}, 64 << 20);
+}
+
+static void test_no_scale_makes_the_longest_formula_eat_all_memory(void) {
+  static const int scales[][2] = {{2, 2}, {1000, 1000}, {-1000, -1000}, {-1000, 1000}};
+  for (size_t i = 0; i < sizeof scales / sizeof *scales; i++) {
+    double slowest = 0;
+    for (int choice = 0; choice < 3 * 4 * 4; choice++) {
+      uint8_t inner = packed_Term_add + choice / 4 % 4, outer = packed_Term_add + choice % 4;
+      double seconds = time_longest_formula((Recipe){choice / 16, {scales[i][0], scales[i][1]}, inner, outer});
+      if (seconds > slowest) slowest = seconds;
+    }
+    printf("200 operands with scales of %d and %d: %.3f s at most\n", scales[i][0], scales[i][1], slowest);
+    EXPECT(slowest <= 5);
+  }
+}
+
+static void test_a_constant_of_two_million_digits_is_cheap(void) {
+  enum { HALF = 1000000 };
+  static char text[2 * HALF + 2];
+  memset(text, '7', 2 * HALF + 1);
+  text[HALF] = '.';
+  uint8_t record[1];
+  packed_Step step = {
+    packed_FORMULA(packed_constant(text), packed_constant("0"), packed_MULTIPLY), {.digits = 1}, packed_Round_up};
+  EXPECT(time_posting((packed_MutableBytes){record, 1}, 1, (packed_StepSlice){&step, 1}, 8 * sizeof text) <= 0.5);
+}
+
+int main(void) {
+  test_a_million_accounts_take_two_seconds_at_most();
+  test_no_scale_makes_the_longest_formula_eat_all_memory();
+  test_a_constant_of_two_million_digits_is_cheap();
+}
