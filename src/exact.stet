@@ -59,7 +59,10 @@ pub fn Exact.divide(edit self, other: Exact, edit spare: Natural) {
 
   @is_negative = @is_negative != other.is_negative
   @top.multiply(other.bottom, edit spare)
-  @bottom.multiply(other.top, edit spare)
+
+  // The bottom is often a power of ten, and only the left factor's zeros are skipped.
+  spare.set_to_product(@bottom, other.top)
+  swap(edit @bottom, edit spare)
 }
 
 // Sets `magnitude` to that of the rounded number, in units of its last place. Self is used up,

@@ -185,9 +185,10 @@ pub inline fn Natural.set_to_product(edit self, left: Natural, right: Natural) {
   @trim()
 }
 
-// The product is built in `spare`, which is left with the old limbs for next time.
+// The product is built in `spare`, which is left with the old limbs for next time. The factor's
+// zeros are skipped, so a power of ten should be the factor.
 pub fn Natural.multiply(edit self, factor: Natural, edit spare: Natural) {
-  spare.set_to_product(self, factor)
+  spare.set_to_product(factor, self)
   swap(edit self, edit spare)
 }
 

@@ -97,9 +97,14 @@ static void test_a_constant_of_two_million_digits_is_cheap(void) {
   memset(text, '7', 2 * HALF + 1);
   text[HALF] = '.';
   uint8_t record[1];
+  packed_Term huge = packed_constant(text);
+
+  // huge / huge + (huge - huge)
   packed_Step step = {
-    packed_FORMULA(packed_constant(text), packed_constant("0"), packed_MULTIPLY), {.digits = 1}, packed_Round_up};
-  EXPECT(time_posting((packed_MutableBytes){record, 1}, 1, (packed_StepSlice){&step, 1}, 8 * sizeof text) <= 0.5);
+    packed_FORMULA(huge, huge, packed_DIVIDE, huge, huge, packed_SUBTRACT, packed_ADD), {.digits = 1}, packed_Round_up};
+  double seconds = time_posting((packed_MutableBytes){record, 1}, 1, (packed_StepSlice){&step, 1}, 32 * sizeof text);
+  printf("constants of two million digits: %.2f s\n", seconds);
+  EXPECT(seconds <= 1 && record[0] == 0x1C);
 }
 
 int main(void) {
