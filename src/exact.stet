@@ -1,10 +1,12 @@
 // Fractions of any length, which hold what a formula has come to so far. Like a Natural, each one
 // works in place. `spare` is scratch space, and what it holds doesn't matter.
 
+import ./calculator
 import ./constant { Constant }
 import ./field { Field }
+import ./job
 import ./natural { Natural }
-import ./rounding { rounds_away }
+import ./rounding { Rational, rounds_away, with_sign }
 
 // The bottom is above zero. A fraction isn't kept in its lowest terms, and zero may be negative.
 pub data Exact {
@@ -13,8 +15,19 @@ pub data Exact {
   bottom: Natural = Natural { limbs: [1] },
 }
 
+pub spec fn Exact.is_normal(self) -> Bool {
+  @top.is_normal() and @bottom.is_normal() and @bottom.value() > 0
+}
+
+pub spec fn Exact.value(self) -> Rational {
+  Rational { top: with_sign(@is_negative, @top.value()), bottom: @bottom.value() }
+}
+
 // Takes the value of a valid field.
 pub fn Exact.set_to_field(edit self, field: Field, record: [u8]) {
+  proved require field.is_number_in(record)
+  claim @is_normal() and @value() == job.number(field.units_in(record), field)
+
   @is_negative = field.is_negative_in(record)
   field.read(record, max(-Int(field.scale), 0), edit @top)
   @bottom.set_to_power_of_ten(max(Int(field.scale), 0))
@@ -22,6 +35,9 @@ pub fn Exact.set_to_field(edit self, field: Field, record: [u8]) {
 
 // Takes the value of a valid constant, in time that's in proportion to its length.
 pub fn Exact.set_to_constant(edit self, constant: Constant, edit spare: Natural) {
+  proved require constant.is_valid()
+  claim @is_normal() and @value() == constant.value()
+
   decimals = constant.decimals else []
   @is_negative = constant.is_negative
   @bottom.set_to_power_of_ten(decimals.size)
@@ -35,6 +51,9 @@ pub fn Exact.negate(edit self) { @is_negative = not @is_negative }
 
 // `other` is used up.
 pub fn Exact.add(edit self, edit other: Exact, edit spare: Natural) {
+  proved require @is_normal(), other.is_normal()
+  claim @is_normal() and @value() == (old self).value().plus((old other).value())
+
   @top.multiply(other.bottom, edit spare)
   other.top.multiply(@bottom, edit spare)
   @bottom.multiply(other.bottom, edit spare)
@@ -49,13 +68,17 @@ pub fn Exact.add(edit self, edit other: Exact, edit spare: Natural) {
 }
 
 pub fn Exact.multiply(edit self, other: Exact, edit spare: Natural) {
+  proved require @is_normal(), other.is_normal()
+  claim @is_normal() and @value() == (old self).value().times(other.value())
+
   @is_negative = @is_negative != other.is_negative
   @top.multiply(other.top, edit spare)
   @bottom.multiply(other.bottom, edit spare)
 }
 
 pub fn Exact.divide(edit self, other: Exact, edit spare: Natural) {
-  require not other.top.is_zero()
+  proved require @is_normal(), other.is_normal(), other.value().top != 0
+  claim @is_normal() and @value() == (old self).value().over(other.value())
 
   @is_negative = @is_negative != other.is_negative
   @top.multiply(other.bottom, edit spare)
@@ -74,6 +97,11 @@ pub fn Exact.round(
   edit magnitude: Natural,
   edit spare: Natural,
 ) {
+  proved require @is_normal()
+  claim magnitude.is_normal()
+  claim with_sign(@is_negative, magnitude.value())
+    == (old self).value().shifted(places).rounded(rule)
+
   magnitude.set_to_power_of_ten(Int(places).abs())
   if places < 0 {
     @bottom.multiply(magnitude, edit spare)
@@ -81,7 +109,18 @@ pub fn Exact.round(
     @top.multiply(magnitude, edit spare)
   }
 
+  spec (top, bottom) = (@top.value(), @bottom.value())
+  prove @value() == (old self).value().shifted(places)
   @top.divide(edit @bottom, edit magnitude)
+  proof calculator.divides_to(
+    @is_negative,
+    top,
+    bottom,
+    magnitude.value(),
+    @top.value(),
+    @bottom.value(),
+    rule,
+  )
   fraction = @top.into_fraction_of(@bottom)
   if rounds_away(rule, fraction, @is_negative, magnitude.is_odd()) { magnitude.increment() }
 }

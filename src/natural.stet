@@ -35,6 +35,16 @@ pub spec fn weight(position: Int) -> Int {
   if position <= 0 { 1 } else { base * weight(position - 1) }
 }
 
+pub spec fn are_digits(text: [u8]) -> Bool {
+  every byte in text { '0' <= byte <= '9' }
+}
+
+// The number that some digits spell, as text.
+pub spec fn value_of_digits(text: [u8]) -> Int {
+  last = text.size - 1
+  if last < 0 { 0 } else { 10 * value_of_digits(text[..last]) + text[last] - '0' }
+}
+
 pub inline fn Natural.is_zero(self) -> Bool { @limbs.is_empty() }
 
 pub inline fn Natural.is_odd(self) -> Bool {
@@ -188,21 +198,45 @@ pub inline fn Natural.set_to_product(edit self, left: Natural, right: Natural) {
 // The product is built in `spare`, which is left with the old limbs for next time. The factor's
 // zeros are skipped, so a power of ten should be the factor.
 pub fn Natural.multiply(edit self, factor: Natural, edit spare: Natural) {
+  proved require @is_normal(), factor.is_normal()
+  claim @is_normal() and @value() == (old self).value() * factor.value()
+
   spare.set_to_product(factor, self)
   swap(edit self, edit spare)
 }
 
 pub fn Natural.set_to_power_of_ten(edit self, zeros: Size) {
+  claim @is_normal() and @value() == pow10(zeros)
+
+  proof {
+    weight_in_digits(zeros / 16)
+    pow10_of_sum(zeros % 16, zeros / 16 * 16)
+  }
+
   @limbs.clear()
-  for _ in 0..zeros / digits_per_word { @limbs.push(0) }
+  for index in 0..zeros / digits_per_word {
+    invariant @limbs.size == index and @value() == 0 and are_limbs(@limbs)
+
+    @limbs.push(0)
+  }
+
   @limbs.push(u64(powers_of_ten[zeros % digits_per_word]))
 }
 
 // Reads text that has nothing but digits.
 pub fn Natural.set_to_digits(edit self, digits: [u8]) {
+  proved require are_digits(digits)
+  claim @is_normal() and @value() == value_of_digits(digits)
+
   @limbs.clear()
   for index in 0..digits.size.ceil_div(digits_per_word) {
+    spec unread = digits[..max(digits.size - index * 16, 0)]
+
+    invariant @limbs.size == index and are_limbs(@limbs)
+    invariant @value() + value_of_digits(unread) * weight(index) == value_of_digits(digits)
+
     end = digits.size - index * digits_per_word
+    proof digits_split_at(digits[..end], max(end - 16, 0))
     @limbs.push(limb_of(digits[max(end - digits_per_word, 0)..end]))
   }
 
@@ -210,8 +244,17 @@ pub fn Natural.set_to_digits(edit self, digits: [u8]) {
 }
 
 fn limb_of(digits: [u8]) -> u64 {
+  proved require are_digits(digits), digits.size <= digits_per_word
+  claim result == value_of_digits(digits) and result < base
+
   var limb = u64(0)
-  for digit in digits { limb = 10 * limb + u64(digit - '0') }
+  for at, digit in digits {
+    invariant limb == value_of_digits(digits[..at]) and limb < pow10(at)
+
+    proof pow10_grows(at + 1, 16)
+    limb = 10 * limb + u64(digit - '0')
+  }
+
   limb
 }
 

@@ -1,7 +1,7 @@
 part of calculator
 
 // Whether a sign, a whole part and a fraction are all that it takes to round an exact number.
-spec fn rounds_to(
+pub spec fn rounds_to(
   is_negative: Bool,
   whole: Int,
   fraction: Fraction,
@@ -31,7 +31,7 @@ proof fn drops_to(
 }
 
 // Long division multiplies the remainder and the divisor by the same factor.
-proof fn divides_to(
+pub proof fn divides_to(
   is_negative: Bool,
   top: Int,
   bottom: Int,

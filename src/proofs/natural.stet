@@ -194,3 +194,12 @@ proof fn top_limb_has_the_digits(number: Natural, full: Int, spare: Int) {
   size_limits_value(number, full + 1)
   if number.limbs.size == full + 1 { is_below_weight(number.limbs[..full]) }
 }
+
+proof fn digits_split_at(text: [u8], at: Int) {
+  require 0 <= at <= text.size
+  decreases text.size
+  claim value_of_digits(text)
+    == value_of_digits(text[..at]) * pow10(text.size - at) + value_of_digits(text[at..])
+
+  if at < text.size { digits_split_at(text[..text.size - 1], at) }
+}
