@@ -2,6 +2,7 @@
 
 import ./constant { Constant }
 import ./exact { Exact }
+import ./field
 import ./formula { Term }
 import ./natural { Natural }
 import ./problem { Problem }
@@ -19,26 +20,59 @@ pub fn Evaluator.new() -> Evaluator { Evaluator {} }
 
 // Writes the step's amount to its destination.
 pub fn Evaluator.run(edit self, step: Step, edit record: [u8]) fails Problem {
+  proved require step.is_sound(record.size)
+  claim succeeds == step.accepts(old record)
+  claim if succeeds { record == step.applied_to(old record) }
+  claim if fails problem { step.has_problem(old record, problem) }
+
   rule = step.rounding.chosen() else panic("a step with no rule is refused")
-  field = step.destination
+  destination = step.destination
   formula.validate(step.formula, record)
   @evaluate(step.formula, record)
-  @stack[0].round(field.scale, rule, edit @answer, edit @spare)
-  field.write(
+  @stack[0].round(destination.scale, rule, edit @answer, edit @spare)
+  destination.write(
     @answer,
     @stack[0].is_negative,
-    edit record[field.offset..field.offset + field.size()],
+    edit record[destination.offset..destination.offset + destination.size()],
   )
+  proof {
+    bytes = record[destination.offset..destination.offset + destination.size()]
+    field.only_its_bytes_matter(
+      destination,
+      record,
+      field.Field { ..destination, offset: 0 },
+      bytes,
+    )
+    field.is_written_one_way(destination, old record, record, step.answer_in(old record))
+  }
 }
 
 // Leaves the formula's exact value at the bottom of the stack.
 fn Evaluator.evaluate(edit self, terms: [Term], record: [u8]) fails Problem {
+  proved require formula.is_formula(terms), formula.has_numbers_in(terms, record)
+  claim fails == formula.divides_by_zero(terms, record)
+  claim if fails { fails :division_by_zero }
+  claim if succeeds {
+    @stack.size > 0 and @stack[0].holds(formula.value_in(terms, record))
+  }
+
   var depth = 0
-  for term in terms {
+  for at, term in terms {
+    spec values = formula.values_in(terms[..at], record)
+
+    invariant depth == values.size
+      and depth == formula.formula_count(terms[..at])
+      and depth <= @stack.size
+    invariant every slot in 0..depth { @stack[slot].holds(values[slot]) }
+    invariant every done in 0..at {
+      terms[done] is not :divide or formula.value_in(terms[..done], record).top != 0
+    }
+
+    prove formula.formula_count(terms[..at + 1]) == depth + if term.is_operand() { 1 } else { -1 }
     if depth == @stack.size { @stack.push(Exact {}) }
     match term {
-      :field(field) => {
-        @stack[depth].set_to_field(field, record)
+      :field(source) => {
+        @stack[depth].set_to_field(source, record)
         depth += 1
       }
       :constant(text) => {
@@ -55,6 +89,14 @@ fn Evaluator.evaluate(edit self, terms: [Term], record: [u8]) fails Problem {
 
 // Leaves the answer in `left`, and uses up `right`.
 fn combine(operator: Term, edit left: Exact, edit right: Exact, edit spare: Natural) fails Problem {
+  proved require operator is :add | :subtract | :multiply | :divide
+  proved require left.is_normal(), right.is_normal()
+  claim fails == (operator is :divide and (old right).value().top == 0)
+  claim if fails { fails :division_by_zero }
+  claim if succeeds {
+    left.holds(operator.applied_to((old left).value(), (old right).value()))
+  }
+
   match operator {
     :add => left.add(edit right, edit spare)
     :subtract => {

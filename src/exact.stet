@@ -23,10 +23,12 @@ pub spec fn Exact.value(self) -> Rational {
   Rational { top: with_sign(@is_negative, @top.value()), bottom: @bottom.value() }
 }
 
+pub spec fn Exact.holds(self, value: Rational) -> Bool { @is_normal() and @value() == value }
+
 // Takes the value of a valid field.
 pub fn Exact.set_to_field(edit self, field: Field, record: [u8]) {
   proved require field.is_number_in(record)
-  claim @is_normal() and @value() == job.number(field.units_in(record), field)
+  claim @holds(job.number(field.units_in(record), field))
 
   @is_negative = field.is_negative_in(record)
   field.read(record, max(-Int(field.scale), 0), edit @top)
@@ -36,7 +38,7 @@ pub fn Exact.set_to_field(edit self, field: Field, record: [u8]) {
 // Takes the value of a valid constant, in time that's in proportion to its length.
 pub fn Exact.set_to_constant(edit self, constant: Constant, edit spare: Natural) {
   proved require constant.is_valid()
-  claim @is_normal() and @value() == constant.value()
+  claim @holds(constant.value())
 
   decimals = constant.decimals else []
   @is_negative = constant.is_negative
@@ -52,7 +54,7 @@ pub fn Exact.negate(edit self) { @is_negative = not @is_negative }
 // `other` is used up.
 pub fn Exact.add(edit self, edit other: Exact, edit spare: Natural) {
   proved require @is_normal(), other.is_normal()
-  claim @is_normal() and @value() == (old self).value().plus((old other).value())
+  claim @holds((old self).value().plus((old other).value()))
 
   @top.multiply(other.bottom, edit spare)
   other.top.multiply(@bottom, edit spare)
@@ -69,7 +71,7 @@ pub fn Exact.add(edit self, edit other: Exact, edit spare: Natural) {
 
 pub fn Exact.multiply(edit self, other: Exact, edit spare: Natural) {
   proved require @is_normal(), other.is_normal()
-  claim @is_normal() and @value() == (old self).value().times(other.value())
+  claim @holds((old self).value().times(other.value()))
 
   @is_negative = @is_negative != other.is_negative
   @top.multiply(other.top, edit spare)
@@ -78,7 +80,7 @@ pub fn Exact.multiply(edit self, other: Exact, edit spare: Natural) {
 
 pub fn Exact.divide(edit self, other: Exact, edit spare: Natural) {
   proved require @is_normal(), other.is_normal(), other.value().top != 0
-  claim @is_normal() and @value() == (old self).value().over(other.value())
+  claim @holds((old self).value().over(other.value()))
 
   @is_negative = @is_negative != other.is_negative
   @top.multiply(other.bottom, edit spare)

@@ -110,6 +110,17 @@ pub spec fn Field.is_spelled_by(self, bytes: [u8], units: Int) -> Bool {
   bytes.size == @digits / 2 + 1 and Field { ..self, offset: 0 }.holds(bytes, units)
 }
 
+// The record with this number in the field, and its other bytes as they were.
+pub spec fn Field.written_to(self, record: [u8], units: Int) -> [u8] {
+  claim result.size == record.size
+  claim every at in 0..record.size { @covers(at) or result[at] == record[at] }
+
+  if not @is_inside(record.size) { return record }
+  size = @digits / 2 + 1
+  bytes = big_endian_bytes(bcd.packed(units.abs()) * 16 + @sign_of(units), size)
+  record[..@offset] + bytes + record[@offset + size..]
+}
+
 // Why the field can't hold this number, if it can't.
 pub spec fn Field.misfit(self, units: Int) -> Problem? {
   if units.abs() >= pow10(@digits) { return :overflow }

@@ -4,7 +4,9 @@
 
 import ./constant { Constant }
 import ./field { Field }
+import ./job
 import ./problem { Problem }
+import ./rounding { Rational }
 
 // One term of a formula. An operator comes after its left formula and its right one.
 pub type Term =
@@ -28,12 +30,95 @@ export const max_operands = 200
 // In a posting, every field's scale is from minus this to this.
 export const max_scale = 1000
 
+pub spec fn Term.is_operand(self) -> Bool { self is :field(_) | :constant(_) }
+
+pub spec fn Term.is_valid(self) -> Bool {
+  if self is :constant(text) { Constant.of(text).is_valid() } else { self is not :unset }
+}
+
+// How many formulas the terms make, one after another. Each operator joins two into one.
+pub spec fn formula_count(terms: [Term]) -> Int {
+  2 * terms.count(term => term.is_operand()) - terms.size
+}
+
 // Whether the terms make exactly one formula, which isn't too long.
+pub spec fn is_formula(terms: [Term]) -> Bool {
+  (every term in terms { term.is_valid() })
+    and (every end in 1..=terms.size { formula_count(terms[..end]) >= 1 })
+    and formula_count(terms) == 1
+    and terms.count(term => term.is_operand()) <= 200
+}
+
+// The exact value of each formula that the terms make, by school arithmetic on fractions.
+pub spec fn values_in(terms: [Term], record: [u8]) -> [Rational] {
+  term = terms.last() else return []
+  before = values_in(terms[..terms.size - 1], record)
+  if term is :field(field) { return before + [job.number(field.units_in(record), field)] }
+  if term is :constant(text) { return before + [Constant.of(text).value()] }
+
+  left = before.size - 2
+  if left < 0 {
+    []
+  } else {
+    before[..left] + [term.applied_to(before[left], before[left + 1])]
+  }
+}
+
+pub spec fn Term.applied_to(self, left: Rational, right: Rational) -> Rational {
+  match self {
+    :add => left.plus(right)
+    :subtract => left.plus(Rational { ..right, top: -right.top })
+    :multiply => left.times(right)
+    else => left.over(right)
+  }
+}
+
+// The value of the formula that ends with the last term.
+pub spec fn value_in(terms: [Term], record: [u8]) -> Rational {
+  values_in(terms, record).last() else Rational { top: 0, bottom: 1 }
+}
+
+pub spec fn divides_by_zero(terms: [Term], record: [u8]) -> Bool {
+  any at, term in terms { term is :divide and value_in(terms[..at], record).top == 0 }
+}
+
+// Whether a posting can read or write this field.
+pub spec fn is_usable(field: Field, record_size: Int) -> Bool {
+  field.is_inside(record_size) and -1000 <= field.scale <= 1000
+}
+
+pub spec fn has_usable_fields(terms: [Term], record_size: Int) -> Bool {
+  every term in terms {
+    if term is :field(field) { is_usable(field, record_size) }
+  }
+}
+
+pub spec fn has_numbers_in(terms: [Term], record: [u8]) -> Bool {
+  every term in terms {
+    if term is :field(field) { field.is_number_in(record) }
+  }
+}
+
+// Whether this is the first problem of the leftmost field that has one.
+pub spec fn has_problem(terms: [Term], record: [u8], problem: Problem) -> Bool {
+  any at, term in terms {
+    term is :field(field)
+      and field.has_problem(record, problem)
+      and has_numbers_in(terms[..at], record)
+  }
+}
+
 pub fn is_well_formed(terms: [Term]) -> Bool {
+  claim result == is_formula(terms)
+
   if terms.size >= 2 * max_operands { return false }
 
   var depth = 0
-  for term in terms {
+  for at, term in terms {
+    invariant depth == formula_count(terms[..at])
+    invariant every done in terms[..at] { done.is_valid() }
+    invariant every end in 1..=at { formula_count(terms[..end]) >= 1 }
+
     match term {
       :unset => return false
       :constant(text) if not Constant.of(text).is_valid() => return false
@@ -41,24 +126,33 @@ pub fn is_well_formed(terms: [Term]) -> Bool {
       :add | :subtract | :multiply | :divide => depth -= 1
     }
 
+    prove depth == formula_count(terms[..at + 1])
     if depth < 1 { return false }
   }
 
   depth == 1
 }
 
-// Whether a posting can read or write this field.
 pub fn can_use(field: Field, record_size: Int) -> Bool {
+  claim result == is_usable(field, record_size)
+
   field.fits_in(record_size) and -max_scale <= field.scale <= max_scale
 }
 
 pub fn fits_in(terms: [Term], record_size: Int) -> Bool {
+  claim result == has_usable_fields(terms, record_size)
+
   terms.all(term => if term is :field(field) { can_use(field, record_size) } else { true })
 }
 
-// Fails with the first problem of the leftmost field that has one.
 pub fn validate(terms: [Term], record: [u8]) fails Problem {
-  for term in terms {
+  proved require has_usable_fields(terms, record.size)
+  claim succeeds == has_numbers_in(terms, record)
+  claim if fails problem { has_problem(terms, record, problem) }
+
+  for at, term in terms {
+    invariant has_numbers_in(terms[..at], record)
+
     if term is :field(field) { field.validate(record) }
   }
 }

@@ -168,3 +168,29 @@ pub proof fn only_its_bytes_matter(a: Field, a_record: [u8], b: Field, b_record:
   claim a.is_number_in(a_record) == b.is_number_in(b_record)
   claim a.units_in(a_record) == b.units_in(b_record) and a.sign_in(a_record) == b.sign_in(b_record)
 }
+
+// There's only one way for a field to hold a number.
+pub proof fn is_written_one_way(field: Field, before: [u8], after: [u8], units: Int) {
+  require field.holds(after, units), after.size == before.size
+  require every at in 0..after.size { field.covers(at) or after[at] == before[at] }
+  claim after == field.written_to(before, units)
+
+  size = field.digits / 2 + 1
+  bytes = after[field.offset..field.offset + size]
+  digits_are_decimal(field, after)
+  bcd.packs_one_way(packed_digits(bytes))
+  prove big_endian(bytes) == big_endian(bytes[..size - 1]) * 256 + bytes[size - 1]
+  prove big_endian(bytes) == bcd.packed(units.abs()) * 16 + field.sign_of(units)
+  big_endian_order(bytes, big_endian_bytes(big_endian(bytes), size))
+}
+
+pub proof fn holds_what_is_written(field: Field, before: [u8], units: Int) {
+  require field.is_inside(before.size), field.misfit(units) is none
+  claim field.holds(field.written_to(before, units), units)
+
+  bytes =
+    big_endian_bytes(bcd.packed(units.abs()) * 16 + field.sign_of(units), field.digits / 2 + 1)
+  fits_its_bytes(field, units.abs())
+  spells(field, bytes, units)
+  only_its_bytes_matter(field, field.written_to(before, units), Field { ..field, offset: 0 }, bytes)
+}
