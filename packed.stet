@@ -2,6 +2,7 @@
 
 part src/proofs/packed
 
+import ./src/batch { is_whole_records, record_at }
 import ./src/calculator { Calculator }
 import ./src/field { Field }
 import ./src/job { Job }
@@ -132,6 +133,11 @@ export fn post(edit records: [u8], record_size: Int, steps: [Step]) fails Postin
 
 // Gives the answer that `post` would, and writes nothing.
 export fn check_posting(records: [u8], record_size: Int, steps: [Step]) fails PostingRefusal {
+  claim succeeds == posting.is_good(records, record_size, steps)
+  claim if fails refusal { posting.is_refused_for(refusal, records, record_size, steps) }
+  claim never panics
+  claim terminates
+
   _ = posting.stage(records, record_size, steps)
 }
 
@@ -228,10 +234,6 @@ fn commit(edit records: [u8], record_size: Int, destination: Field, results: [u8
   }
 }
 
-spec fn record_at(records: [u8], record_size: Int, index: Int) -> [u8] {
-  records.slice(index * record_size, (index + 1) * record_size) else []
-}
-
 spec fn has_sound_layout(records: [u8], record_size: Int, job: Job) -> Bool {
   is_whole_records(records, record_size)
     and job.operation.is_inside(record_size)
@@ -315,8 +317,4 @@ spec fn reports_bad_data(
 spec fn is_in_order(failures: [Failure], count: Int) -> Bool {
   (every failure in failures { 0 <= failure.record < count })
     and every at in 1..failures.size { failures[at - 1].record < failures[at].record }
-}
-
-spec fn is_whole_records(records: [u8], record_size: Int) -> Bool {
-  record_size >= 1 and records.size % record_size == 0
 }

@@ -1,5 +1,6 @@
 // Runs a list of steps on every record of a batch, or says why it can't.
 
+import ./batch { is_whole_records, record_at }
 import ./changes { Changes }
 import ./evaluator { Evaluator }
 import ./formula
@@ -30,9 +31,101 @@ pub type Reason =
 // for bad records, which each have their own.
 pub data PostingRefusal { reason: Reason, step: Int = 0 }
 
+// The record as the steps leave it, one after another.
+pub spec fn after_steps(steps: [Step], record: [u8]) -> [u8] {
+  claim result.size == record.size
+
+  last = steps.last() else return record
+  last.applied_to(after_steps(steps[..steps.size - 1], record))
+}
+
+// Whether each step accepts the record, as the earlier ones left it.
+pub spec fn accepts(steps: [Step], record: [u8]) -> Bool {
+  every at, step in steps { step.accepts(after_steps(steps[..at], record)) }
+}
+
+spec fn has_sound_settings(records: [u8], record_size: Int, steps: [Step]) -> Bool {
+  steps.size > 0
+    and is_whole_records(records, record_size)
+    and every step in steps { step.is_sound(record_size) }
+}
+
+pub spec fn is_good(records: [u8], record_size: Int, steps: [Step]) -> Bool {
+  has_sound_settings(records, record_size, steps) and every index in 0..records.size / record_size {
+    accepts(steps, record_at(records, record_size, index))
+  }
+}
+
+// Whether the refusal is the right one. A list has every record that would fail, once, in order and
+// with its first problem, and has no other.
+pub spec fn is_refused_for(
+  refusal: PostingRefusal,
+  records: [u8],
+  record_size: Int,
+  steps: [Step],
+) -> Bool {
+  (reason, at) = (refusal.reason, refusal.step)
+  if steps.size == 0 { return reason is :no_operation and at == 0 }
+  if steps.find_where(step => step.formula.size == 0) is some(first) {
+    return reason is :no_operation and at == first
+  }
+
+  if steps.find_where(step => not formula.is_formula(step.formula)) is some(first) {
+    return reason is :bad_formula and at == first
+  }
+
+  if steps.find_where(step => step.rounding is :unset) is some(first) {
+    return reason is :no_rounding and at == first
+  }
+
+  if not is_whole_records(records, record_size) { return reason is :bad_record_size and at == 0 }
+  if steps.find_where(step => not formula.has_usable_fields(step.formula, record_size))
+      is some(first) {
+    return reason is :bad_operand and at == first
+  }
+
+  if steps.find_where(step => not formula.is_usable(step.destination, record_size)) is some(first) {
+    return reason is :bad_destination and at == first
+  }
+
+  reason is :bad_records(failures)
+    and at == 0
+    and lists(failures, records, record_size, steps, records.size / record_size)
+}
+
+// Whether they're the failures of the first `count` records.
+spec fn lists(
+  failures: [StepFailure],
+  records: [u8],
+  record_size: Int,
+  steps: [Step],
+  count: Int,
+) -> Bool {
+  (every failure in failures {
+    0 <= failure.record < count
+      and is_first_problem(failure, steps, record_at(records, record_size, failure.record))
+  })
+    and (every at in 1..failures.size { failures[at - 1].record < failures[at].record })
+    and every index in 0..count {
+      accepts(steps, record_at(records, record_size, index))
+        or failures.any(failure => failure.record == index)
+    }
+}
+
+// Whether it has the record's first failing step, and that step's first problem.
+spec fn is_first_problem(failure: StepFailure, steps: [Step], record: [u8]) -> Bool {
+  step = steps.get(failure.step) else return false
+  earlier = steps[..failure.step]
+  seen = after_steps(earlier, record)
+  accepts(earlier, record) and not step.accepts(seen) and step.has_problem(seen, failure.problem)
+}
+
 // Runs the steps on a copy of each record, and returns what's to be written.
 pub fn stage(records: [u8], record_size: Int, steps: [Step]) -> Changes fails PostingRefusal {
-  check_settings(records.size, record_size, steps)
+  claim succeeds == is_good(records, record_size, steps)
+  claim if fails refusal { is_refused_for(refusal, records, record_size, steps) }
+
+  check_settings(records, record_size, steps)
 
   // With no records, nothing shows that one would fit in memory.
   if records.is_empty() { return Changes {} }
@@ -41,8 +134,11 @@ pub fn stage(records: [u8], record_size: Int, steps: [Step]) -> Changes fails Po
   var changes = Changes.new(steps, record_size, count)
   var evaluator = Evaluator.new(), record = List<u8>(), failures = List<StepFailure>()
   for index in 0..count {
+    invariant lists(failures, records, record_size, steps, index)
+
     record.clear()
     record.extend(records[index * record_size..(index + 1) * record_size])
+    prove record == record_at(records, record_size, index)
     run_steps(edit evaluator, steps, index, edit record) catch failure { failures.push(failure) }
     changes.add(record)
   }
@@ -52,7 +148,10 @@ pub fn stage(records: [u8], record_size: Int, steps: [Step]) -> Changes fails Po
 }
 
 // Gives the refusals that don't depend on the data.
-fn check_settings(batch_size: Size, record_size: Int, steps: [Step]) fails PostingRefusal {
+fn check_settings(records: [u8], record_size: Int, steps: [Step]) fails PostingRefusal {
+  claim succeeds == has_sound_settings(records, record_size, steps)
+  claim if fails refusal { is_refused_for(refusal, records, record_size, steps) }
+
   if steps.is_empty() { fail PostingRefusal { reason: :no_operation } }
   if steps.find_where(step => step.formula.is_empty()) is some(at) {
     fail PostingRefusal { reason: :no_operation, step: at }
@@ -66,7 +165,7 @@ fn check_settings(batch_size: Size, record_size: Int, steps: [Step]) fails Posti
     fail PostingRefusal { reason: :no_rounding, step: at }
   }
 
-  if record_size < 1 or batch_size % record_size != 0 {
+  if record_size < 1 or records.size % record_size != 0 {
     fail PostingRefusal { reason: :bad_record_size }
   }
 
@@ -82,7 +181,16 @@ fn check_settings(batch_size: Size, record_size: Int, steps: [Step]) fails Posti
 // `index` is the record's position in the batch.
 fn run_steps(edit evaluator: Evaluator, steps: [Step], index: Int, edit record: [u8])
     fails StepFailure {
+  proved require every step in steps { step.is_sound(record.size) }
+  claim succeeds == accepts(steps, old record)
+  claim if succeeds { record == after_steps(steps, old record) }
+  claim if fails failure {
+    failure.record == index and is_first_problem(failure, steps, old record)
+  }
+
   for at, step in steps {
+    invariant record == after_steps(steps[..at], old record) and accepts(steps[..at], old record)
+
     evaluator.run(step, edit record) catch problem {
       fail StepFailure { record: index, step: at, problem }
     }
