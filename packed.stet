@@ -10,7 +10,7 @@ import ./src/posting { PostingRefusal }
 import ./src/problem { Problem }
 import ./src/request { Operation, Request, Round }
 import ./src/shortcut { Shortcut }
-import ./src/step { Step }
+import ./src/step { Step, is_written }
 
 // A record that can't be given a result. `record` is its position in the batch, from 0.
 pub data Failure { record: Int, problem: Problem }
@@ -127,8 +127,40 @@ export fn check(
 // formula, rounded once, and reads the record as the earlier steps left it. If any step would fail
 // on any record, it changes nothing. Fields and destinations may overlap in any way.
 export fn post(edit records: [u8], record_size: Int, steps: [Step]) fails PostingRefusal {
+  // Each record is as its steps leave it.
+  claim if succeeds {
+    every index in 0..records.size / record_size {
+      record_at(records, record_size, index)
+        == posting.after_steps(steps, record_at(old records, record_size, index))
+    }
+  }
+
+  // A posting is refused exactly when something is wrong with it, and the refusal says what.
+  claim succeeds == posting.is_good(old records, record_size, steps)
+  claim if fails refusal {
+    posting.is_refused_for(refusal, old records, record_size, steps)
+  }
+
+  // It's never half made.
+  claim if fails { records == old records }
+
+  // No byte outside the destinations changes.
+  claim if succeeds {
+    every at in 0..records.size {
+      is_written(steps, at % record_size) or records[at] == (old records)[at]
+    }
+  }
+
+  claim never panics
+  claim terminates
+
+  // A dry run gives the same answer.
+  claim if check_posting(old records, record_size, steps) succeeds { succeeds }
+  claim if check_posting(old records, record_size, steps) fails refusal { fails refusal }
+
   changes = posting.stage(records, record_size, steps)
   changes.commit(edit records, record_size)
+  proof posting.changes_are_in_place(changes, steps, old records, records, record_size)
 }
 
 // Gives the answer that `post` would, and writes nothing.

@@ -1,11 +1,13 @@
 // Runs a list of steps on every record of a batch, or says why it can't.
 
+part proofs/posting
+
 import ./batch { is_whole_records, record_at }
 import ./changes { Changes }
 import ./evaluator { Evaluator }
 import ./formula
 import ./problem { Problem }
-import ./step { Step }
+import ./step { Step, is_written }
 
 // A record that can't be posted to, with its first failing step. Both count from 0.
 pub data StepFailure { record: Int, step: Int, problem: Problem }
@@ -34,6 +36,7 @@ pub data PostingRefusal { reason: Reason, step: Int = 0 }
 // The record as the steps leave it, one after another.
 pub spec fn after_steps(steps: [Step], record: [u8]) -> [u8] {
   claim result.size == record.size
+  claim every at in 0..record.size { is_written(steps, at) or result[at] == record[at] }
 
   last = steps.last() else return record
   last.applied_to(after_steps(steps[..steps.size - 1], record))
@@ -122,6 +125,10 @@ spec fn is_first_problem(failure: StepFailure, steps: [Step], record: [u8]) -> B
 
 // Runs the steps on a copy of each record, and returns what's to be written.
 pub fn stage(records: [u8], record_size: Int, steps: [Step]) -> Changes fails PostingRefusal {
+  claim if succeeds {
+    is_staged(result, records, record_size, steps, records.size / record_size)
+  }
+
   claim succeeds == is_good(records, record_size, steps)
   claim if fails refusal { is_refused_for(refusal, records, record_size, steps) }
 
@@ -135,12 +142,15 @@ pub fn stage(records: [u8], record_size: Int, steps: [Step]) -> Changes fails Po
   var evaluator = Evaluator.new(), record = List<u8>(), failures = List<StepFailure>()
   for index in 0..count {
     invariant lists(failures, records, record_size, steps, index)
+    invariant changes.fits(record_size, index)
+    invariant every at in 0..record_size { changes.offsets.has(at) == is_written(steps, at) }
+    invariant failures.size > 0 or is_staged(changes, records, record_size, steps, index)
 
     record.clear()
     record.extend(records[index * record_size..(index + 1) * record_size])
     prove record == record_at(records, record_size, index)
     run_steps(edit evaluator, steps, index, edit record) catch failure { failures.push(failure) }
-    changes.add(record)
+    changes.add(record, proof_only(index))
   }
 
   if not failures.is_empty() { fail PostingRefusal { reason: :bad_records(failures) } }

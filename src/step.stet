@@ -54,3 +54,8 @@ pub spec fn Step.has_problem(self, record: [u8], problem: Problem) -> Bool {
 pub spec fn Step.applied_to(self, record: [u8]) -> [u8] {
   @destination.written_to(record, @answer_in(record))
 }
+
+// Whether the byte at this offset in a record belongs to any of the destinations.
+pub spec fn is_written(steps: [Step], offset: Int) -> Bool {
+  any step in steps { step.destination.covers(offset) }
+}
