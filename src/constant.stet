@@ -15,6 +15,15 @@ pub spec fn Constant.value(self) -> Rational {
 
 // Splits any text, after a leading minus and at its first point.
 pub fn Constant.of(text: [u8]) -> Constant {
+  // No byte is dropped, so none escapes `is_valid`.
+  spec sign = if result.is_negative { "-" } else { "" }
+  claim text
+    == if result.decimals is some(digits) {
+      sign.bytes + result.whole + ['.'] + digits
+    } else {
+      sign.bytes + result.whole
+    }
+
   is_negative = text.first() == '-'
   (whole, decimals) = text[Int(is_negative)..].cut('.')
   Constant { is_negative, whole, decimals }

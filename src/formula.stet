@@ -2,6 +2,8 @@
 // tree, a list is something that C can write out in place, and nothing that reads it has to
 // recurse.
 
+part proofs/formula
+
 import ./constant { Constant }
 import ./field { Field }
 import ./job
@@ -76,6 +78,21 @@ pub spec fn Term.applied_to(self, left: Rational, right: Rational) -> Rational {
 // The value of the formula that ends with the last term.
 pub spec fn value_in(terms: [Term], record: [u8]) -> Rational {
   values_in(terms, record).last() else Rational { top: 0, bottom: 1 }
+}
+
+// The order of the terms means what a caller expects, however the two formulas are nested.
+pub proof fn operator_joins_its_formulas(
+  left: [Term],
+  right: [Term],
+  operator: Term,
+  record: [u8],
+) {
+  require is_formula(left), is_formula(right), not operator.is_operand()
+  claim value_in(left + right + [operator], record)
+    == operator.applied_to(value_in(left, record), value_in(right, record))
+
+  earlier_values_stay([], left, record)
+  earlier_values_stay(left, right, record)
 }
 
 pub spec fn divides_by_zero(terms: [Term], record: [u8]) -> Bool {

@@ -2,6 +2,7 @@
 
 import ./field { Field }
 import ./formula { Term }
+import ./job { Job }
 import ./problem { Problem }
 import ./request { Round }
 import ./rounding { Rational }
@@ -58,4 +59,66 @@ pub spec fn Step.applied_to(self, record: [u8]) -> [u8] {
 // Whether the byte at this offset in a record belongs to any of the destinations.
 pub spec fn is_written(steps: [Step], offset: Int) -> Bool {
   any step in steps { step.destination.covers(offset) }
+}
+
+// The harm that mustn't be done, whatever the formula and the rule. The destination gets a valid
+// number, nobody gains or loses a whole unit of its last place, and no debt becomes a credit or
+// credit a debt.
+pub proof fn keeps_the_amount(step: Step, before: [u8]) {
+  require step.is_sound(before.size), step.accepts(before)
+
+  spec exact = step.exact_answer_in(before)
+  spec written = step.destination.units_in(step.applied_to(before))
+  claim step.destination.holds(step.applied_to(before), step.answer_in(before))
+  claim -exact.bottom < written * exact.bottom - exact.top < exact.bottom
+  claim written == 0 or written.sign() == exact.top.sign()
+
+  // A rule that rounds to the nearest is never out by more than half a unit.
+  claim if step.rounding is :half_up | :half_down | :half_even {
+    2 * (written * exact.bottom - exact.top).abs() <= exact.bottom
+  }
+
+  formula.bottoms_are_positive(step.formula, before)
+  field.holds_what_is_written(step.destination, before, step.answer_in(before))
+  magnitude = exact.top.abs()
+  if step.rounding.chosen() is some(rule) {
+    rounding.follows_each_rule(
+      rule,
+      exact.top < 0,
+      magnitude / exact.bottom,
+      magnitude % exact.bottom,
+      exact.bottom,
+    )
+  }
+}
+
+// Whether it asks for just what one call of `apply` does.
+spec fn Step.spells(self, job: Job) -> Bool {
+  @destination == job.destination and @rounding.chosen() == job.rounding and match job.operation {
+    :add(both) => @formula == [:field(both.left), :field(both.right), :add]
+    :multiply(both) => @formula == [:field(both.left), :field(both.right), :multiply]
+    :divide(both) => @formula == [:field(both.left), :field(both.right), :divide]
+    :rescale(source) => @formula == [:field(source)]
+  }
+}
+
+// Such a step accepts the same records as that call. If `after` is as `apply` claims to leave the
+// record, the step leaves the same bytes.
+pub proof fn agrees_with_its_job(step: Step, job: Job, before: [u8], after: [u8]) {
+  require step.spells(job), after.size == before.size
+
+  spec is_applied = job.destination.holds(after, job.answer_in(before))
+    and every at in 0..after.size { job.destination.covers(at) or after[at] == before[at] }
+  claim step.accepts(before) == job.accepts(before)
+  claim if is_applied { step.applied_to(before) == after }
+
+  prove formula.value_in(step.formula, before)
+      == job.operation.exact_answer(job.operation.units_in(before)) by {
+    unfold formula.values_in(step.formula, before) 4
+  }
+
+  prove step.answer_in(before) == job.answer_in(before)
+  if is_applied {
+    field.is_written_one_way(job.destination, before, after, job.answer_in(before))
+  }
 }
