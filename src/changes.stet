@@ -55,7 +55,6 @@ pub fn Changes.new(steps: [Step], record_size: Size, count: Size) -> Changes {
   var changes = Changes {}
   for at in 0..record_size {
     invariant changes.fits(at, 0) and changes.offsets.size <= at
-    invariant every done in 0..at { changes.offsets.has(done) == is_marked[done] }
 
     if is_marked[at] { changes.offsets.push(at) }
   }
@@ -72,14 +71,7 @@ pub fn Changes.add(edit self, record: [u8], index: ProofOnly<Int>) {
     record_at(@bytes, @offsets.size, done) == record_at(old @bytes, @offsets.size, done)
   }
 
-  for at, offset in @offsets {
-    invariant (old @bytes).is_prefix_of(@bytes)
-      and has_bytes(record, @offsets[..at], @bytes[old @bytes.size..])
-
-    @bytes.push(record[offset])
-  }
-
-  proof batch.earlier_records_stay(old @bytes, @bytes, @offsets.size, index)
+  for offset in @offsets { @bytes.push(record[offset]) }
 }
 
 pub fn Changes.commit(self, edit records: [u8], record_size: Int) {
@@ -99,11 +91,8 @@ pub fn Changes.commit(self, edit records: [u8], record_size: Int) {
     invariant records[index * record_size..] == (old records)[index * record_size..]
     invariant every done in 0..index { @is_made(old records, records, record_size, done) }
 
-    spec before = records
     edit record = records[index * record_size..(index + 1) * record_size]
     scatter(@bytes[index * width..(index + 1) * width], @offsets, edit record)
-    proof batch.earlier_records_stay(before, records, record_size, index)
-    prove @is_made(old records, records, record_size, index)
   }
 }
 

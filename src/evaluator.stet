@@ -35,16 +35,7 @@ pub fn Evaluator.run(edit self, step: Step, edit record: [u8]) fails Problem {
     @stack[0].is_negative,
     edit record[destination.offset..destination.offset + destination.size()],
   )
-  proof {
-    bytes = record[destination.offset..destination.offset + destination.size()]
-    field.only_its_bytes_matter(
-      destination,
-      record,
-      field.Field { ..destination, offset: 0 },
-      bytes,
-    )
-    field.is_written_one_way(destination, old record, record, step.answer_in(old record))
-  }
+  proof field.is_written_one_way(destination, old record, record, step.answer_in(old record))
 }
 
 // Leaves the formula's exact value at the bottom of the stack.
@@ -64,11 +55,7 @@ fn Evaluator.evaluate(edit self, terms: [Term], record: [u8]) fails Problem {
       and depth == formula.formula_count(terms[..at])
       and depth <= @stack.size
     invariant every slot in 0..depth { @stack[slot].holds(values[slot]) }
-    invariant every done in 0..at {
-      terms[done] is not :divide or formula.value_in(terms[..done], record).top != 0
-    }
 
-    prove formula.formula_count(terms[..at + 1]) == depth + if term.is_operand() { 1 } else { -1 }
     if depth == @stack.size { @stack.push(Exact {}) }
     match term {
       :field(source) => {

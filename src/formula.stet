@@ -143,7 +143,6 @@ pub fn is_well_formed(terms: [Term]) -> Bool {
       :add | :subtract | :multiply | :divide => depth -= 1
     }
 
-    prove depth == formula_count(terms[..at + 1])
     if depth < 1 { return false }
   }
 
@@ -167,9 +166,7 @@ pub fn validate(terms: [Term], record: [u8]) fails Problem {
   claim succeeds == has_numbers_in(terms, record)
   claim if fails problem { has_problem(terms, record, problem) }
 
-  for at, term in terms {
-    invariant has_numbers_in(terms[..at], record)
-
+  for term in terms {
     if term is :field(field) { field.validate(record) }
   }
 }

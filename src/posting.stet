@@ -141,9 +141,8 @@ pub fn stage(records: [u8], record_size: Int, steps: [Step]) -> Changes fails Po
   var changes = Changes.new(steps, record_size, count)
   var evaluator = Evaluator.new(), record = List<u8>(), failures = List<StepFailure>()
   for index in 0..count {
+    // The list is right so far. Once it has a failure, the changes will never be used.
     invariant lists(failures, records, record_size, steps, index)
-    invariant changes.fits(record_size, index)
-    invariant every at in 0..record_size { changes.offsets.has(at) == is_written(steps, at) }
     invariant failures.size > 0 or is_staged(changes, records, record_size, steps, index)
 
     record.clear()

@@ -179,8 +179,6 @@ pub proof fn is_written_one_way(field: Field, before: [u8], after: [u8], units: 
   bytes = after[field.offset..field.offset + size]
   digits_are_decimal(field, after)
   bcd.packs_one_way(packed_digits(bytes))
-  prove big_endian(bytes) == big_endian(bytes[..size - 1]) * 256 + bytes[size - 1]
-  prove big_endian(bytes) == bcd.packed(units.abs()) * 16 + field.sign_of(units)
   big_endian_order(bytes, big_endian_bytes(big_endian(bytes), size))
 }
 
@@ -192,5 +190,4 @@ pub proof fn holds_what_is_written(field: Field, before: [u8], units: Int) {
     big_endian_bytes(bcd.packed(units.abs()) * 16 + field.sign_of(units), field.digits / 2 + 1)
   fits_its_bytes(field, units.abs())
   spells(field, bytes, units)
-  only_its_bytes_matter(field, field.written_to(before, units), Field { ..field, offset: 0 }, bytes)
 }

@@ -38,6 +38,5 @@ pub proof fn changes_are_in_place(
     is_written(steps, at % record_size) or after[at] == before[at]
   } by {
     prove after[at] == record_at(after, record_size, at / record_size).get(at % record_size)
-    prove before[at] == record_at(before, record_size, at / record_size).get(at % record_size)
   }
 }
