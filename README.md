@@ -1,5 +1,5 @@
 # packed
-A library that C programs call to add, multiply, divide and rescale the packed decimal (COMP-3) fields in a batch of records. Fields can be of any length. Each result is the exact answer, rounded once. Either every record gets its result, or nothing changes and you get a list of the records that would fail.
+A library that C programs call to add, multiply, divide and rescale the packed decimal (COMP-3) fields in a batch of records, or to post several formulas to it at once. Fields can be of any length. Each result is the exact answer, rounded once. Either every record gets its result, or nothing changes and you get a list of the records that would fail.
 
 ## Build it, and run the demo
 
@@ -7,7 +7,7 @@ A library that C programs call to add, multiply, divide and rescale the packed d
     cc -O2 -iquote out hosts/c/interest.c out/libpacked.a -pthread -o out/interest
     out/interest
 
-[The demo](hosts/c/interest.c) is a small interest job, whose first run meets two bad records:
+[The demo](hosts/c/interest.c) is a small interest job, whose first run meets two bad records. It then posts a month's interest and fee, and meets a third:
 
     record 1 (BANERJI): bad digit at offset 18
     record 2 (CENTRAL): the result has too many digits for its field
@@ -15,6 +15,12 @@ A library that C programs call to add, multiply, divide and rescale the packed d
     ALVAREZ +1001.00 earns +45.04
     BANERJI -250.00 earns -49.75
     CENTRAL +987654321098765432109.99 earns +2469135802746913580.27
+    Posting the month.
+    record 1 (BANERJI), step 1: bad sign at offset 38
+    Nothing was changed, so running again won't pay anyone twice.
+    ALVAREZ earned +3.83, and now has +1002.33
+    BANERJI earned -4.09, and now has -254.09
+    CENTRAL earned +209707424342888550.65, and now has +987864028523108320650.65
 
 ## Call it
 ```c
@@ -46,6 +52,8 @@ int main(void) {
 |-|-|
 | `packed_apply` | Rewrites the destination of every record, or refuses the batch. Free a refusal with `packed_drop_Refusal`. |
 | `packed_check` | Gives the same answer, and writes nothing. |
+| `packed_post` | Runs a list of steps on every record, or refuses the batch ([below](#post-several-formulas)). Free a refusal with `packed_drop_PostingRefusal`. |
+| `packed_check_posting` | Gives the same answer as `packed_post`, and writes nothing. |
 | `packed_describe` | Puts a record's problem in words. The text has a size and no zero byte. Free it with `packed_drop_Text`. |
 
 - **A field** takes `digits / 2 + 1` bytes, and `scale` is its number of decimal places, which may be negative. It's signed if `.signedness` is left as zero, and unsigned with `packed_Signedness_unsigned`. The destination may overlap the operands, and what it held before doesn't matter.
@@ -59,8 +67,45 @@ int main(void) {
 
 Threads may work on different batches at once. NOTES.md has the sign codes and the other fine points.
 
+## Post several formulas
+A posting is a list of steps, each with a formula, a destination and a rounding rule. This one is `interest = balance * rate * days / 365`, and then `balance = balance + interest - fee`:
+
+```c
+#include "packed_formula.h"
+
+packed_Step steps[] = {
+  {packed_FORMULA(packed_field(balance), packed_field(rate), packed_MULTIPLY, packed_field(days), packed_MULTIPLY,
+                  packed_constant("365"), packed_DIVIDE),
+   interest, packed_Round_half_even},
+  {packed_FORMULA(packed_field(balance), packed_field(interest), packed_ADD, packed_field(fee), packed_SUBTRACT),
+   balance, packed_Round_half_even},
+};
+packed_NothingOrPostingRefusal outcome = packed_post(batch, record_size, (packed_StepSlice){steps, 2});
+```
+
+- **A formula** is an array of `packed_Term` in postfix order: an operator comes after its two operands, so `a * (b - c)` is `a, b, c, SUBTRACT, MULTIPLY`. Copy [packed_formula.h](hosts/c/packed_formula.h) for the shorthand above, or fill in the structs of packed.h yourself.
+- **A constant** is decimal text of any length: an optional minus, one or more digits, and optionally a point with one or more digits after it.
+- **The whole formula is worked exactly,** divisions included, and rounded once. Only that result can overflow or be a `negative_result`.
+- **The steps run in order** on each record, and each sees the rounded amounts that the earlier ones wrote. Fields and destinations may overlap in any way, or repeat.
+- **There are two limits.** A formula has at most 200 operands (`packed_max_operands`), and each field's scale is from -1000 to 1000 (`packed_max_scale`).
+- **What aborts the process** is as above: running out of memory, a term's kind, a rule or a signedness that the header doesn't have, or giving `packed_post` a step, a term or a constant that's stored inside the batch. Nothing has been written then.
+
+A refusal's `reason.kind` is the first of these that applies to any step, and its `step` is the lowest step that it applies to, or 0 if no step is at fault. None needs `packed_TRY`. A reason has the same number as the `packed_Refusal` of its name.
+
+| `packed_Reason_…` | When |
+|-|-|
+| `no_operation` | There are no steps, or a formula has no terms. |
+| `bad_formula` | The terms don't make exactly one formula, a term's kind was left as zero, a constant is malformed, or there are over 200 operands. |
+| `no_rounding` | A rule was left as zero. |
+| `bad_record_size` | The size is below 1, or the batch isn't a whole number of records. |
+| `bad_operand` | A formula's field has no digits, isn't inside the record, or is past the scale limit. |
+| `bad_destination` | The same, of a destination. |
+| `bad_records` | `reason.bad_records` lists each failing `record` once, in order, with its own first failing `step` and that step's first `problem`. |
+
 ## Speed
 On one core of a busy 2.1 GHz Xeon, [the benchmark](hosts/c/benchmark.c) took 45 to 95 ns a record for everyday amounts in fields of up to 31 digits, and about 300 ns to divide 30 digits by 31. Multiplying two long numbers, or dividing by a long one, can take time in the square of the length, even if the result then overflows: half a second for 100,000 digits, and 40 seconds for a million. With a short factor or divisor, the time is in proportion to the fields' lengths, whatever their scales. A call holds all of the new destination fields, and any failures, in memory until it ends.
+
+The posting above took 0.4 to 0.6 seconds for a million accounts ([posting_costs.c](hosts/c/posting_costs.c)). A formula's fractions aren't reduced, so they can grow as long as all of its operands' digits and scales together. With 200 one-digit operands at the scale limit, the slowest formula that was tried took 0.2 seconds a record. A posting also holds a copy of one record.
 
 ## What's proved
 These hold for every batch, every layout and every scale, and for fields of any length. The claims are at the top of `apply` and `check` in packed.stet, and `keeps_the_amount` in src/job.stet derives the second point from them. Those in src/request.stet say that the job has the operation and the rule that the caller named.
@@ -73,13 +118,25 @@ These hold for every batch, every layout and every scale, and for fields of any 
 - **`packed_check` gives the answer that `packed_apply` would.**
 - **Both calls always end, and never panic.** They may run out of memory, but not partway through the writing.
 
+### Of a posting
+These hold for every batch and every list of steps. The claims are at the top of `post` and `check_posting` in packed.stet, and the second and sixth points are lemmas in src/step.stet.
+
+- **Each step's amount is its formula's exact value,** on the record as the earlier steps left it, rounded once by its rule. It's written as a valid number with the right sign code.
+- **No step gains or loses a whole unit of its last place,** or turns a debt into a credit or a credit into a debt. Under the three rules that round to the nearest, its error is at most half a unit.
+- **A posting is refused exactly when the table above says,** with the right reason and step. So any formula of up to 200 operands works, however it's nested. A list has every failing record, once and in order, and no other, each with its first failing step and that step's first problem.
+- **A refused batch is unchanged,** and an accepted one is unchanged outside the steps' destinations.
+- **`packed_check_posting` gives the answer that `packed_post` would.**
+- **A step that `packed_apply` could make accepts the same records as that call, and leaves the same bytes.** That's proved of one step on one record. Comparing a whole posting with a run of calls is only tested.
+- **Both calls always end, and never panic.** They may run out of memory, but not partway through the writing.
+
 ## Where the proofs stop
 - They rest on a few short definitions, which are what to read in a review: `is_good` and `is_refused_for` in packed.stet, `Request.job` in src/request.stet, `Job.answer`, `Job.accepts` and `Job.has_problem` in src/job.stet, `Rational.rounded` in src/rounding.stet, and `Field.covers`, `Field.is_number_in`, `Field.units_in` and `Field.holds` in src/field.stet. That these mean what other decimal software means is only tested. No sample of the bank's real files has been tried.
+- A posting's also rest on `after_steps`, `is_good` and `is_refused_for` in src/posting.stet, the spec functions of src/step.stet and src/formula.stet, and `Constant.value`, `Constant.of` and `Constant.is_valid` in src/constant.stet. The code shares those last two, so which texts count as constants is only tested.
 - They're about the Stet code, and trust its compiler and standard library. The C caller has to pass true sizes, and leave the batch alone during a call.
 - They say nothing about how long a call takes or how much memory it needs, or about which records get the fast 128-bit shortcut.
 
 ## What's checked at run time
-That each operation, rule and signedness from C is zero or one of the header's constants, and that the structs given to `packed_apply` lie outside the batch. Otherwise the call stops before it writes anything.
+That each operation, term, rule and signedness from C is zero or one of the header's constants, and that the structs and constants given to `packed_apply` or `packed_post` lie outside the batch. Otherwise the call stops before it writes anything.
 
 ## What's only tested
 - That a kind or a rule that C leaves as zero arrives as `unset`, which is the case that's proved to be refused, and that no record is read then.
@@ -88,6 +145,8 @@ That each operation, rule and signedness from C is zero or one of the header's c
 - That threads can work on neighboring batches.
 - That everyday amounts take the shortcut.
 - That a sum, a rescaling, or a job with a short factor or divisor stays quick and small, however far apart its decimal points are.
+- That the posting above takes at most two seconds on a million accounts, and that formulas of 200 operands at the scale limit, or with constants of two million digits, take no more than about 64 MB.
+- That deep formulas fit on a small stack, and that packed_formula.h spells the terms that it should.
 - The words that `packed_describe` gives.
 
-The tests compare the library with a plain model on big integers, and the built library with Python's `decimal` on 100,000 jobs of up to 40,000 digits. Tests in C cover settings that are left as zero, ten million records, read-only and guarded memory, running out of memory, leaks, threads, and the cost of million-digit fields. test/hosts.sh runs the ones that need C or Python.
+The tests compare the library with a plain model on big integers, and the built library with Python's `decimal` on 100,000 jobs of up to 40,000 digits. Tests in C cover settings that are left as zero, ten million records, read-only and guarded memory, running out of memory, leaks, threads, and the cost of million-digit fields. Postings are compared with the model and with runs of `packed_apply`, but not with Python. test/hosts.sh runs the ones that need C or Python.
