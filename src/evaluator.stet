@@ -20,6 +20,7 @@ pub fn Evaluator.new() -> Evaluator { Evaluator {} }
 
 // Writes the step's amount to its destination.
 pub fn Evaluator.run(edit self, step: Step, edit record: [u8]) fails Problem {
+  require formula.fits_in(step.formula, record.size), step.destination.fits_in(record.size)
   proved require step.is_sound(record.size)
   claim succeeds == step.accepts(old record)
   claim if succeeds { record == step.applied_to(old record) }

@@ -27,6 +27,7 @@ pub spec fn Exact.holds(self, value: Rational) -> Bool { @is_normal() and @value
 
 // Takes the value of a valid field.
 pub fn Exact.set_to_field(edit self, field: Field, record: [u8]) {
+  require field.fits_in(record.size)
   proved require field.is_number_in(record)
   claim @holds(job.number(field.units_in(record), field))
 
@@ -79,6 +80,7 @@ pub fn Exact.multiply(edit self, other: Exact, edit spare: Natural) {
 }
 
 pub fn Exact.divide(edit self, other: Exact, edit spare: Natural) {
+  require not other.top.is_zero()
   proved require @is_normal(), other.is_normal(), other.value().top != 0
   claim @holds((old self).value().over(other.value()))
 

@@ -162,6 +162,7 @@ pub fn fits_in(terms: [Term], record_size: Int) -> Bool {
 }
 
 pub fn validate(terms: [Term], record: [u8]) fails Problem {
+  require fits_in(terms, record.size)
   proved require has_usable_fields(terms, record.size)
   claim succeeds == has_numbers_in(terms, record)
   claim if fails problem { has_problem(terms, record, problem) }

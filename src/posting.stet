@@ -200,6 +200,7 @@ fn run_steps(edit evaluator: Evaluator, steps: [Step], index: Int, edit record: 
   for at, step in steps {
     invariant record == after_steps(steps[..at], old record) and accepts(steps[..at], old record)
 
+    // allow(slow-guard): It passes over the terms once, which is little beside working them out.
     evaluator.run(step, edit record) catch problem {
       fail StepFailure { record: index, step: at, problem }
     }
