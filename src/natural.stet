@@ -384,7 +384,7 @@ pub inline fn Natural.into_fraction_of(edit self, unit: Natural) -> Fraction {
 
 // One step of long division (Knuth's algorithm D). It returns how many times the divisor goes into
 // the window, which is one limb longer, and leaves the remainder there.
-fn divide_window(edit window: [u64], divisor: [u64]) -> u64 {
+inline fn divide_window(edit window: [u64], divisor: [u64]) -> u64 {
   require divisor.size > 0, window.size == divisor.size + 1
   proved require are_limbs(window), are_limbs(divisor), divisor[divisor.size - 1] > 0
   proved require value_of(window) < base * value_of(divisor)
