@@ -1,20 +1,23 @@
 # Notes
 
 ## Open questions
-None.
+- **What should happen when a control total can't be added to?** The ticket doesn't say, for a field that holds bad data, a new total with too many digits, or a negative one in an unsigned field. Rules 2 and 3 forbid carrying on, so the whole call is refused, with a reason of its own, `total_failed`. That comes after `bad_records`, so operators still get their list. It isn't `bad_total`, which the ticket keeps for a total that's set up wrongly.
 
 ## Rules that must always hold
 1. **Every result is exact, and rounded once** by the rule that the job chose.
-2. **No leading digit or minus sign is ever lost.** A result that doesn't fit fails its record.
-3. **Bad data is never taken for a number.** A bad digit or sign in an operand fails its record, as does a division by zero.
+2. **No leading digit or minus sign is ever lost.** A result that doesn't fit fails its record, and a total that doesn't fit refuses the call.
+3. **Bad data is never taken for a number.** A bad digit or sign in an operand fails its record, as does a division by zero. One in a total refuses the call.
 4. **All or nothing.** If any record fails, no byte of the batch changes.
-5. **Nothing outside the destination field is ever written.**
+5. **Nothing outside the destination field is ever written,** apart from a total that the caller asked for.
 6. **Operators get the whole list:** every record that would fail, once, in order, and no other.
 7. **No amount is ever written by an operation or a rounding rule that the caller left as zero.**
 8. **The header's names keep their meanings,** though their numbers may change. A call that names its operation and its rule gets the answer that it always did.
 9. **Each step's amount is its formula's exact value,** on the record as the earlier steps left it, rounded once.
-10. **A posting is never half made.** If any step fails on any record, or memory runs out, no byte changes. Otherwise only the steps' destinations are written.
+10. **A posting is never half made.** If any step fails on any record, or memory runs out, no byte changes. Otherwise only the steps' destinations and any total are written.
 11. **A posting agrees with the single operations.** Within the scale limit, steps that `packed_apply` could make one after another succeed exactly when those calls all would, and leave the same bytes.
+12. **A total moves by exactly the sum of the amounts that its step wrote,** even if a later step overwrites them, and however the records are split among calls. A dry run moves it in the same way.
+13. **A refused call leaves the total as it was,** and no other byte of its buffer ever changes.
+14. **Asking for a total doesn't change what the records get.**
 
 ## Other rules
 - The sign codes are IBM's. A, C, E and F are read as plus, and B and D as minus. C or D is written to a signed field, and F to an unsigned one.
@@ -32,3 +35,5 @@ None.
 - A posting's bytes need to be valid only when a step reads them.
 - A formula with no terms was left out, which is `no_operation`. A term whose kind is zero is a part that was left out, which is `bad_formula` even if it's the only term.
 - A constant may have leading zeros, and `-0` is zero. The scale limit doesn't apply to its places. Any other byte in it, such as a plus, a blank, a zero byte or one that isn't ASCII, makes a `bad_formula`.
+- A total is read and written as any other field is. So it has to begin as a valid number, even for an empty batch, and blanks or zero bytes aren't zero.
+- Only the total at the end of a call has to fit its field. The sum may be longer, or negative, on the way. So a file that's split among calls can be refused at a subtotal that a single call would have passed through.
