@@ -11,6 +11,7 @@ import ./src/problem { Problem }
 import ./src/request { Operation, Request, Round }
 import ./src/shortcut { Shortcut }
 import ./src/step { Step, is_written }
+import ./src/total { Total }
 
 // A record that can't be given a result. `record` is its position in the batch, from 0.
 pub data Failure { record: Int, problem: Problem }
@@ -171,6 +172,18 @@ export fn check_posting(records: [u8], record_size: Int, steps: [Step]) fails Po
   claim terminates
 
   _ = posting.stage(records, record_size, steps)
+}
+
+// Adds the amounts that one step of a posting would write to a total, and leaves the batch alone.
+export fn check_posting_with_total(
+  records: [u8],
+  record_size: Int,
+  steps: [Step],
+  total: Total,
+  edit buffer: [u8],
+) fails PostingRefusal {
+  (_, new_total) = total.stage(records, record_size, steps, buffer)
+  total.commit(new_total, edit buffer)
 }
 
 // Returns a problem in words, for an operator.

@@ -8,6 +8,7 @@ import ./evaluator { Evaluator }
 import ./formula
 import ./problem { Problem }
 import ./step { Step, is_written }
+import ./sum { Sum }
 
 // A record that can't be posted to, with its first failing step. Both count from 0.
 pub data StepFailure { record: Int, step: Int, problem: Problem }
@@ -28,9 +29,15 @@ pub type Reason =
   | no_rounding
   // The terms don't make one formula, or there are too many, or one is unset or a bad constant.
   | bad_formula
+  // The total's step doesn't exist, or its field has no digits, isn't wholly inside its buffer, or
+  // doesn't have the scale of that step's destination.
+  | bad_total
+  // Every record is good, but the total's field has bad data or can't hold the new total. An offset
+  // is in the total's buffer.
+  | total_failed(Problem)
 
-// `step` is the lowest that the reason applies to. It's 0 for a bad record size, for no steps, and
-// for bad records, which each have their own.
+// `step` is the lowest that the reason applies to. It's 0 for a bad record size, for no steps, for
+// a total, and for bad records, which each have their own.
 pub data PostingRefusal { reason: Reason, step: Int = 0 }
 
 // The record as the steps leave it, one after another.
@@ -47,7 +54,7 @@ pub spec fn accepts(steps: [Step], record: [u8]) -> Bool {
   every at, step in steps { step.accepts(after_steps(steps[..at], record)) }
 }
 
-spec fn has_sound_settings(records: [u8], record_size: Int, steps: [Step]) -> Bool {
+pub spec fn has_sound_settings(records: [u8], record_size: Int, steps: [Step]) -> Bool {
   steps.size > 0
     and is_whole_records(records, record_size)
     and every step in steps { step.is_sound(record_size) }
@@ -133,6 +140,27 @@ pub fn stage(records: [u8], record_size: Int, steps: [Step]) -> Changes fails Po
   claim if fails refusal { is_refused_for(refusal, records, record_size, steps) }
 
   check_settings(records, record_size, steps)
+  var unused = Sum {}
+  run_records(records, record_size, steps, none, edit unused)
+}
+
+// The same, once the settings are known to be sound. If there's a `summed_step`, it adds each
+// amount that the step writes to `sum`.
+pub fn run_records(
+  records: [u8],
+  record_size: Int,
+  steps: [Step],
+  summed_step: Int?,
+  edit sum: Sum,
+) -> Changes fails PostingRefusal {
+  require record_size >= 1
+  proved require has_sound_settings(records, record_size, steps), sum.is_normal()
+  claim if succeeds {
+    is_staged(result, records, record_size, steps, records.size / record_size)
+  }
+
+  claim succeeds == is_good(records, record_size, steps)
+  claim if fails refusal { is_refused_for(refusal, records, record_size, steps) }
 
   // With no records, nothing shows that one would fit in memory.
   if records.is_empty() { return Changes {} }
@@ -148,7 +176,10 @@ pub fn stage(records: [u8], record_size: Int, steps: [Step]) -> Changes fails Po
     record.clear()
     record.extend(records[index * record_size..(index + 1) * record_size])
     prove record == record_at(records, record_size, index)
-    run_steps(edit evaluator, steps, index, edit record) catch failure { failures.push(failure) }
+    run_steps(edit evaluator, steps, index, edit record, summed_step, edit sum) catch failure {
+      failures.push(failure)
+    }
+
     changes.add(record, proof_only(index))
   }
 
@@ -157,7 +188,7 @@ pub fn stage(records: [u8], record_size: Int, steps: [Step]) -> Changes fails Po
 }
 
 // Gives the refusals that don't depend on the data.
-fn check_settings(records: [u8], record_size: Int, steps: [Step]) fails PostingRefusal {
+pub fn check_settings(records: [u8], record_size: Int, steps: [Step]) fails PostingRefusal {
   claim succeeds == has_sound_settings(records, record_size, steps)
   claim if fails refusal { is_refused_for(refusal, records, record_size, steps) }
 
@@ -188,9 +219,15 @@ fn check_settings(records: [u8], record_size: Int, steps: [Step]) fails PostingR
 }
 
 // `index` is the record's position in the batch.
-fn run_steps(edit evaluator: Evaluator, steps: [Step], index: Int, edit record: [u8])
-    fails StepFailure {
-  proved require every step in steps { step.is_sound(record.size) }
+fn run_steps(
+  edit evaluator: Evaluator,
+  steps: [Step],
+  index: Int,
+  edit record: [u8],
+  summed_step: Int?,
+  edit sum: Sum,
+) fails StepFailure {
+  proved require sum.is_normal(), every step in steps { step.is_sound(record.size) }
   claim succeeds == accepts(steps, old record)
   claim if succeeds { record == after_steps(steps, old record) }
   claim if fails failure {
@@ -204,5 +241,8 @@ fn run_steps(edit evaluator: Evaluator, steps: [Step], index: Int, edit record: 
     evaluator.run(step, edit record) catch problem {
       fail StepFailure { record: index, step: at, problem }
     }
+
+    // A later step may overwrite the amount, so it's read back now.
+    if summed_step == at { sum.add(step.destination, record) }
   }
 }

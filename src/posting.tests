@@ -14,7 +14,7 @@ fn set(destination: Field, terms: [Term]) -> Step {
   Step { formula: terms, destination, rounding: :down }
 }
 
-fn refusal_of(call: fn() fails PostingRefusal) -> PostingRefusal? {
+pub fn refusal_of(call: fn() fails PostingRefusal) -> PostingRefusal? {
   call() catch e { return e }
   none
 }
@@ -52,7 +52,7 @@ const earned: List<Term> = [
 
 const carried: List<Term> = [:field(balance), :field(interest), :add, :field(fee), :subtract]
 
-fn month_end() -> List<Step> {
+pub fn month_end() -> List<Step> {
   [
     Step { formula: earned, destination: interest, rounding: :half_even },
     Step { formula: carried, destination: balance, rounding: :half_even },

@@ -1,0 +1,163 @@
+import codec
+import ../packed { check_posting_with_total }
+import ./formula { Term }
+import ./model { bytes_of }
+import ./posting { Reason, StepFailure, month_end, refusal_of }
+
+// Returns the total's buffer as the call leaves it.
+fn totaled(batch: Str, record_size: Int, steps: [Step], total: Total, before: Str) -> Text {
+  var buffer = bytes_of(before)
+  check_posting_with_total(bytes_of(batch), record_size, steps, total, edit buffer)
+  codec.hex(buffer)
+}
+
+fn expect_refusal(
+  batch: Str,
+  record_size: Int,
+  steps: [Step],
+  total: Total,
+  before: Str,
+  reason: Reason,
+  step: Int = 0,
+) {
+  refusal = PostingRefusal { reason, step }
+  records = bytes_of(batch)
+  var buffer = bytes_of(before)
+  expect refusal_of(() => check_posting_with_total(records, record_size, steps, total, edit buffer))
+    == refusal
+  expect codec.hex(buffer) == before
+}
+
+const p = "0100000c04500c031c250c404040"
+const q = "0025000d19900c030c000c404040"
+const of_interest = Total { step: 0, field: Field { offset: 1, digits: 9, scale: 2 } }
+
+test "a total is of the step that it names" {
+  expect totaled(p + q, 14, month_end(), of_interest, "ee000000000cee") == "ee000000027dee"
+  expect totaled(p + q, 14, month_end(), Total { ..of_interest, step: 1 }, "ee000000000cee")
+    == "ee000074723cee"
+}
+
+test "each call adds to what the field holds" {
+  expect totaled(p, 14, month_end(), of_interest, "ee000010000fee") == "ee000010382cee"
+  expect totaled(q, 14, month_end(), of_interest, "ee000010382cee") == "ee000009973cee"
+}
+
+const q_with_bad_fee = "0025000d19900c030c2a0c404040"
+
+test "a record that fails at a later step leaves the total as it was" {
+  failure = StepFailure { record: 1, step: 1, problem: :bad_digit(9) }
+  expect_refusal(p + q_with_bad_fee, 14, month_end(), of_interest, "ee000010000fee", :bad_records([
+    failure,
+  ]))
+}
+
+const a = Field { offset: 0, digits: 1, scale: 0 }
+const b = Field { offset: 1, digits: 1, scale: 0 }
+const c = Field { offset: 2, digits: 1, scale: 0 }
+const quotient: List<Term> = [:field(a), :field(b), :divide]
+const zero: List<Term> = [:constant("0")]
+const whole = Field { offset: 0, digits: 3, scale: 0 }
+const of_quotients = Total { step: 0, field: whole }
+
+// c = a / b, and then c = 0
+fn divide_and_clear() -> List<Step> {
+  [
+    Step { formula: quotient, destination: c, rounding: :half_up },
+    Step { formula: zero, destination: c, rounding: :half_up },
+  ]
+}
+
+test "the rounded amounts are added, even if a later step overwrites them" {
+  expect totaled("1c2c9c".repeat(3), 3, divide_and_clear(), of_quotients, "000c") == "003c"
+  expect totaled("1c2c9c".repeat(3), 3, divide_and_clear(), of_quotients, "003d") == "000c"
+}
+
+test "an empty batch adds zero, and writes the usual sign" {
+  expect totaled("", 3, divide_and_clear(), Total { step: 1, field: whole }, "012f") == "012c"
+  expect totaled("", 3, divide_and_clear(), Total { step: 1, field: whole }, "000d") == "000c"
+}
+
+test "a total's step has to exist" {
+  total = Total { step: each(2, -1, Int.min_value(), Int.max_value()), field: whole }
+  expect_refusal("", 3, divide_and_clear(), total, "012f", :bad_total)
+}
+
+test "a total's field has digits, is inside its buffer, and has its step's scale" {
+  field = each(
+    Field { ..whole, scale: 1 },
+    Field { ..whole, scale: -1 },
+    Field { ..whole, offset: 1 },
+    Field { ..whole, offset: -1 },
+    Field { ..whole, offset: Int.max_value() },
+    Field { ..whole, digits: 0 },
+    Field { ..whole, digits: 4 },
+    Field { ..whole, digits: Int.max_value() },
+  )
+  expect_refusal("", 3, divide_and_clear(), Total { step: 1, field }, "012f", :bad_total)
+  expect_refusal("", 3, divide_and_clear(), of_quotients, "", :bad_total)
+}
+
+test "a bad total comes after a bad step, and before bad records" {
+  total = Total { step: 2, field: whole }
+  var steps = divide_and_clear()
+  expect_refusal("1c0c9c", 3, steps, total, "012f", :bad_total)
+  steps[1].destination.offset = 3
+  expect_refusal("", 3, steps, total, "012f", :bad_destination, 1)
+  steps[1].rounding = :unset
+  expect_refusal("", 3, steps, total, "012f", :no_rounding, 1)
+}
+
+test "a total can be longer than any machine integer" {
+  amount = Field { offset: 0, digits: 31, scale: 0 }
+  terms: List<Term> = [:field(amount)]
+  step = Step { formula: terms, destination: amount, rounding: :down }
+  total = Total { step: 0, field: Field { ..amount, digits: 41 } }
+  nines = "9".repeat(31)
+  expect totaled("{nines}c".repeat(1000), 16, [step], total, "{"0".repeat(41)}c")
+    == "0000000{nines}000c"
+}
+
+test "bad data in a total is never taken for a number" {
+  (batch, steps) = (each("", p), month_end())
+  expect_refusal(batch, 14, steps, of_interest, "ee00000a000cee", :total_failed(:bad_digit(3)))
+  expect_refusal(
+    batch,
+    14,
+    steps,
+    of_interest,
+    each("40404040404040", "00000000000000"),
+    :total_failed(:bad_sign(5)),
+  )
+}
+
+test "a total never loses a leading digit" {
+  expect totaled("1c1c9c", 3, divide_and_clear(), of_quotients, "998c") == "999c"
+  expect_refusal("1c1c9c", 3, divide_and_clear(), of_quotients, "999c", :total_failed(:overflow))
+  expect_refusal("1d1c9c", 3, divide_and_clear(), of_quotients, "999d", :total_failed(:overflow))
+}
+
+test "an unsigned total never loses a minus sign" {
+  total = Total { step: 0, field: Field { ..whole, signedness: :unsigned } }
+  expect totaled("1d1c9c", 3, divide_and_clear(), total, "001c") == "000f"
+  expect_refusal("1d1c9c", 3, divide_and_clear(), total, "000f", :total_failed(:negative_result))
+  expect_refusal("5c1c9c", 3, divide_and_clear(), total, "001d", :total_failed(:bad_sign(1)))
+}
+
+test "only the total at the end of a call has to fit" {
+  total = Total { step: 0, field: Field { ..a, signedness: :unsigned } }
+  batch = each("9c1c0c9c1c0c9d1c0c9d1c0c", "9d1c0c9d1c0c9c1c0c9c1c0c")
+  expect totaled(batch, 3, divide_and_clear(), total, "5f") == "5f"
+}
+
+test "bad records are listed, whatever the total holds" {
+  failure = StepFailure { record: 1, step: 0, problem: :division_by_zero }
+  expect_refusal(
+    "1c1c9c1c0c9c",
+    3,
+    divide_and_clear(),
+    of_quotients,
+    each("999c", "4040"),
+    :bad_records([failure]),
+  )
+}
