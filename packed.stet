@@ -174,7 +174,22 @@ export fn check_posting(records: [u8], record_size: Int, steps: [Step]) fails Po
   _ = posting.stage(records, record_size, steps)
 }
 
-// Adds the amounts that one step of a posting would write to a total, and leaves the batch alone.
+// Does what `post` does, and adds the amounts that one step wrote to what a field of `buffer`
+// already holds. The buffer has to be apart from the batch. A refused call changes neither.
+export fn post_with_total(
+  edit records: [u8],
+  record_size: Int,
+  steps: [Step],
+  total: Total,
+  edit buffer: [u8],
+) fails PostingRefusal {
+  (changes, new_total) = total.stage(records, record_size, steps, buffer)
+  changes.commit(edit records, record_size)
+  total.commit(new_total, edit buffer)
+}
+
+// Gives the answer that `post_with_total` would, and adds to the total in the same way. It leaves
+// the batch alone.
 export fn check_posting_with_total(
   records: [u8],
   record_size: Int,

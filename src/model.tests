@@ -8,6 +8,7 @@ import ./formula { Term }
 import ./job { Job }
 import ./problem { Problem }
 import ./step { Step }
+import ./total { Total }
 
 pub data Ratio { top: Integer, bottom: Integer }
 
@@ -89,6 +90,23 @@ pub fn after_step(step: Step, record: [u8]) -> List<u8> fails Problem {
   rule = Round.from_name(step.rounding.name) else panic("the step has no rule")
   bytes = rounded_bytes(exact, step.destination, rule)
   concat([record[..step.destination.offset], bytes, record[step.destination.offset + bytes.size..]])
+}
+
+// Returns the total's buffer as a posting of these good records should leave it.
+pub fn after_total(total: Total, buffer: [u8], steps: [Step], records: [List<u8>]) -> List<u8>
+    fails Problem {
+  field = total.field
+  var sum = value_of(field, buffer)
+  for before in records {
+    var record = copy before
+    for step in steps[..total.step + 1] { record = after_step(step, record) }
+
+    // They have the same scale, and so the same bottom.
+    sum.top = sum.top.add(value_of(steps[total.step].destination, record).top)
+  }
+
+  bytes = rounded_bytes(sum, field, :down)
+  concat([buffer[..field.offset], bytes, buffer[field.offset + bytes.size..]])
 }
 
 // Reads the terms backward as a tree, and moves `end` to where that began.

@@ -8,6 +8,7 @@ import ./job { Job, Operands, Operation }
 import ./model
 import ./request
 import ./step { Step }
+import ./total { Total }
 
 // Returns a job, and the size of its records. The destination may overlap the operands.
 pub fn any_job(edit rng: Rng) -> (Job, Int) {
@@ -113,6 +114,20 @@ pub fn Posting.any_step(self, edit rng: Rng, terms: [Term]) -> Step {
     destination: @any_field(edit rng),
     rounding: request.Round.all[1 + rng.below(Round.all.size)],
   }
+}
+
+// Returns a total of one of the steps, and its buffer. Now and then, a byte is damaged.
+pub fn any_total(edit rng: Rng, steps: [Step]) -> (Total, List<u8>) {
+  step = rng.below(steps.size)
+  destination = steps[step].destination
+  field = Field {
+    ..any_field(edit rng, rng.below(3), destination.digits + rng.below(20)),
+    scale: destination.scale,
+  }
+
+  var buffer = record_with(edit rng, [field], field.offset + field.size() + rng.below(3))
+  if rng.below(10) == 0 { buffer[rng.below(buffer.size)] = u8(rng.below(256)) }
+  (Total { step, field }, buffer)
 }
 
 pub fn any_constant(edit rng: Rng, longest: Int) -> Text {

@@ -1,13 +1,19 @@
 import codec
-import ../packed { check_posting_with_total }
+import random
+import ../packed { check_posting, check_posting_with_total, post, post_with_total }
 import ./formula { Term }
 import ./model { bytes_of }
 import ./posting { Reason, StepFailure, month_end, refusal_of }
+import ./samples
 
-// Returns the total's buffer as the call leaves it.
+// Returns the total's buffer as both calls leave it. The records get what they would with no total.
 fn totaled(batch: Str, record_size: Int, steps: [Step], total: Total, before: Str) -> Text {
-  var buffer = bytes_of(before)
-  check_posting_with_total(bytes_of(batch), record_size, steps, total, edit buffer)
+  var records = bytes_of(batch), buffer = bytes_of(before)
+  var plain = bytes_of(batch), dry = bytes_of(before)
+  check_posting_with_total(records, record_size, steps, total, edit dry)
+  post_with_total(edit records, record_size, steps, total, edit buffer)
+  post(edit plain, record_size, steps)
+  expect records == plain and buffer == dry
   codec.hex(buffer)
 }
 
@@ -21,11 +27,12 @@ fn expect_refusal(
   step: Int = 0,
 ) {
   refusal = PostingRefusal { reason, step }
-  records = bytes_of(batch)
-  var buffer = bytes_of(before)
+  var records = bytes_of(batch), buffer = bytes_of(before)
   expect refusal_of(() => check_posting_with_total(records, record_size, steps, total, edit buffer))
     == refusal
-  expect codec.hex(buffer) == before
+  expect refusal_of(() => post_with_total(edit records, record_size, steps, total, edit buffer))
+    == refusal
+  expect codec.hex(records) == batch and codec.hex(buffer) == before
 }
 
 const p = "0100000c04500c031c250c404040"
@@ -71,6 +78,10 @@ fn divide_and_clear() -> List<Step> {
 test "the rounded amounts are added, even if a later step overwrites them" {
   expect totaled("1c2c9c".repeat(3), 3, divide_and_clear(), of_quotients, "000c") == "003c"
   expect totaled("1c2c9c".repeat(3), 3, divide_and_clear(), of_quotients, "003d") == "000c"
+
+  var records = bytes_of("1c2c9c".repeat(3)), buffer = bytes_of("000c")
+  post_with_total(edit records, 3, divide_and_clear(), of_quotients, edit buffer)
+  expect codec.hex(records) == "1c2c0c".repeat(3)
 }
 
 test "an empty batch adds zero, and writes the usual sign" {
@@ -160,4 +171,38 @@ test "bad records are listed, whatever the total holds" {
     each("999c", "4040"),
     :bad_records([failure]),
   )
+}
+
+test "a total agrees with the model, wherever the batch is split" (seed: Int) {
+  var rng = random.new(seed)
+  for _ in 0..10 {
+    sample = samples.any_posting(edit rng)
+    size = sample.record_size
+    formulas = List.filled_by(1 + rng.below(3), _ => sample.any_formula(edit rng))
+    var steps = List<Step>()
+    for terms in formulas { steps.push(sample.any_step(edit rng, terms)) }
+
+    candidates = List.filled_by(rng.below(20), _ => sample.any_record(edit rng))
+    records =
+      candidates.filter(record => refusal_of(() => check_posting(record, size, steps)) is none)
+    (total, buffer) = samples.any_total(edit rng, steps)
+    (batch, before) = (codec.hex(records.join([])), codec.hex(buffer))
+    expected = model.after_total(total, buffer, steps, records) catch problem {
+      expect_refusal(batch, size, steps, total, before, :total_failed(problem))
+      continue
+    }
+
+    expect totaled(batch, size, steps, total, before) == codec.hex(expected)
+
+    // The first part's total has to fit as well.
+    count = rng.below(records.size + 1)
+    (first, rest) = (batch[..2 * size * count], batch[2 * size * count..])
+    _ = model.after_total(total, buffer, steps, records[..count]) catch problem {
+      expect_refusal(first, size, steps, total, before, :total_failed(problem))
+      continue
+    }
+
+    subtotal = totaled(first, size, steps, total, before)
+    expect totaled(rest, size, steps, total, subtotal) == codec.hex(expected)
+  }
 }
