@@ -1,6 +1,6 @@
 // A small overnight job. It works out each account's interest for a year, shows the operator the
 // records that stop the batch, and runs again once they're mended. Then it posts a month's interest
-// and fee to each balance.
+// and fee to each balance, and adds up that interest in the file's trailer.
 #include <inttypes.h>
 #include <stdio.h>
 #include <stdlib.h>
@@ -15,11 +15,17 @@ typedef struct {
   uint8_t fee[2];       // PIC S9V99 COMP-3
 } Account;
 
+typedef struct {
+  char tag[8];
+  uint8_t interest[13]; // PIC S9(23)V99 COMP-3
+} Trailer;
+
 static const packed_Field balance = {.offset = offsetof(Account, balance), .digits = 23, .scale = 2};
 static const packed_Field rate = {.offset = offsetof(Account, rate), .digits = 7, .scale = 7};
 static const packed_Field interest = {.offset = offsetof(Account, interest), .digits = 21, .scale = 2};
 static const packed_Field days = {.offset = offsetof(Account, days), .digits = 3};
 static const packed_Field fee = {.offset = offsetof(Account, fee), .digits = 3, .scale = 2};
+static const packed_Field total_interest = {.offset = offsetof(Trailer, interest), .digits = 25, .scale = 2};
 
 // Returns whether every account was given its interest. If not, none was.
 static bool set_interest(Account *accounts, size_t count) {
@@ -46,8 +52,9 @@ static bool set_interest(Account *accounts, size_t count) {
   return false;
 }
 
-// Returns whether both steps were posted to every account. If not, nothing was.
-static bool post_month(Account *accounts, size_t count) {
+// Returns whether both steps were posted to every account, and the interest was added to the trailer.
+// If not, nothing was.
+static bool post_month(Account *accounts, size_t count, Trailer *trailer) {
   // interest = balance * rate * days / 365, and then balance = balance + interest - fee
   packed_Step steps[] = {
     {packed_FORMULA(packed_field(balance), packed_field(rate), packed_MULTIPLY, packed_field(days), packed_MULTIPLY,
@@ -57,8 +64,10 @@ static bool post_month(Account *accounts, size_t count) {
      balance, packed_Round_half_even},
   };
   packed_MutableBytes batch = {(uint8_t *)accounts, count * sizeof *accounts};
+  packed_Total total = {.step = 0, .field = total_interest};
   packed_NothingOrPostingRefusal outcome =
-    packed_post(batch, sizeof *accounts, (packed_StepSlice){steps, sizeof steps / sizeof *steps});
+    packed_post_with_total(batch, sizeof *accounts, (packed_StepSlice){steps, sizeof steps / sizeof *steps}, &total,
+                           (packed_MutableBytes){(uint8_t *)trailer, sizeof *trailer});
   if (outcome.kind == packed_NothingOrPostingRefusal_ok) return true;
 
   if (outcome.failed.reason.kind == packed_Reason_bad_records) {
@@ -70,6 +79,10 @@ static bool post_month(Account *accounts, size_t count) {
              failure->step, (int)why.size, why.data);
       packed_drop_Text(&why);
     }
+  } else if (outcome.failed.reason.kind == packed_Reason_total_failed) {
+    packed_Text why = packed_describe(&outcome.failed.reason.total_failed);
+    printf("the trailer: %.*s\n", (int)why.size, why.data);
+    packed_drop_Text(&why);
   } else {
     printf("the posting is set up wrongly, at step %" PRId64 "\n", outcome.failed.step);
   }
@@ -79,8 +92,8 @@ static bool post_month(Account *accounts, size_t count) {
 }
 
 // Prints a valid field whose decimal point is among its digits.
-static void print_field(const Account *account, packed_Field field) {
-  const uint8_t *bytes = (const uint8_t *)account + field.offset;
+static void print_field(const void *record, packed_Field field) {
+  const uint8_t *bytes = (const uint8_t *)record + field.offset;
   int last = field.digits / 2, count = 2 * last + 1, sign = bytes[last] & 0xF;
   putchar(sign == 0xB || sign == 0xD ? '-' : '+');
   bool has_begun = false;
@@ -117,11 +130,12 @@ int main(void) {
   }
 
   puts("Posting the month.");
-  if (!post_month(accounts, count)) {
+  Trailer trailer = {"TRAILER", {[12] = 0x0C}};  // A total begins as a packed zero, which has a sign.
+  if (!post_month(accounts, count, &trailer)) {
     puts("Nothing was changed, so running again won't pay anyone twice.");
     accounts[1].fee[0] = 0x00;
     accounts[1].fee[1] = 0x0C;
-    if (!post_month(accounts, count)) return EXIT_FAILURE;
+    if (!post_month(accounts, count, &trailer)) return EXIT_FAILURE;
   }
 
   for (size_t i = 0; i < count; i++) {
@@ -132,5 +146,8 @@ int main(void) {
     putchar('\n');
   }
 
+  printf("The month's total interest is ");
+  print_field(&trailer, total_interest);
+  putchar('\n');
   return EXIT_SUCCESS;
 }

@@ -10,3 +10,4 @@ Nothing was changed, so running again won't pay anyone twice.
 ALVAREZ earned +3.83, and now has +1002.33
 BANERJI earned -4.09, and now has -254.09
 CENTRAL earned +209707424342888550.65, and now has +987864028523108320650.65
+The month's total interest is +209707424342888550.39
