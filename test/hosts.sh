@@ -25,6 +25,9 @@ compile zeros
 compile postings
 "$work/postings"
 
+compile totals
+"$work/totals"
+
 compile allocations
 "$work/allocations"
 

@@ -140,6 +140,48 @@ static void test_a_posting_leaks_nothing(void) {
   EXPECT(blocks_held == held_before);
 }
 
+// It starts as zero, and has room for any sum of the records.
+static uint8_t trailer[MAX_DIGITS], zero_trailer[MAX_DIGITS] = {[MAX_DIGITS - 1] = 0x0F};
+
+static packed_NothingOrPostingRefusal post_with_total(bool is_dry_run) {
+  packed_Field field = {.digits = MAX_DIGITS};
+  packed_Step step = {packed_FORMULA(packed_constant("-123456789012345678901234567890")), field, packed_Round_down};
+  packed_StepSlice steps = {&step, 1};
+  packed_Total total = {.field = {.digits = 2 * sizeof trailer - 1}};
+  packed_MutableBytes buffer = {trailer, sizeof trailer};
+  size_t size = MAX_DIGITS / 2 + 1;
+  return is_dry_run ? packed_check_posting_with_total((packed_Bytes){records, sizeof records}, size, steps, &total, buffer)
+                    : packed_post_with_total((packed_MutableBytes){records, sizeof records}, size, steps, &total, buffer);
+}
+
+static packed_TryStatus total_with_blocks(int blocks, bool is_dry_run) {
+  blocks_left = blocks;
+  packed_TryStatus status = packed_TRY(NULL, post_with_total(is_dry_run));
+  blocks_left = UNLIMITED;
+  return status;
+}
+
+static void test_no_failed_allocation_parts_a_total_from_its_batch(bool is_dry_run) {
+  fill_with_threes(MAX_DIGITS);
+  memcpy(trailer, zero_trailer, sizeof trailer);
+  for (int blocks = 0;; blocks++) {
+    packed_TryStatus status = total_with_blocks(blocks, is_dry_run);
+    if (status == packed_RETURNED) break;
+    EXPECT(status == packed_OUT_OF_MEMORY && blocks < COUNT);
+    EXPECT(!memcmp(records, before, sizeof records) && !memcmp(trailer, zero_trailer, sizeof trailer));
+  }
+  EXPECT(!memcmp(records, before, sizeof records) == is_dry_run && memcmp(trailer, zero_trailer, sizeof trailer));
+}
+
+static void test_a_total_leaks_nothing(bool is_dry_run) {
+  int held_before = blocks_held;
+  memcpy(trailer, zero_trailer, sizeof trailer);
+  EXPECT(post_with_total(is_dry_run).kind == packed_NothingOrPostingRefusal_ok && blocks_held == held_before);
+
+  trailer[0] = 0xFF;
+  EXPECT(post_with_total(is_dry_run).failed.reason.kind == packed_Reason_total_failed && blocks_held == held_before);
+}
+
 int main(void) {
   packed_use_allocator(&rationed);
   test_no_failed_allocation_changes_the_batch();
@@ -147,4 +189,8 @@ int main(void) {
   test_a_heap_keeps_its_refusal_until_it_is_freed();
   test_no_failed_allocation_leaves_half_a_posting();
   test_a_posting_leaks_nothing();
+  for (int is_dry_run = 0; is_dry_run <= 1; is_dry_run++) {
+    test_no_failed_allocation_parts_a_total_from_its_batch(is_dry_run);
+    test_a_total_leaks_nothing(is_dry_run);
+  }
 }

@@ -15,10 +15,30 @@ static double time_posting(packed_MutableBytes batch, size_t record_size, packed
   return seconds;
 }
 
+// The same, with a total.
+static double time_total(packed_MutableBytes batch, size_t record_size, packed_StepSlice steps, packed_Total total,
+                         packed_MutableBytes buffer, size_t max_bytes) {
+  static packed_NothingOrPostingRefusal outcome;
+  packed_Heap heap = {.limit = max_bytes};
+  clock_t start = clock();
+  EXPECT(packed_TRY(&heap, outcome = packed_post_with_total(batch, record_size, steps, &total, buffer)) == packed_RETURNED);
+  double seconds = (double)(clock() - start) / CLOCKS_PER_SEC;
+  EXPECT(outcome.kind == packed_NothingOrPostingRefusal_ok);
+  packed_free_heap(&heap);
+  return seconds;
+}
+
 static void store(uint8_t *record, packed_Field field, int units) {
   uint8_t *last = record + field.offset + field.digits / 2;
   *last = units < 0 ? 0xD : 0xC;
   for (int place = 1, rest = abs(units); rest; place++, rest /= 10) last[-(place / 2)] |= rest % 10 << place % 2 * 4;
+}
+
+static int64_t load(const uint8_t *record, packed_Field field) {
+  const uint8_t *last = record + field.offset + field.digits / 2;
+  int64_t units = 0;
+  for (int place = field.digits; place >= 1; place--) units = 10 * units + (last[-(place / 2)] >> place % 2 * 4 & 0xF);
+  return (*last & 0xF) == 0xD ? -units : units;
 }
 
 static void test_a_million_accounts_take_two_seconds_at_most(void) {
@@ -46,7 +66,29 @@ static void test_a_million_accounts_take_two_seconds_at_most(void) {
   double seconds = time_posting(batch, RECORD_SIZE, (packed_StepSlice){steps, 2}, batch.size / 4);
   printf("a million accounts: %.2f s\n", seconds);
   EXPECT(seconds <= 2);
+
+  // The next month has a total, which has to reconcile with the records.
+  uint8_t trailer[9] = {[8] = 0x0C};
+  packed_Total total = {.step = 0, .field = {.digits = 17, .scale = 2}};
+  seconds = time_total(batch, RECORD_SIZE, (packed_StepSlice){steps, 2}, total, (packed_MutableBytes){trailer, 9}, batch.size / 4);
+  printf("a million accounts with a total: %.2f s\n", seconds);
+  int64_t sum = 0;
+  for (size_t at = 0; at < batch.size; at += RECORD_SIZE) sum += load(batch.data + at, interest);
+  EXPECT(seconds <= 2 && load(trailer, total.field) == sum);
   free(batch.data);
+}
+
+static void test_a_long_total_adds_nothing_to_each_record(void) {
+  enum { COUNT = 100000, SIZE = 1000000 };
+  static uint8_t records[COUNT], trailer[SIZE];
+  memset(trailer + 1, 0x99, SIZE - 1);
+  trailer[SIZE - 1] = 0x9C;
+  packed_Step step = {packed_FORMULA(packed_constant("1")), {.digits = 1}, packed_Round_up};
+  packed_Total total = {.field = {.digits = 2 * SIZE - 1}};
+  double seconds = time_total((packed_MutableBytes){records, COUNT}, 1, (packed_StepSlice){&step, 1}, total,
+                              (packed_MutableBytes){trailer, SIZE}, 16 * SIZE);
+  printf("a total of two million digits: %.2f s\n", seconds);
+  EXPECT(seconds <= 1 && trailer[0] == 0x01 && !memcmp(trailer + SIZE - 4, "\x00\x99\x99\x9C", 4));
 }
 
 typedef enum { LEANS_LEFT, LEANS_RIGHT, BALANCED } Shape;
@@ -109,6 +151,7 @@ static void test_a_constant_of_two_million_digits_is_cheap(void) {
 
 int main(void) {
   test_a_million_accounts_take_two_seconds_at_most();
+  test_a_long_total_adds_nothing_to_each_record();
   test_no_scale_makes_the_longest_formula_eat_all_memory();
   test_a_constant_of_two_million_digits_is_cheap();
 }
