@@ -183,9 +183,36 @@ export fn post_with_total(
   total: Total,
   edit buffer: [u8],
 ) fails PostingRefusal {
+  // The total moves by exactly the sum of the amounts that the step wrote.
+  claim if succeeds {
+    total.field.holds(buffer, total.answer(old records, record_size, steps, old buffer))
+  }
+
+  // It's refused exactly when something is wrong, and the refusal says what.
+  claim succeeds == total.is_good(old records, record_size, steps, old buffer)
+  claim if fails refusal {
+    total.is_refused_for(refusal, old records, record_size, steps, old buffer)
+  }
+
+  // The records get what they would with no total.
+  claim if succeeds {
+    every index in 0..records.size / record_size {
+      record_at(records, record_size, index)
+        == posting.after_steps(steps, record_at(old records, record_size, index))
+    }
+  }
+
+  // A refused call changes nothing, and no other byte of the buffer ever changes.
+  claim if fails { records == old records and buffer == old buffer }
+  claim every at in 0..buffer.size { total.field.covers(at) or buffer[at] == (old buffer)[at] }
+
+  claim never panics
+  claim terminates
+
   (changes, new_total) = total.stage(records, record_size, steps, buffer)
   changes.commit(edit records, record_size)
   total.commit(new_total, edit buffer)
+  proof posting.changes_are_in_place(changes, steps, old records, records, record_size)
 }
 
 // Gives the answer that `post_with_total` would, and adds to the total in the same way. It leaves
@@ -197,6 +224,23 @@ export fn check_posting_with_total(
   total: Total,
   edit buffer: [u8],
 ) fails PostingRefusal {
+  // The total moves by exactly the sum of the amounts that the step would write.
+  claim if succeeds {
+    total.field.holds(buffer, total.answer(records, record_size, steps, old buffer))
+  }
+
+  // It's refused exactly when something is wrong, and the refusal says what.
+  claim succeeds == total.is_good(records, record_size, steps, old buffer)
+  claim if fails refusal {
+    total.is_refused_for(refusal, records, record_size, steps, old buffer)
+  }
+
+  claim if fails { buffer == old buffer }
+  claim every at in 0..buffer.size { total.field.covers(at) or buffer[at] == (old buffer)[at] }
+
+  claim never panics
+  claim terminates
+
   (_, new_total) = total.stage(records, record_size, steps, buffer)
   total.commit(new_total, edit buffer)
 }

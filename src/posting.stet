@@ -5,6 +5,7 @@ part proofs/posting
 import ./batch { is_whole_records, record_at }
 import ./changes { Changes }
 import ./evaluator { Evaluator }
+import ./field
 import ./formula
 import ./problem { Problem }
 import ./step { Step, is_written }
@@ -52,6 +53,19 @@ pub spec fn after_steps(steps: [Step], record: [u8]) -> [u8] {
 // Whether each step accepts the record, as the earlier ones left it.
 pub spec fn accepts(steps: [Step], record: [u8]) -> Bool {
   every at, step in steps { step.accepts(after_steps(steps[..at], record)) }
+}
+
+// The rounded amount that the step at this position writes, in units of its last place.
+pub spec fn amount_of(steps: [Step], at: Int, record: [u8]) -> Int {
+  step = steps.get(at) else return 0
+  step.answer_in(after_steps(steps[..at], record))
+}
+
+// What those amounts come to, over the first `count` records.
+pub spec fn sum_of(steps: [Step], at: Int, records: [u8], record_size: Int, count: Int) -> Int {
+  if count <= 0 { return 0 }
+  sum_of(steps, at, records, record_size, count - 1)
+    + amount_of(steps, at, record_at(records, record_size, count - 1))
 }
 
 pub spec fn has_sound_settings(records: [u8], record_size: Int, steps: [Step]) -> Bool {
@@ -161,6 +175,11 @@ pub fn run_records(
 
   claim succeeds == is_good(records, record_size, steps)
   claim if fails refusal { is_refused_for(refusal, records, record_size, steps) }
+  claim sum.is_normal()
+  claim if succeeds and summed_step is some(at) {
+    sum.value()
+      == (old sum).value() + sum_of(steps, at, records, record_size, records.size / record_size)
+  }
 
   // With no records, nothing shows that one would fit in memory.
   if records.is_empty() { return Changes {} }
@@ -172,6 +191,10 @@ pub fn run_records(
     // The list is right so far. Once it has a failure, the changes will never be used.
     invariant lists(failures, records, record_size, steps, index)
     invariant failures.size > 0 or is_staged(changes, records, record_size, steps, index)
+    invariant sum.is_normal()
+    invariant if failures.size == 0 and summed_step is some(at) {
+      sum.value() == (old sum).value() + sum_of(steps, at, records, record_size, index)
+    }
 
     record.clear()
     record.extend(records[index * record_size..(index + 1) * record_size])
@@ -234,13 +257,29 @@ fn run_steps(
     failure.record == index and is_first_problem(failure, steps, old record)
   }
 
+  claim sum.is_normal()
+  claim if succeeds and summed_step is some(summed) {
+    sum.value() == (old sum).value() + amount_of(steps, summed, old record)
+  }
+
   for at, step in steps {
     invariant record == after_steps(steps[..at], old record) and accepts(steps[..at], old record)
+    invariant sum.is_normal()
+    invariant if summed_step is some(summed) {
+      sum.value()
+        == (old sum).value() + if summed < at { amount_of(steps, summed, old record) } else { 0 }
+    }
 
     // allow(slow-guard): It passes over the terms once, which is little beside working them out.
     evaluator.run(step, edit record) catch problem {
       fail StepFailure { record: index, step: at, problem }
     }
+
+    proof field.holds_what_is_written(
+      step.destination,
+      after_steps(steps[..at], old record),
+      amount_of(steps, at, old record),
+    )
 
     // A later step may overwrite the amount, so it's read back now.
     if summed_step == at { sum.add(step.destination, record) }
