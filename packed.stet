@@ -188,6 +188,16 @@ export fn post_with_total(
     total.field.holds(buffer, total.answer(old records, record_size, steps, old buffer))
   }
 
+  // Unless a later step overwrites them, a job that adds up the posted amounts gets the same.
+  claim if succeeds and posting.is_kept(steps, total.step) {
+    total.field.units_in(buffer) - total.field.units_in(old buffer) == posting.column_sum(
+      steps[total.step].destination,
+      records,
+      record_size,
+      records.size / record_size,
+    )
+  }
+
   // It's refused exactly when something is wrong, and the refusal says what.
   claim succeeds == total.is_good(old records, record_size, steps, old buffer)
   claim if fails refusal {
@@ -213,6 +223,16 @@ export fn post_with_total(
   changes.commit(edit records, record_size)
   total.commit(new_total, edit buffer)
   proof posting.changes_are_in_place(changes, steps, old records, records, record_size)
+  proof if posting.is_kept(steps, total.step) {
+    posting.sum_is_of_the_column(
+      steps,
+      total.step,
+      old records,
+      records,
+      record_size,
+      records.size / record_size,
+    )
+  }
 }
 
 // Gives the answer that `post_with_total` would, and adds to the total in the same way. It leaves

@@ -40,3 +40,118 @@ pub proof fn changes_are_in_place(
     prove after[at] == record_at(after, record_size, at / record_size).get(at % record_size)
   }
 }
+
+// Two good batches make a good one, whose sum is that of both.
+pub proof fn batches_join(first: [u8], second: [u8], record_size: Int, steps: [Step], at: Int) {
+  require is_good(first, record_size, steps), is_good(second, record_size, steps)
+
+  spec whole = first + second
+  spec (front, back) = (first.size / record_size, second.size / record_size)
+  claim is_good(whole, record_size, steps)
+  claim sum_of(steps, at, whole, record_size, whole.size / record_size)
+    == sum_of(steps, at, first, record_size, front) + sum_of(steps, at, second, record_size, back)
+
+  prove whole.size == (front + back) * record_size
+  prove whole.size / record_size == front + back and whole.size % record_size == 0
+  prove every index in 0..front {
+    record_at(whole, record_size, index) == record_at(first, record_size, index)
+  }
+
+  prove every index in front..front + back {
+    record_at(whole, record_size, index) == record_at(second, record_size, index - front)
+  }
+
+  sums_move(steps, at, whole, first, record_size, 0, front)
+  sums_move(steps, at, whole, second, record_size, front, back)
+}
+
+// Some records add the same to a sum wherever they are in a batch.
+proof fn sums_move(
+  steps: [Step],
+  at: Int,
+  whole: [u8],
+  part: [u8],
+  record_size: Int,
+  start: Int,
+  count: Int,
+) {
+  require start >= 0, count >= 0
+  require every index in start..start + count {
+    record_at(whole, record_size, index) == record_at(part, record_size, index - start)
+  }
+
+  decreases count
+  claim sum_of(steps, at, whole, record_size, start + count)
+    == sum_of(steps, at, whole, record_size, start) + sum_of(steps, at, part, record_size, count)
+
+  if count > 0 {
+    sums_move(steps, at, whole, part, record_size, start, count - 1)
+  }
+}
+
+// Whether no later step writes to any byte of this one's destination.
+pub spec fn is_kept(steps: [Step], at: Int) -> Bool {
+  0 <= at < steps.size and every later in at + 1..steps.size {
+    (mine, other) = (steps[at].destination, steps[later].destination)
+    other.offset + other.digits / 2 < mine.offset or mine.offset + mine.digits / 2 < other.offset
+  }
+}
+
+// Then the finished record still has the step's amount.
+pub proof fn amount_stays(steps: [Step], at: Int, record: [u8]) {
+  require is_kept(steps, at),
+    accepts(steps, record),
+    every step in steps { step.is_sound(record.size) }
+  decreases steps.size
+
+  spec destination = steps[at].destination
+  claim destination.units_in(after_steps(steps, record)) == amount_of(steps, at, record)
+
+  earlier = steps[..steps.size - 1]
+  if at == earlier.size {
+    field.holds_what_is_written(
+      destination,
+      after_steps(earlier, record),
+      amount_of(steps, at, record),
+    )
+  } else {
+    amount_stays(earlier, at, record)
+    field.only_its_bytes_matter(
+      destination,
+      after_steps(earlier, record),
+      destination,
+      after_steps(steps, record),
+    )
+  }
+}
+
+// What the next job gets by adding up a field of the first `count` records.
+pub spec fn column_sum(column: field.Field, records: [u8], record_size: Int, count: Int) -> Int {
+  range_list(0, count).sum(index => column.units_in(record_at(records, record_size, index)))
+}
+
+pub proof fn sum_is_of_the_column(
+  steps: [Step],
+  at: Int,
+  before: [u8],
+  after: [u8],
+  record_size: Int,
+  count: Int,
+) {
+  require is_good(before, record_size, steps),
+    is_kept(steps, at),
+    0 <= count <= before.size / record_size
+  require every index in 0..count {
+    record_at(after, record_size, index)
+      == after_steps(steps, record_at(before, record_size, index))
+  }
+
+  decreases count
+  claim sum_of(steps, at, before, record_size, count)
+    == column_sum(steps[at].destination, after, record_size, count)
+
+  if count > 0 {
+    sum_is_of_the_column(steps, at, before, after, record_size, count - 1)
+    amount_stays(steps, at, record_at(before, record_size, count - 1))
+  }
+}
