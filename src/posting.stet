@@ -191,7 +191,6 @@ pub fn run_records(
     // The list is right so far. Once it has a failure, the changes will never be used.
     invariant lists(failures, records, record_size, steps, index)
     invariant failures.size > 0 or is_staged(changes, records, record_size, steps, index)
-    invariant sum.is_normal()
     invariant if failures.size == 0 and summed_step is some(at) {
       sum.value() == (old sum).value() + sum_of(steps, at, records, record_size, index)
     }
@@ -264,7 +263,6 @@ fn run_steps(
 
   for at, step in steps {
     invariant record == after_steps(steps[..at], old record) and accepts(steps[..at], old record)
-    invariant sum.is_normal()
     invariant if summed_step is some(summed) {
       sum.value()
         == (old sum).value() + if summed < at { amount_of(steps, summed, old record) } else { 0 }

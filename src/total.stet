@@ -139,5 +139,4 @@ pub fn Total.commit(self, bytes: [u8], edit buffer: [u8]) {
   claim every at in 0..buffer.size { @field.covers(at) or buffer[at] == (old buffer)[at] }
 
   buffer[@field.offset..@field.offset + bytes.size].copy_from(bytes)
-  proof field.only_its_bytes_matter(alone, bytes, @field, buffer)
 }

@@ -51,17 +51,13 @@ pub proof fn batches_join(first: [u8], second: [u8], record_size: Int, steps: [S
   claim sum_of(steps, at, whole, record_size, whole.size / record_size)
     == sum_of(steps, at, first, record_size, front) + sum_of(steps, at, second, record_size, back)
 
-  prove whole.size == (front + back) * record_size
-  prove whole.size / record_size == front + back and whole.size % record_size == 0
-  prove every index in 0..front {
-    record_at(whole, record_size, index) == record_at(first, record_size, index)
-  }
-
   prove every index in front..front + back {
     record_at(whole, record_size, index) == record_at(second, record_size, index - front)
   }
 
   sums_move(steps, at, whole, first, record_size, 0, front)
+
+  // The second batch's records carry on from where the first's end.
   sums_move(steps, at, whole, second, record_size, front, back)
 }
 
@@ -116,12 +112,6 @@ pub proof fn amount_stays(steps: [Step], at: Int, record: [u8]) {
     )
   } else {
     amount_stays(earlier, at, record)
-    field.only_its_bytes_matter(
-      destination,
-      after_steps(earlier, record),
-      destination,
-      after_steps(steps, record),
-    )
   }
 }
 
