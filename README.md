@@ -7,7 +7,7 @@ A library that C programs call to add, multiply, divide and rescale the packed d
     cc -O2 -iquote out hosts/c/interest.c out/libpacked.a -pthread -o out/interest
     out/interest
 
-[The demo](hosts/c/interest.c) is a small interest job, whose first run meets two bad records. It then posts a month's interest and fee, and meets a third:
+[The demo](hosts/c/interest.c) is a small interest job, whose first run meets two bad records. It then posts a month's interest and fee with a control total, and meets a third:
 
     record 1 (BANERJI): bad digit at offset 18
     record 2 (CENTRAL): the result has too many digits for its field
@@ -21,6 +21,7 @@ A library that C programs call to add, multiply, divide and rescale the packed d
     ALVAREZ earned +3.83, and now has +1002.33
     BANERJI earned -4.09, and now has -254.09
     CENTRAL earned +209707424342888550.65, and now has +987864028523108320650.65
+    The month's total interest is +209707424342888550.39
 
 ## Call it
 ```c
@@ -54,7 +55,9 @@ int main(void) {
 | `packed_check` | Gives the same answer, and writes nothing. |
 | `packed_post` | Runs a list of steps on every record, or refuses the batch ([below](#post-several-formulas)). Free a refusal with `packed_drop_PostingRefusal`. |
 | `packed_check_posting` | Gives the same answer as `packed_post`, and writes nothing. |
-| `packed_describe` | Puts a record's problem in words. The text has a size and no zero byte. Free it with `packed_drop_Text`. |
+| `packed_post_with_total` | Does what `packed_post` does, and adds one step's amounts to a total ([below](#ask-for-a-control-total)). |
+| `packed_check_posting_with_total` | Gives the same answer and adds to the total in the same way, but leaves the batch alone. |
+| `packed_describe` | Puts a record's or a total's problem in words. The text has a size and no zero byte. Free it with `packed_drop_Text`. |
 
 - **A field** takes `digits / 2 + 1` bytes, and `scale` is its number of decimal places, which may be negative. It's signed if `.signedness` is left as zero, and unsigned with `packed_Signedness_unsigned`. The destination may overlap the operands, and what it held before doesn't matter.
 - **An operation** is `add`, `multiply` or `divide` with two fields, or `rescale` with one.
@@ -100,12 +103,30 @@ A refusal's `reason.kind` is the first of these that applies to any step, and it
 | `bad_record_size` | The size is below 1, or the batch isn't a whole number of records. |
 | `bad_operand` | A formula's field has no digits, isn't inside the record, or is past the scale limit. |
 | `bad_destination` | The same, of a destination. |
+| `bad_total` | A total's step doesn't exist, or its field has no digits, isn't inside its buffer, or doesn't have the scale of that step's destination. `step` is 0. |
 | `bad_records` | `reason.bad_records` lists each failing `record` once, in order, with its own first failing `step` and that step's first `problem`. |
+| `total_failed` | `reason.total_failed` is a total's first problem: a `bad_digit` or `bad_sign` at an offset in its buffer, an `overflow`, or a `negative_result` in an unsigned field. `step` is 0. |
+
+## Ask for a control total
+This adds the interest, which step 0 writes, to a field of the trailer:
+
+```c
+uint8_t trailer[7] = {'T', 0x00, 0x00, 0x00, 0x00, 0x0C, '\n'};
+packed_Total total = {.step = 0, .field = {.offset = 1, .digits = 9, .scale = 2}};
+packed_NothingOrPostingRefusal outcome = packed_post_with_total(
+  batch, record_size, (packed_StepSlice){steps, 2}, &total, (packed_MutableBytes){trailer, sizeof trailer});
+```
+
+- **The sum is of the rounded amounts that the step wrote,** even if a later step overwrites them.
+- **It's added to what the field holds,** so begin with a packed zero, and pass the same field for each buffer of a file. An empty batch adds zero.
+- **The dry run adds to its total too.** Give it a copy, or the real posting will count the amounts a second time.
+- **If the total can't be added to, nothing is posted.** That's `total_failed`. Only the total at the end of each call has to fit, so leave room for a split file's subtotals, and make the field signed if one could be negative.
+- **The buffer has to be apart from the batch,** though it may be right next to it. If it overlaps the batch, the steps or the `packed_Total`, either call aborts the process before anything is written. So does a `packed_Total` that's stored inside a batch that's being posted to.
 
 ## Speed
 On one core of a busy 2.1 GHz Xeon, [the benchmark](hosts/c/benchmark.c) took 45 to 95 ns a record for everyday amounts in fields of up to 31 digits, and about 300 ns to divide 30 digits by 31. Multiplying two long numbers, or dividing by a long one, can take time in the square of the length, even if the result then overflows: half a second for 100,000 digits, and 40 seconds for a million. With a short factor or divisor, the time is in proportion to the fields' lengths, whatever their scales. A call holds all of the new destination fields, and any failures, in memory until it ends.
 
-The posting above took 0.4 to 0.6 seconds for a million accounts ([posting_costs.c](hosts/c/posting_costs.c)). A formula's fractions aren't reduced, so they can grow as long as all of its operands' digits and scales together. With 200 one-digit operands at the scale limit, the slowest formula that was tried took 0.2 seconds a record. A posting also holds a copy of one record.
+The posting above took 0.4 to 0.6 seconds for a million accounts ([posting_costs.c](hosts/c/posting_costs.c)), and a total adds a few percent. A formula's fractions aren't reduced, so they can grow as long as all of its operands' digits and scales together. With 200 one-digit operands at the scale limit, the slowest formula that was tried took 0.2 seconds a record. A posting also holds a copy of one record.
 
 ## What's proved
 These hold for every batch, every layout and every scale, and for fields of any length. The claims are at the top of `apply` and `check` in packed.stet, and `keeps_the_amount` in src/job.stet derives the second point from them. Those in src/request.stet say that the job has the operation and the rule that the caller named.
@@ -129,24 +150,37 @@ These hold for every batch and every list of steps. The claims are at the top of
 - **A step that `packed_apply` could make accepts the same records as that call, and leaves the same bytes.** That's proved of one step on one record. Comparing a whole posting with a run of calls is only tested.
 - **Both calls always end, and never panic.** They may run out of memory, but not partway through the writing.
 
+### Of a control total
+These hold for every batch, every list of steps and every total. The claims are at the top of `post_with_total` and `check_posting_with_total` in packed.stet, and those about splitting and the dry run are in proved.stet.
+
+- **The total moves by exactly the sum of the rounded amounts that its step wrote.** It's written as a valid number with the right sign code.
+- **It reconciles with the batch.** If no later step writes to any byte of that destination, the total moves by what a job would get by adding up that field of the posted records.
+- **Splitting a file makes no difference.** If two buffers are accepted one after the other, they'd be accepted as one, and the total's buffer would end with the same bytes.
+- **The records get what they would with no total.**
+- **A call is refused exactly when the table above says,** with the right reason, step, list or problem. So bad data in a total is never taken for a number, and no total loses a leading digit or a minus sign.
+- **A refused call changes neither the batch nor the total,** and no other byte of the total's buffer ever changes.
+- **The dry run gives the same answer and the same total.**
+- **Both calls always end, and never panic.** They may run out of memory, but not while they write the batch or the total. That nothing is allocated between the two is only tested.
+
 ## Where the proofs stop
 - They rest on a few short definitions, which are what to read in a review: `is_good` and `is_refused_for` in packed.stet, `Request.job` in src/request.stet, `Job.answer`, `Job.accepts` and `Job.has_problem` in src/job.stet, `Rational.rounded` in src/rounding.stet, and `Field.covers`, `Field.is_number_in`, `Field.units_in` and `Field.holds` in src/field.stet. That these mean what other decimal software means is only tested. No sample of the bank's real files has been tried.
 - A posting's also rest on `after_steps`, `is_good` and `is_refused_for` in src/posting.stet, the spec functions of src/step.stet and src/formula.stet, and `Constant.value`, `Constant.of` and `Constant.is_valid` in src/constant.stet. The code shares those last two, so which texts count as constants is only tested.
-- They're about the Stet code, and trust its compiler and standard library. The C caller has to pass true sizes, and leave the batch alone during a call.
+- A total's also rest on `amount_of` and `sum_of` in src/posting.stet, `is_kept` and `column_sum` in src/proofs/posting.stet, and the spec functions of src/total.stet.
+- They're about the Stet code, and trust its compiler and standard library. The C caller has to pass true sizes, and leave the batch and any total alone during a call.
 - They say nothing about how long a call takes or how much memory it needs, or about which records get the fast 128-bit shortcut.
 
 ## What's checked at run time
-That each operation, term, rule and signedness from C is zero or one of the header's constants, and that the structs and constants given to `packed_apply` or `packed_post` lie outside the batch. Otherwise the call stops before it writes anything.
+That each operation, term, rule and signedness from C is zero or one of the header's constants, and that the structs and constants given to `packed_apply`, `packed_post` or `packed_post_with_total` lie outside the batch, and that a total's buffer overlaps no other argument. Otherwise the call stops before it writes anything.
 
 ## What's only tested
 - That a kind or a rule that C leaves as zero arrives as `unset`, which is the case that's proved to be refused, and that no record is read then.
-- That bytes outside the destination aren't even stored to with the values that they had, and that nothing outside the batch is read.
+- That bytes outside the destination and a total's field aren't even stored to with the values that they had, and that nothing outside the batch and that field is read.
 - That nothing is allocated after the writing, so that running out of memory inside `packed_TRY` changes nothing.
 - That threads can work on neighboring batches.
 - That everyday amounts take the shortcut.
 - That a sum, a rescaling, or a job with a short factor or divisor stays quick and small, however far apart its decimal points are.
-- That the posting above takes at most two seconds on a million accounts, and that formulas of 200 operands at the scale limit, or with constants of two million digits, take no more than about 64 MB.
+- That the posting above takes at most two seconds on a million accounts, with or without a total, that a long total adds nothing to each record's cost, and that formulas of 200 operands at the scale limit, or with constants of two million digits, take no more than about 64 MB.
 - That deep formulas fit on a small stack, and that packed_formula.h spells the terms that it should.
 - The words that `packed_describe` gives.
 
-The tests compare the library with a plain model on big integers, and the built library with Python's `decimal` on 100,000 jobs of up to 40,000 digits. Tests in C cover settings that are left as zero, ten million records, read-only and guarded memory, running out of memory, leaks, threads, and the cost of million-digit fields. Postings are compared with the model and with runs of `packed_apply`, but not with Python. test/hosts.sh runs the ones that need C or Python.
+The tests compare the library with a plain model on big integers, and the built library with Python's `decimal` on 100,000 jobs of up to 40,000 digits. Tests in C cover settings that are left as zero, ten million records, read-only and guarded memory, running out of memory, leaks, threads, and the cost of million-digit fields. Postings are compared with the model and with runs of `packed_apply`, and totals with the model, but neither with Python. test/hosts.sh runs the ones that need C or Python.
