@@ -129,38 +129,38 @@ On one core of a busy 2.1 GHz Xeon, [the benchmark](hosts/c/benchmark.c) took 45
 The posting above took 0.4 to 0.6 seconds for a million accounts ([posting_costs.c](hosts/c/posting_costs.c)), and a total adds a few percent. A formula's fractions aren't reduced, so they can grow as long as all of its operands' digits and scales together. With 200 one-digit operands at the scale limit, the slowest formula that was tried took 0.2 seconds a record. A posting also holds a copy of one record.
 
 ## What's proved
-These hold for every batch, every layout and every scale, and for fields of any length. The claims are at the top of `apply` and `check` in packed.stet, and `keeps_the_amount` in src/job.stet derives the second point from them. Those in src/request.stet say that the job has the operation and the rule that the caller named.
+**All six calls that take a batch always end, and never panic,** once their arguments pass the [checks at run time](#whats-checked-at-run-time). They can still run out of memory. The code that copies results into the batch and the total is proved to need none, but that running out leaves both unchanged is only tested.
+
+### Of a single operation
+These hold for every batch, every layout and every scale, and for fields of any length. The claims are on `apply` and `check` in packed.stet, `keeps_the_amount` in src/job.stet, and the two `chosen` functions in src/request.stet.
 
 - **Each result is the exact answer, rounded once by the chosen rule.** It's worked out from the operands as they were before the call, and written as a valid number with the right sign code. A record's place in the batch makes no difference.
 - **Nobody gains or loses a whole unit of the last place,** so no leading digit is lost, and a debt never becomes a credit or a credit a debt. Under the three rules that round to the nearest, the error is at most half a unit.
 - **A batch is refused exactly when something is wrong with it:** no operation, no rounding rule, a layout that doesn't fit, or a record with a bad digit, a bad sign, a division by zero, an overflow or a negative result in an unsigned field. Every other batch is accepted.
-- **The refusal is the right one,** which is the first in the order above. A list of bad records has every record that would fail, once and in order, and no other. Each has its first problem, in the order that NOTES.md gives, and a bad digit or sign has its offset.
+- **The refusal is the right one,** which is the first in the order under [Call it](#call-it). A list of bad records has every record that would fail, once and in order, and no other. Each has its first problem, in the order that NOTES.md gives, and a bad digit or sign has its offset.
 - **A refused batch is unchanged,** and an accepted one is unchanged outside the destination field.
 - **`packed_check` gives the answer that `packed_apply` would.**
-- **Both calls always end, and never panic.** They may run out of memory, but not partway through the writing.
 
 ### Of a posting
-These hold for every batch and every list of steps. The claims are at the top of `post` and `check_posting` in packed.stet, and the second and sixth points are lemmas in src/step.stet.
+These hold for every batch and every list of steps. The claims are on `post` and `check_posting` in packed.stet, and `keeps_the_amount` and `agrees_with_its_job` in src/step.stet.
 
-- **Each step's amount is its formula's exact value,** on the record as the earlier steps left it, rounded once by its rule. It's written as a valid number with the right sign code.
+- **Each step's amount is its formula's exact value,** on the record as the earlier steps left it, rounded once by its rule. It's written as a valid number with the right sign code, though a later step may overwrite all or part of it.
 - **No step gains or loses a whole unit of its last place,** or turns a debt into a credit or a credit into a debt. Under the three rules that round to the nearest, its error is at most half a unit.
-- **A posting is refused exactly when the table above says,** with the right reason and step. So any formula of up to 200 operands works, however it's nested. A list has every failing record, once and in order, and no other, each with its first failing step and that step's first problem.
+- **A posting is refused exactly when the [table of reasons](#post-several-formulas) says,** with the right reason and step. So any formula of up to 200 operands works, however it's nested. A list has every failing record, once and in order, and no other, each with its first failing step and that step's first problem.
 - **A refused batch is unchanged,** and an accepted one is unchanged outside the steps' destinations.
 - **`packed_check_posting` gives the answer that `packed_post` would.**
-- **A step that `packed_apply` could make accepts the same records as that call, and leaves the same bytes.** That's proved of one step on one record. Comparing a whole posting with a run of calls is only tested.
-- **Both calls always end, and never panic.** They may run out of memory, but not partway through the writing.
+- **Within the scale limit, a step gives the same result as the matching `packed_apply`.** It accepts the same records, and leaves the same bytes. That's proved of one step on one record. Comparing a whole posting with a run of calls is only tested.
 
 ### Of a control total
-These hold for every batch, every list of steps and every total. The claims are at the top of `post_with_total` and `check_posting_with_total` in packed.stet, and those about splitting and the dry run are in proved.stet.
+These hold for every batch, every list of steps and every total. The claims are on `post_with_total` and `check_posting_with_total` in packed.stet, and those about splitting and the dry run are in proved.stet.
 
 - **The total moves by exactly the sum of the rounded amounts that its step wrote.** It's written as a valid number with the right sign code.
 - **It reconciles with the batch.** If no later step writes to any byte of that destination, the total moves by what a job would get by adding up that field of the posted records.
-- **Splitting a file makes no difference.** If two buffers are accepted one after the other, they'd be accepted as one, and the total's buffer would end with the same bytes.
+- **If every piece of a split file is accepted, the total is the one that a single call would give.** But a file that's accepted whole can be refused in pieces, where a subtotal doesn't fit, and the earlier pieces stay posted. So make the dry run on the same pieces that you'll post.
 - **The records get what they would with no total.**
-- **A call is refused exactly when the table above says,** with the right reason, step, list or problem. So bad data in a total is never taken for a number, and no total loses a leading digit or a minus sign.
+- **A call is refused exactly when the table of reasons says,** with the right reason, step, list or problem. So bad data in a total is never taken for a number, and no total loses a leading digit or a minus sign.
 - **A refused call changes neither the batch nor the total,** and no other byte of the total's buffer ever changes.
-- **The dry run gives the same answer and the same total.**
-- **Both calls always end, and never panic.** They may run out of memory, but not while they write the batch or the total. That nothing is allocated between the two is only tested.
+- **The dry run gives the same answer and the same total,** if it starts from the same total.
 
 ## Where the proofs stop
 - They rest on a few short definitions, which are what to read in a review: `is_good` and `is_refused_for` in packed.stet, `Request.job` in src/request.stet, `Job.answer`, `Job.accepts` and `Job.has_problem` in src/job.stet, `Rational.rounded` in src/rounding.stet, and `Field.covers`, `Field.is_number_in`, `Field.units_in` and `Field.holds` in src/field.stet. That these mean what other decimal software means is only tested. No sample of the bank's real files has been tried.
@@ -175,7 +175,7 @@ That each operation, term, rule and signedness from C is zero or one of the head
 ## What's only tested
 - That a kind or a rule that C leaves as zero arrives as `unset`, which is the case that's proved to be refused, and that no record is read then.
 - That bytes outside the destination and a total's field aren't even stored to with the values that they had, and that nothing outside the batch and that field is read.
-- That nothing is allocated after the writing, so that running out of memory inside `packed_TRY` changes nothing.
+- That nothing is allocated once the writing has begun, so that running out of memory inside `packed_TRY` changes nothing.
 - That threads can work on neighboring batches.
 - That everyday amounts take the shortcut.
 - That a sum, a rescaling, or a job with a short factor or divisor stays quick and small, however far apart its decimal points are.
