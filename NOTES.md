@@ -1,7 +1,7 @@
 # Notes
 
 ## Open questions
-- **What should happen when a control total can't be added to?** The ticket doesn't say, for a field that holds bad data, a new total with too many digits, or a negative one in an unsigned field. Rules 2 and 3 forbid carrying on, so the whole call is refused, with a reason of its own, `total_failed`. That comes after `bad_records`, so operators still get their list. It isn't `bad_total`, which the ticket keeps for a total that's set up wrongly.
+None.
 
 ## Rules that must always hold
 1. **Every result is exact, and rounded once** by the rule that the job chose.
@@ -18,6 +18,7 @@
 12. **A total moves by exactly the sum of the amounts that its step wrote,** even if a later step overwrites them, and however the records are split among calls. A dry run moves it in the same way.
 13. **A refused call leaves the total as it was,** and no other byte of its buffer ever changes.
 14. **Asking for a total doesn't change what the records get.**
+15. **A total that can't be added to refuses the whole call,** with `total_failed`. That's for bad data in its field, a new total with too many digits, or a negative one in an unsigned field. It comes after `bad_records`, so operators still get their list. Only the total at the end of each call has to fit.
 
 ## Other rules
 - The sign codes are IBM's. A, C, E and F are read as plus, and B and D as minus. C or D is written to a signed field, and F to an unsigned one.
@@ -36,4 +37,4 @@
 - A formula with no terms was left out, which is `no_operation`. A term whose kind is zero is a part that was left out, which is `bad_formula` even if it's the only term.
 - A constant may have leading zeros, and `-0` is zero. The scale limit doesn't apply to its places. Any other byte in it, such as a plus, a blank, a zero byte or one that isn't ASCII, makes a `bad_formula`.
 - A total is read and written as any other field is. So it has to begin as a valid number, even for an empty batch, and blanks or zero bytes aren't zero.
-- Only the total at the end of a call has to fit its field. The sum may be longer, or negative, on the way. So a file that's split among calls can be refused at a subtotal that a single call would have passed through.
+- Partway through a call, a sum may be too long for the total's field, or negative. So a file that's split among calls can be refused at a subtotal that a single call would have passed through.
