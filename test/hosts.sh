@@ -31,6 +31,9 @@ compile totals
 compile allocations
 "$work/allocations"
 
+compile pieces
+"$work/pieces"
+
 compile costs
 "$work/costs"
 

@@ -1,0 +1,70 @@
+// Tests README.md's way of carrying on after a stop.
+#include "expect.h"
+#include "packed_formula.h"
+
+// README.md has no code for this, so these do just what its words say.
+typedef enum { STOPPED, REFUSED, ACCEPTED } Ending;
+static packed_Heap heap;
+
+static Ending post_piece(packed_MutableBytes piece, int64_t record_size, packed_StepSlice steps, size_t max_bytes) {
+  static packed_NothingOrPostingRefusal outcome;
+  heap.limit = max_bytes;
+  packed_TRY(&heap, outcome = packed_post(piece, record_size, steps));
+  packed_free_heap(&heap);
+  return outcome.kind == packed_NothingOrPostingRefusal_ok ? ACCEPTED : REFUSED;
+}
+
+static Ending apply_piece(packed_MutableBytes piece, int64_t record_size, const packed_Operation *operation,
+                          const packed_Field *destination, packed_Round rounding, size_t max_bytes) {
+  static packed_NothingOrRefusal outcome;
+  heap.limit = max_bytes;
+  packed_TRY(&heap, outcome = packed_apply(piece, record_size, operation, destination, rounding));
+  packed_free_heap(&heap);
+  return outcome.kind == packed_NothingOrRefusal_ok ? ACCEPTED : REFUSED;
+}
+
+enum { ENOUGH = 1 << 20, TOO_LITTLE = 1, ACCOUNT_SIZE = 14 };
+
+#define UNPOSTED "\x01\x00\x00\x0C\x04\x50\x0C\x03\x1C\x25\x0C\x40\x40\x40"
+#define BAD_FEE "\x01\x00\x00\x0C\x04\x50\x0C\x03\x1C\x2A\x0C\x40\x40\x40"
+#define POSTED "\x01\x00\x13\x2C\x04\x50\x0C\x03\x1C\x25\x0C\x00\x38\x2C"
+
+// Adds a whole number of 3 digits to itself.
+static Ending double_number(uint8_t *bytes, size_t max_bytes) {
+  packed_Field number = {.digits = 3};
+  packed_Operation sum = {.kind = packed_Operation_add, .add = {number, number}};
+  return apply_piece((packed_MutableBytes){bytes, 2}, 2, &sum, &number, packed_Round_down, max_bytes);
+}
+
+static Ending post_month(uint8_t *account, size_t max_bytes) {
+  packed_Field balance = {.offset = 0, .digits = 7, .scale = 2}, rate = {.offset = 4, .digits = 5, .scale = 5};
+  packed_Field days = {.offset = 7, .digits = 3}, fee = {.offset = 9, .digits = 3, .scale = 2};
+  packed_Field interest = {.offset = 11, .digits = 5, .scale = 2};
+  packed_Step steps[] = {
+    {packed_FORMULA(packed_field(balance), packed_field(rate), packed_MULTIPLY, packed_field(days), packed_MULTIPLY,
+                    packed_constant("365"), packed_DIVIDE),
+     interest, packed_Round_half_even},
+    {packed_FORMULA(packed_field(balance), packed_field(interest), packed_ADD, packed_field(fee), packed_SUBTRACT),
+     balance, packed_Round_half_even},
+  };
+  return post_piece((packed_MutableBytes){account, ACCOUNT_SIZE}, ACCOUNT_SIZE, (packed_StepSlice){steps, 2}, max_bytes);
+}
+
+static void test_every_piece_is_written(void) {
+  uint8_t pieces[3][2] = {{0x10, 0x0C}, {0x20, 0x0C}, {0x30, 0x0C}};
+  for (int i = 0; i < 3; i++) EXPECT(double_number(pieces[i], ENOUGH) == ACCEPTED);
+  EXPECT(!memcmp(pieces, "\x20\x0C\x40\x0C\x60\x0C", sizeof pieces));
+}
+
+static void test_a_refusal_then_a_rerun_then_a_stop(void) {
+  uint8_t account[] = BAD_FEE, fresh[] = UNPOSTED;
+  EXPECT(post_month(account, ENOUGH) == REFUSED && !memcmp(account, BAD_FEE, ACCOUNT_SIZE));
+  account[9] = 0x25;
+  EXPECT(post_month(account, ENOUGH) == ACCEPTED && !memcmp(account, POSTED, ACCOUNT_SIZE));
+  EXPECT(post_month(fresh, TOO_LITTLE) == STOPPED && !memcmp(fresh, UNPOSTED, ACCOUNT_SIZE));
+}
+
+int main(void) {
+  test_every_piece_is_written();
+  test_a_refusal_then_a_rerun_then_a_stop();
+}
