@@ -10,6 +10,11 @@ compile() {
   cc -O2 -Wall -Wextra -Werror -iquote "$work" "hosts/c/$1.c" "$work/libpacked.a" -pthread -o "$work/$1"
 }
 
+# Also fails if the program leaks, or uses memory that's been freed or was never set.
+run_checked() {
+  valgrind -q --error-exitcode=1 --leak-check=full --errors-for-leak-kinds=all "$work/$1"
+}
+
 compile interest
 "$work/interest" | diff hosts/c/interest.expected -
 
@@ -32,7 +37,7 @@ compile allocations
 "$work/allocations"
 
 compile pieces
-"$work/pieces"
+run_checked pieces
 
 compile costs
 "$work/costs"

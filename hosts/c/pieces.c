@@ -64,7 +64,32 @@ static void test_a_refusal_then_a_rerun_then_a_stop(void) {
   EXPECT(post_month(fresh, TOO_LITTLE) == STOPPED && !memcmp(fresh, UNPOSTED, ACCOUNT_SIZE));
 }
 
+// Whatever came before a call, its ending says what became of its piece. It stops only if it's short of memory.
+static void test_any_run_of_calls_is_reported_truly(void) {
+  int counts[3] = {0};
+  for (int call = 0; call < 3000; call++) {
+    bool is_bad = rand() % 3 == 0;
+    size_t max_bytes = rand() % 2 ? ENOUGH : TOO_LITTLE + rand() % (1 << rand() % 20);
+    Ending ending;
+    if (rand() % 2) {
+      const char *before = is_bad ? BAD_FEE : UNPOSTED;
+      uint8_t account[ACCOUNT_SIZE];
+      ending = post_month(memcpy(account, before, sizeof account), max_bytes);
+      EXPECT(!memcmp(account, ending == ACCEPTED ? POSTED : before, sizeof account));
+    } else {
+      const char *before = is_bad ? "\x50\x0C" : "\x10\x0C";
+      uint8_t number[2];
+      ending = double_number(memcpy(number, before, sizeof number), max_bytes);
+      EXPECT(!memcmp(number, ending == ACCEPTED ? "\x20\x0C" : before, sizeof number));
+    }
+    EXPECT(ending == STOPPED ? max_bytes < ENOUGH : ending == (is_bad ? REFUSED : ACCEPTED));
+    counts[ending]++;
+  }
+  EXPECT(counts[STOPPED] && counts[REFUSED] && counts[ACCEPTED]);
+}
+
 int main(void) {
+  test_any_run_of_calls_is_reported_truly();
   test_every_piece_is_written();
   test_a_refusal_then_a_rerun_then_a_stop();
 }
