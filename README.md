@@ -24,7 +24,7 @@ A library that C programs call to add, multiply, divide and rescale the packed d
     The month's total interest is +209707424342888550.39
 
 ## Call it
-```c
+```c file=split.c
 #include <stdio.h>
 #include "packed.h"
 
@@ -48,6 +48,10 @@ int main(void) {
   for (int i = 0; i < 2; i++) printf("%02X %02X %02X\n", records[i][0], records[i][1], records[i][2]);
 }
 ```
+```text file=split.expected
+03 33 3C
+00 06 2D
+```
 
 | Call | What it does |
 |-|-|
@@ -66,7 +70,7 @@ int main(void) {
 - **If several things are wrong,** the refusal is the first of `no_operation`, `no_rounding`, `bad_record_size`, `bad_operand`, `bad_destination` and `bad_records`.
 - **A record fails** with a `bad_digit`, a `bad_sign`, `division_by_zero`, `overflow`, or a `negative_result` in an unsigned field. Records and offsets count from 0. A layout that doesn't fit is refused before any record is read.
 - **Running out of memory aborts the process,** as does an operation, a rule or a signedness that isn't zero or one of the header's constants, or a `packed_Operation` or destination `packed_Field` that's itself stored inside the batch. Each happens before anything is written.
-- **To carry on instead,** make the call inside `packed_TRY(&heap, …)` (see packed_rt.h). A refusal then belongs to that heap, so free it with `packed_free_heap(&heap)`. A plain `packed_drop_Refusal` of it would crash. With NULL for the heap, you drop a refusal as usual, but a call that stops leaks its memory.
+- **To carry on instead,** make the call inside `packed_TRY`, as [shown below](#carry-on-after-a-stop).
 
 Threads may work on different batches at once. NOTES.md has the sign codes and the other fine points.
 
@@ -123,6 +127,143 @@ packed_NothingOrPostingRefusal outcome = packed_post_with_total(
 - **If the total can't be added to, nothing is posted.** That's `total_failed`. Only the total at the end of each call has to fit, so leave room for a split file's subtotals, and make the field signed if one could be negative.
 - **The buffer has to be apart from the batch,** though it may be right next to it. If it overlaps the batch, the steps or the `packed_Total`, either call aborts the process before anything is written. So does a `packed_Total` that's stored inside a batch that's being posted to.
 
+## Carry on after a stop
+A call that would abort the process only stops if it's inside `packed_TRY`. Each of these routines makes one call in that way, and says how it ended:
+
+```c file=piece_calls.h
+#include <stdio.h>
+#include "packed.h"
+
+// Only ACCEPTED changes a piece. STOPPED is for a call that stopped, or wasn't made.
+typedef enum { STOPPED, REFUSED, ACCEPTED } Ending;
+
+// Describing takes memory too. It has a heap of its own, since a stop frees all that's in a heap.
+static inline void print_problem(const packed_Problem *problem) {
+  packed_Heap heap = {0};
+  packed_Text why;
+  if (packed_TRY(&heap, why = packed_describe(problem)) == packed_RETURNED) {
+    printf("%.*s\n", (int)why.size, why.data);
+  } else {
+    printf("problem %d\n", problem->kind);
+  }
+  packed_free_heap(&heap);
+}
+
+// The call stops if it needs more than max_bytes of memory. With 0, there's no limit.
+static inline Ending post_piece(packed_MutableBytes piece, int64_t record_size, packed_StepSlice steps,
+                                size_t max_bytes) {
+  packed_Heap heap = {.limit = max_bytes};  // Every call needs a new heap.
+  packed_NothingOrPostingRefusal outcome;
+  Ending ending;
+  if (packed_TRY(&heap, outcome = packed_post(piece, record_size, steps)) != packed_RETURNED) {
+    ending = STOPPED;  // There's no outcome to look at.
+  } else if (outcome.kind == packed_NothingOrPostingRefusal_ok) {
+    ending = ACCEPTED;
+  } else {
+    ending = REFUSED;
+    packed_Reason *reason = &outcome.failed.reason;
+    if (reason->kind == packed_Reason_bad_records) {
+      for (size_t i = 0; i < reason->bad_records.size; i++) {
+        packed_StepFailure *failure = &reason->bad_records.data[i];
+        printf("record %lld, step %lld: ", (long long)failure->record, (long long)failure->step);
+        print_problem(&failure->problem);
+      }
+    } else {
+      printf("reason %d, at step %lld\n", reason->kind, (long long)outcome.failed.step);
+    }
+  }
+  packed_free_heap(&heap);  // This frees any refusal, so it comes last.
+  return ending;
+}
+
+// The same, for a single operation.
+static inline Ending apply_piece(packed_MutableBytes piece, int64_t record_size, const packed_Operation *operation,
+                                 const packed_Field *destination, packed_Round rounding, size_t max_bytes) {
+  packed_Heap heap = {.limit = max_bytes};
+  packed_NothingOrRefusal outcome;
+  Ending ending;
+  if (packed_TRY(&heap, outcome = packed_apply(piece, record_size, operation, destination, rounding)) != packed_RETURNED) {
+    ending = STOPPED;
+  } else if (outcome.kind == packed_NothingOrRefusal_ok) {
+    ending = ACCEPTED;
+  } else {
+    ending = REFUSED;
+    if (outcome.failed.kind == packed_Refusal_bad_records) {
+      for (size_t i = 0; i < outcome.failed.bad_records.size; i++) {
+        packed_Failure *failure = &outcome.failed.bad_records.data[i];
+        printf("record %lld: ", (long long)failure->record);
+        print_problem(&failure->problem);
+      }
+    } else {
+      printf("refusal %d\n", outcome.failed.kind);
+    }
+  }
+  packed_free_heap(&heap);
+  return ending;
+}
+```
+
+- **Look at `packed_TRY`'s status before the outcome.** Unless it's `packed_RETURNED`, the outcome was never set, and an old or zeroed one can say `ok`. `packed_HEAP_LOST` and `packed_HEAP_BUSY` mean that the call wasn't made. Any other means that it stopped, and `packed_stopped()` says why. Either way, the piece and any total are unchanged.
+- **Give every call a new heap.** Once a heap has been freed, or one of its calls has stopped, every later call with it is skipped.
+- **A refusal belongs to its heap.** Read it, or copy what you need, before `packed_free_heap`. Don't drop it, since a plain `packed_drop_Refusal` or `packed_drop_PostingRefusal` would crash.
+- **Dry runs and calls with a total** are made in the same way, with just the call changed.
+
+This job posts a month to three pieces. The second has a bad fee, and the third is first given too little memory:
+
+```c file=month.c
+#include "packed_formula.h"
+#include "piece_calls.h"
+
+int main(void) {
+  enum { PIECES = 3, SIZE = 14 };
+  uint8_t pieces[PIECES][SIZE] = {
+    {0x01, 0x00, 0x00, 0x0C, 0x04, 0x50, 0x0C, 0x03, 0x1C, 0x25, 0x0C, 0x40, 0x40, 0x40},
+    {0x01, 0x00, 0x00, 0x0C, 0x04, 0x50, 0x0C, 0x03, 0x1C, 0x2A, 0x0C, 0x40, 0x40, 0x40},
+    {0x01, 0x00, 0x00, 0x0C, 0x04, 0x50, 0x0C, 0x03, 0x1C, 0x25, 0x0C, 0x40, 0x40, 0x40},
+  };
+  size_t max_bytes[PIECES] = {1 << 20, 1 << 20, 1};
+
+  packed_Field balance = {.offset = 0, .digits = 7, .scale = 2}, rate = {.offset = 4, .digits = 5, .scale = 5};
+  packed_Field days = {.offset = 7, .digits = 3}, fee = {.offset = 9, .digits = 3, .scale = 2};
+  packed_Field interest = {.offset = 11, .digits = 5, .scale = 2};
+  packed_Step month[] = {
+    {packed_FORMULA(packed_field(balance), packed_field(rate), packed_MULTIPLY, packed_field(days), packed_MULTIPLY,
+                    packed_constant("365"), packed_DIVIDE),
+     interest, packed_Round_half_even},
+    {packed_FORMULA(packed_field(balance), packed_field(interest), packed_ADD, packed_field(fee), packed_SUBTRACT),
+     balance, packed_Round_half_even},
+  };
+  packed_StepSlice steps = {month, 2};
+
+  for (int i = 0; i < PIECES; i++) {
+    packed_MutableBytes piece = {pieces[i], SIZE};
+    Ending ending = post_piece(piece, SIZE, steps, max_bytes[i]);
+    if (ending == REFUSED) {
+      printf("Piece %d was refused. Mending it, and running again.\n", i);
+      pieces[i][fee.offset] = 0x25;  // This stands in for an operator's correction.
+      ending = post_piece(piece, SIZE, steps, max_bytes[i]);
+    }
+    if (ending == STOPPED) {
+      printf("Piece %d stopped, and is unchanged. Running again with no limit.\n", i);
+      ending = post_piece(piece, SIZE, steps, 0);
+    }
+    if (ending != ACCEPTED) return 1;
+
+    printf("Piece %d is posted:", i);
+    for (int at = 0; at < SIZE; at++) printf(" %02X", pieces[i][at]);
+    printf("\n");
+  }
+}
+```
+```text file=month.expected
+Piece 0 is posted: 01 00 13 2C 04 50 0C 03 1C 25 0C 00 38 2C
+record 0, step 1: bad digit at offset 9
+Piece 1 was refused. Mending it, and running again.
+Piece 1 is posted: 01 00 13 2C 04 50 0C 03 1C 25 0C 00 38 2C
+Piece 2 stopped, and is unchanged. Running again with no limit.
+Piece 2 is posted: 01 00 13 2C 04 50 0C 03 1C 25 0C 00 38 2C
+```
+
 ## Speed
 On one core of a busy 2.1 GHz Xeon, [the benchmark](hosts/c/benchmark.c) took 45 to 95 ns a record for everyday amounts in fields of up to 31 digits, and about 300 ns to divide 30 digits by 31. Multiplying two long numbers, or dividing by a long one, can take time in the square of the length, even if the result then overflows: half a second for 100,000 digits, and 40 seconds for a million. With a short factor or divisor, the time is in proportion to the fields' lengths, whatever their scales. A call holds all of the new destination fields, and any failures, in memory until it ends.
 
@@ -176,6 +317,7 @@ That each operation, term, rule and signedness from C is zero or one of the head
 - That a kind or a rule that C leaves as zero arrives as `unset`, which is the case that's proved to be refused, and that no record is read then.
 - That bytes outside the destination and a total's field aren't even stored to with the values that they had, and that nothing outside the batch and that field is read.
 - That nothing is allocated once the writing has begun, so that running out of memory inside `packed_TRY` changes nothing.
+- That the routines under [Carry on after a stop](#carry-on-after-a-stop) say truly how each call ended, whatever came before it, and leak nothing. They and this page's whole programs are compiled from this page, at `-O0` and `-O2`.
 - That threads can work on neighboring batches.
 - That everyday amounts take the shortcut.
 - That a sum, a rescaling, or a job with a short factor or divisor stays quick and small, however far apart its decimal points are.
@@ -183,4 +325,4 @@ That each operation, term, rule and signedness from C is zero or one of the head
 - That deep formulas fit on a small stack, and that packed_formula.h spells the terms that it should.
 - The words that `packed_describe` gives.
 
-The tests compare the library with a plain model on big integers, and the built library with Python's `decimal` on 100,000 jobs of up to 40,000 digits. Tests in C cover settings that are left as zero, ten million records, read-only and guarded memory, running out of memory, leaks, threads, and the cost of million-digit fields. Postings are compared with the model and with runs of `packed_apply`, and totals with the model, but neither with Python. test/hosts.sh runs the ones that need C or Python.
+The tests compare the library with a plain model on big integers, and the built library with Python's `decimal` on 100,000 jobs of up to 40,000 digits. Tests in C cover settings that are left as zero, ten million records, read-only and guarded memory, running out of memory, leaks, threads, and the cost of million-digit fields. Postings are compared with the model and with runs of `packed_apply`, and totals with the model, but neither with Python. test/hosts.sh runs the ones that need C, valgrind or Python.

@@ -6,8 +6,17 @@ work=$(mktemp -d)
 trap 'rm -rf "$work"' EXIT
 stet build --lib c packed.stet -o "$work"
 
+# Each block of README.md that's marked file=NAME is saved by that name, so it's tested as it's shown.
+awk -F ' file=' -v work="$work" '/^```/ { name = $2; next } name { print > (work "/" name) }' README.md
+
+# Takes a level of optimization, and the path of a C file.
+compile_at() {
+  cc "$1" -Wall -Wextra -Werror -iquote "$work" -iquote hosts/c "$2" "$work/libpacked.a" -pthread \
+    -o "$work/$(basename "$2" .c)"
+}
+
 compile() {
-  cc -O2 -Wall -Wextra -Werror -iquote "$work" "hosts/c/$1.c" "$work/libpacked.a" -pthread -o "$work/$1"
+  compile_at -O2 "hosts/c/$1.c"
 }
 
 # Also fails if the program leaks, or uses memory that's been freed or was never set.
@@ -36,8 +45,18 @@ compile totals
 compile allocations
 "$work/allocations"
 
-compile pieces
-run_checked pieces
+for level in -O0 -O2; do
+  for example in split month; do
+    compile_at $level "$work/$example.c"
+    run_checked $example > "$work/printed"
+    diff "$work/$example.expected" "$work/printed"
+  done
+
+  for name in pieces skipped_calls; do
+    compile_at $level hosts/c/$name.c
+    run_checked $name > /dev/null
+  done
+done
 
 compile costs
 "$work/costs"

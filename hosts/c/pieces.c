@@ -1,27 +1,7 @@
 // Tests README.md's way of carrying on after a stop.
 #include "expect.h"
 #include "packed_formula.h"
-
-// README.md has no code for this, so these do just what its words say.
-typedef enum { STOPPED, REFUSED, ACCEPTED } Ending;
-static packed_Heap heap;
-
-static Ending post_piece(packed_MutableBytes piece, int64_t record_size, packed_StepSlice steps, size_t max_bytes) {
-  static packed_NothingOrPostingRefusal outcome;
-  heap.limit = max_bytes;
-  packed_TRY(&heap, outcome = packed_post(piece, record_size, steps));
-  packed_free_heap(&heap);
-  return outcome.kind == packed_NothingOrPostingRefusal_ok ? ACCEPTED : REFUSED;
-}
-
-static Ending apply_piece(packed_MutableBytes piece, int64_t record_size, const packed_Operation *operation,
-                          const packed_Field *destination, packed_Round rounding, size_t max_bytes) {
-  static packed_NothingOrRefusal outcome;
-  heap.limit = max_bytes;
-  packed_TRY(&heap, outcome = packed_apply(piece, record_size, operation, destination, rounding));
-  packed_free_heap(&heap);
-  return outcome.kind == packed_NothingOrRefusal_ok ? ACCEPTED : REFUSED;
-}
+#include "piece_calls.h"  // test/hosts.sh takes this from README.md.
 
 enum { ENOUGH = 1 << 20, TOO_LITTLE = 1, ACCOUNT_SIZE = 14 };
 
