@@ -52,7 +52,7 @@ for level in -O0 -O2; do
     diff "$work/$example.expected" "$work/printed"
   done
 
-  for name in pieces skipped_calls; do
+  for name in pieces skipped_calls tables; do
     compile_at $level hosts/c/$name.c
     run_checked $name > /dev/null
   done
