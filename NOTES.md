@@ -19,7 +19,7 @@ None.
 13. **A refused call leaves the total as it was,** and no other byte of its buffer ever changes.
 14. **Asking for a total doesn't change what the records get.**
 15. **A total that can't be added to refuses the whole call,** with `total_failed`. That's for bad data in its field, a new total with too many digits, or a negative one in an unsigned field. It comes after `bad_records`, so operators still get their list. Only the total at the end of each call has to fit.
-16. **A job that's written as README.md shows never takes a skipped call for an accepted one.**
+16. **A job that's written as README.md shows posts the steps that it built, and never takes a skipped call for an accepted one.**
 
 ## Other rules
 - The sign codes are IBM's. A, C, E and F are read as plus, and B and D as minus. C or D is written to a signed field, and F to an unsigned one.

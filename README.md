@@ -91,6 +91,7 @@ packed_NothingOrPostingRefusal outcome = packed_post(batch, record_size, (packed
 ```
 
 - **A formula** is an array of `packed_Term` in postfix order: an operator comes after its two operands, so `a * (b - c)` is `a, b, c, SUBTRACT, MULTIPLY`. Copy [packed_formula.h](hosts/c/packed_formula.h) for the shorthand above, or fill in the structs of packed.h yourself.
+- **A `packed_FORMULA` lasts only until the end of its block.** So in a loop, a branch, or a routine that returns before the call, [copy it](#build-steps-from-a-table).
 - **A constant** is decimal text of any length: an optional minus, one or more digits, and optionally a point with one or more digits after it.
 - **The whole formula is worked exactly,** divisions included, and rounded once. Only that result can overflow or be a `negative_result`.
 - **The steps run in order** on each record, and each sees the rounded amounts that the earlier ones wrote. Fields and destinations may overlap in any way, or repeat.
@@ -110,6 +111,57 @@ A refusal's `reason.kind` is the first of these that applies to any step, and it
 | `bad_total` | A total's step doesn't exist, or its field has no digits, isn't inside its buffer, or doesn't have the scale of that step's destination. `step` is 0. |
 | `bad_records` | `reason.bad_records` lists each failing `record` once, in order, with its own first failing `step` and that step's first `problem`. |
 | `total_failed` | `reason.total_failed` is a total's first problem: a `bad_digit` or `bad_sign` at an offset in its buffer, an `overflow`, or a `negative_result` in an unsigned field. `step` is 0. |
+
+## Build steps from a table
+A step only points to its formula, and a constant to its text. **Both have to last, unchanged, until the last call that uses the step has returned.** The library keeps neither after a call, and can't tell if one has ended too soon. It may then post the wrong amounts.
+
+| What | How long it lasts |
+|-|-|
+| `packed_FORMULA(…)` | Until the end of the block that it's written in. One pass of a loop is a block, and so is a branch of an `if`, even without braces. |
+| The text of a `packed_constant(text)` | It isn't copied. A string literal lasts for the whole run, but a buffer only until it's reused, freed or out of scope. |
+| `packed_copy_formula(formula)` | Until you call `packed_free_formula`. It has its own copies of the constants' texts, so those only have to last until it's made. |
+
+So copy each formula that's built in a loop, or in a routine that returns before the call:
+
+```c file=table.c
+#include <stdio.h>
+#include "packed_formula.h"
+
+typedef struct { packed_Field field; const char *amount; } Adjustment;
+
+// Makes the step field = field + amount for each row.
+static void build_steps(packed_Step *steps, const Adjustment *table, size_t count) {
+  for (size_t i = 0; i < count; i++) {
+    packed_TermSlice sum = packed_FORMULA(packed_field(table[i].field), packed_constant(table[i].amount), packed_ADD);
+    steps[i] = (packed_Step){packed_copy_formula(sum), table[i].field, packed_Round_down};
+  }
+}
+
+static void free_steps(packed_Step *steps, size_t count) {
+  for (size_t i = 0; i < count; i++) packed_free_formula(&steps[i].formula);
+}
+
+int main(void) {
+  uint8_t record[4] = {0x10, 0x0C, 0x50, 0x0C};  // 100 and 500
+  Adjustment table[2] = {{{.offset = 0, .digits = 3}, "1"}, {{.offset = 2, .digits = 3}, "1"}};
+  packed_Step steps[2];
+  build_steps(steps, table, 2);
+  packed_NothingOrPostingRefusal outcome = packed_post((packed_MutableBytes){record, 4}, 4, (packed_StepSlice){steps, 2});
+  free_steps(steps, 2);
+  if (outcome.kind == packed_NothingOrPostingRefusal_failed) {
+    packed_drop_PostingRefusal(&outcome.failed);
+    return 1;
+  }
+
+  printf("%02X %02X %02X %02X\n", record[0], record[1], record[2], record[3]);
+  return 0;
+}
+```
+```text file=table.expected
+10 1C 50 1C
+```
+
+A copy comes from `malloc`, and belongs to no `packed_Heap`. If there's no memory for one, or it has been freed through its step, it has no terms, so the posting is refused with `no_operation`.
 
 ## Ask for a control total
 This adds the interest, which step 0 writes, to a field of the trailer:
@@ -323,6 +375,7 @@ That each operation, term, rule and signedness from C is zero or one of the head
 - That a sum, a rescaling, or a job with a short factor or divisor stays quick and small, however far apart its decimal points are.
 - That the posting above takes at most two seconds on a million accounts, with or without a total, that a long total adds nothing to each record's cost, and that formulas of 200 operands at the scale limit, or with constants of two million digits, take no more than about 64 MB.
 - That deep formulas fit on a small stack, and that packed_formula.h spells the terms that it should.
+- That steps that are [built from a table](#build-steps-from-a-table) post what its rows say, even once the table and its texts are gone.
 - The words that `packed_describe` gives.
 
 The tests compare the library with a plain model on big integers, and the built library with Python's `decimal` on 100,000 jobs of up to 40,000 digits. Tests in C cover settings that are left as zero, ten million records, read-only and guarded memory, running out of memory, leaks, threads, and the cost of million-digit fields. Postings are compared with the model and with runs of `packed_apply`, and totals with the model, but neither with Python. test/hosts.sh runs the ones that need C, valgrind or Python.

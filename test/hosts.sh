@@ -46,7 +46,7 @@ compile allocations
 "$work/allocations"
 
 for level in -O0 -O2; do
-  for example in split month; do
+  for example in split table month; do
     compile_at $level "$work/$example.c"
     run_checked $example > "$work/printed"
     diff "$work/$example.expected" "$work/printed"

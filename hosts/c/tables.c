@@ -2,15 +2,10 @@
 #include "expect.h"
 #include "packed_formula.h"
 
-// README.md has no code for this, so this puts its shorthand in a loop.
-typedef struct { packed_Field field; const char *amount; } Adjustment;
-
-static void build_steps(packed_Step *steps, const Adjustment *table, size_t count) {
-  for (size_t i = 0; i < count; i++) {
-    packed_TermSlice sum = packed_FORMULA(packed_field(table[i].field), packed_constant(table[i].amount), packed_ADD);
-    steps[i] = (packed_Step){sum, table[i].field, packed_Round_down};
-  }
-}
+// test/hosts.sh takes this from README.md.
+#define main run_the_example
+#include "table.c"
+#undef main
 
 // The batch is one record.
 static void expect_accepted(uint8_t *record, size_t size, packed_StepSlice steps) {
@@ -25,16 +20,18 @@ static void test_each_field_gets_its_own_step(void) {
   for (size_t i = 0; i < 2; i++) {
     packed_Field field = table[i].field;
     packed_TermSlice sum = packed_FORMULA(packed_field(field), packed_constant("1"), packed_ADD);
-    steps[i] = (packed_Step){sum, field, packed_Round_down};
+    steps[i] = (packed_Step){packed_copy_formula(sum), field, packed_Round_down};
   }
   expect_accepted(record, sizeof record, (packed_StepSlice){steps, 2});
   EXPECT(!memcmp(record, "\x10\x1C\x50\x1C", sizeof record));
+  free_steps(steps, 2);
 
   // This time the loop is in a routine that has returned.
   memcpy(record, "\x10\x0C\x50\x0C", sizeof record);
   build_steps(steps, table, 2);
   expect_accepted(record, sizeof record, (packed_StepSlice){steps, 2});
   EXPECT(!memcmp(record, "\x10\x1C\x50\x1C", sizeof record));
+  free_steps(steps, 2);
 }
 
 // Writes a whole number of 3 digits.
@@ -68,10 +65,50 @@ static void test_any_table_posts_what_its_rows_say(void) {
     memset(texts, '0', sizeof texts);
     expect_accepted(record, sizeof record, (packed_StepSlice){steps, count});
     EXPECT(!memcmp(record, expected, sizeof record));
+    free_steps(steps, count);
   }
+}
+
+static void test_a_copy_has_every_constant(void) {
+  char whole[] = "1000", rate[] = "-0.125", fee[] = "7";
+  packed_Step step = {.destination = {.digits = 3}, .rounding = packed_Round_down};
+  step.formula = packed_copy_formula(
+    packed_FORMULA(packed_constant(whole), packed_constant(rate), packed_MULTIPLY, packed_constant(fee), packed_SUBTRACT));
+  whole[0] = rate[0] = fee[0] = '9';
+  uint8_t record[2] = {0};
+  expect_accepted(record, sizeof record, (packed_StepSlice){&step, 1});
+  EXPECT(!memcmp(record, "\x13\x2D", sizeof record));
+  packed_free_formula(&step.formula);
+}
+
+// Then frees the copy.
+static void expect_refused(packed_TermSlice copy, int reason) {
+  uint8_t record[1] = {0};
+  packed_Step step = {copy, {.digits = 1}, packed_Round_down};
+  packed_NothingOrPostingRefusal outcome = packed_post((packed_MutableBytes){record, 1}, 1, (packed_StepSlice){&step, 1});
+  EXPECT(outcome.kind == packed_NothingOrPostingRefusal_failed && outcome.failed.reason.kind == reason);
+  packed_drop_PostingRefusal(&outcome.failed);
+  packed_free_formula(&copy);
+}
+
+static void test_a_copy_that_is_freed_or_failed_or_malformed_is_refused(void) {
+  packed_TermSlice freed = packed_copy_formula(packed_FORMULA(packed_constant("1")));
+  packed_free_formula(&freed);
+  expect_refused(freed, packed_Reason_no_operation);
+
+  // No machine has room for one of these, and the size of four overflows.
+  packed_Term huge = packed_constant("1");
+  huge.constant.size = SIZE_MAX / 4;
+  expect_refused(packed_copy_formula(packed_FORMULA(huge)), packed_Reason_no_operation);
+  expect_refused(packed_copy_formula(packed_FORMULA(huge, huge, huge, huge)), packed_Reason_no_operation);
+
+  expect_refused(packed_copy_formula((packed_TermSlice){0}), packed_Reason_no_operation);
+  expect_refused(packed_copy_formula(packed_FORMULA(packed_constant(NULL))), packed_Reason_bad_formula);
 }
 
 int main(void) {
   test_any_table_posts_what_its_rows_say();
   test_each_field_gets_its_own_step();
+  test_a_copy_has_every_constant();
+  test_a_copy_that_is_freed_or_failed_or_malformed_is_refused();
 }
