@@ -36,6 +36,8 @@ pub type Reason =
   // Every record is good, but the total's field has bad data or can't hold the new total. An offset
   // is in the total's buffer.
   | total_failed(Problem)
+  // The later steps, taken together, write some of the bytes of a step's destination but not all.
+  | partly_overwritten
 
 // `step` is the lowest that the reason applies to. It's 0 for a bad record size, for no steps, for
 // a total, and for bad records, which each have their own.

@@ -164,6 +164,60 @@ test "an empty batch has no record to fail, however long its fields are" {
   expect check_posting([], Int.max_value(), [set(huge, [:field(huge)])]) succeeds
 }
 
+test "a step that clears the fee can't spill into the interest" {
+  record = "0100000c04500c031c250c404040"
+  zero: List<Term> = [:constant("0")]
+  var steps = month_end()
+  steps.push(set(fee, zero))
+  expect posted(record, 14, steps) == "0100132c04500c031c000c00382c"
+  steps[2].destination.offset = 10
+  expect_refusal(record, 14, steps, :partly_overwritten)
+}
+
+// These overlap each other, and a, b and c.
+const w = Field { offset: 0, digits: 5, scale: 0 }
+const x = Field { offset: 0, digits: 3, scale: 0 }
+const y = Field { offset: 1, digits: 3, scale: 0 }
+
+test "a destination that's partly overwritten is refused, whatever the data" {
+  hex = each("404040", "")
+  seven: List<Term> = [:constant("7")]
+  expect_refusal(hex, 3, [set(x, [:constant("123")]), set(y, seven)], :partly_overwritten)
+  expect_refusal(hex, 3, [set(w, [:constant("12345")]), set(y, seven)], :partly_overwritten)
+  expect_refusal(hex, 3, [set(x, [:field(a)]), set(y, seven)], :partly_overwritten)
+  expect_refusal(
+    hex,
+    3,
+    [set(c, [:constant("1")]), set(x, [:constant("123")]), set(y, seven)],
+    :partly_overwritten,
+    1,
+  )
+}
+
+test "a destination may be repeated, or wholly overwritten by one step or by several" {
+  expect posted("404040", 3, [set(y, [:constant("7")]), set(w, [:constant("12345")])]) == "12345c"
+  expect posted("404040", 3, [
+    set(x, [:constant("123")]),
+    set(x, [:field(x), :constant("1"), :add]),
+  ]) == "124c40"
+  expect posted("404040", 3, [
+    set(w, [:constant("12345")]),
+    set(y, [:field(w), :constant("100"), :divide]),
+    set(a, [:constant("9")]),
+  ]) == "9c123c"
+}
+
+test "a bad destination comes before an earlier one that's partly overwritten" {
+  outside = Field { ..c, offset: 3 }
+  expect_refusal(
+    "404040",
+    3,
+    [set(x, [:constant("123")]), set(y, [:constant("7")]), set(outside, [:constant("1")])],
+    :bad_destination,
+    2,
+  )
+}
+
 test "a whole posting agrees with the model" (seed: Int) {
   var rng = random.new(seed)
   for _ in 0..10 {

@@ -119,6 +119,33 @@ test "a bad total comes after a bad step, and before bad records" {
   expect_refusal("", 3, steps, total, "012f", :no_rounding, 1)
 }
 
+test "a destination that's partly overwritten comes before a bad total" {
+  first: List<Term> = [:constant("123")]
+  second: List<Term> = [:constant("7")]
+  steps = [
+    Step { formula: first, destination: whole, rounding: :down },
+    Step { formula: second, destination: Field { ..whole, offset: 1 }, rounding: :down },
+  ]
+
+  total = Total { step: each(5, 0), field: whole }
+  expect_refusal(each("404040", ""), 3, steps, total, "000c", :partly_overwritten)
+}
+
+test "an amount is added if several later steps overwrite all of it" {
+  wide = Field { ..whole, digits: 5 }
+  steps: [Step] = [
+    Step { formula: [:constant("12345")], destination: wide, rounding: :down },
+    Step {
+      formula: [:field(wide), :constant("100"), :divide],
+      destination: Field { ..whole, offset: 1 },
+      rounding: :down,
+    },
+    Step { formula: [:constant("9")], destination: a, rounding: :down },
+  ]
+
+  expect totaled("404040", 3, steps, Total { step: 0, field: wide }, "00000c") == "12345c"
+}
+
 test "a total can be longer than any machine integer" {
   amount = Field { offset: 0, digits: 31, scale: 0 }
   terms: List<Term> = [:field(amount)]

@@ -50,7 +50,8 @@ static void test_the_constants_keep_their_numbers(void) {
                   packed_Refusal_bad_destination, packed_Refusal_no_operation, packed_Refusal_no_rounding);
   EXPECT_NUMBERED(packed_Reason_bad_records, packed_Reason_bad_record_size, packed_Reason_bad_operand,
                   packed_Reason_bad_destination, packed_Reason_no_operation, packed_Reason_no_rounding,
-                  packed_Reason_bad_formula, packed_Reason_bad_total, packed_Reason_total_failed);
+                  packed_Reason_bad_formula, packed_Reason_bad_total, packed_Reason_total_failed,
+                  packed_Reason_partly_overwritten);
 }
 
 static void test_zeroed_steps_are_refused_one_setting_at_a_time(void) {
