@@ -136,6 +136,17 @@ export fn post(edit records: [u8], record_size: Int, steps: [Step]) fails Postin
     }
   }
 
+  // No step's amount is left in pieces.
+  claim if succeeds {
+    every index in 0..records.size / record_size {
+      posting.has_whole_amounts(
+        steps,
+        record_at(old records, record_size, index),
+        record_at(records, record_size, index),
+      )
+    }
+  }
+
   // A posting is refused exactly when something is wrong with it, and the refusal says what.
   claim succeeds == posting.is_good(old records, record_size, steps)
   claim if fails refusal {
@@ -209,6 +220,17 @@ export fn post_with_total(
     every index in 0..records.size / record_size {
       record_at(records, record_size, index)
         == posting.after_steps(steps, record_at(old records, record_size, index))
+    }
+  }
+
+  // No step's amount is left in pieces.
+  claim if succeeds {
+    every index in 0..records.size / record_size {
+      posting.has_whole_amounts(
+        steps,
+        record_at(old records, record_size, index),
+        record_at(records, record_size, index),
+      )
     }
   }
 

@@ -8,7 +8,7 @@ import ./evaluator { Evaluator }
 import ./field
 import ./formula
 import ./problem { Problem }
-import ./step { Step, is_written }
+import ./step { Step, is_wholly_written, is_written }
 import ./sum { Sum }
 
 // A record that can't be posted to, with its first failing step. Both count from 0.
@@ -63,7 +63,16 @@ pub spec fn amount_of(steps: [Step], at: Int, record: [u8]) -> Int {
   step.answer_in(after_steps(steps[..at], record))
 }
 
-// What those amounts come to, over the first `count` records.
+// Whether each step's amount is whole in the posted record, or was wholly overwritten by later
+// steps.
+pub spec fn has_whole_amounts(steps: [Step], before: [u8], after: [u8]) -> Bool {
+  every at, step in steps {
+    step.destination.holds(after, amount_of(steps, at, before))
+      or is_wholly_written(steps[at + 1..], step.destination)
+  }
+}
+
+// What one step's amounts come to, over the first `count` records.
 pub spec fn sum_of(steps: [Step], at: Int, records: [u8], record_size: Int, count: Int) -> Int {
   if count <= 0 { return 0 }
   sum_of(steps, at, records, record_size, count - 1)

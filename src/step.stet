@@ -61,6 +61,11 @@ pub spec fn is_written(steps: [Step], offset: Int) -> Bool {
   any step in steps { step.destination.covers(offset) }
 }
 
+// Whether the steps, taken together, write every byte of the field.
+pub spec fn is_wholly_written(steps: [Step], field: Field) -> Bool {
+  every offset in field.offset..=field.offset + field.digits / 2 { is_written(steps, offset) }
+}
+
 // The harm that mustn't be done, whatever the formula and the rule. The destination gets a valid
 // number, nobody gains or loses a whole unit of its last place, and no debt becomes a credit or
 // credit a debt.
