@@ -94,7 +94,8 @@ packed_NothingOrPostingRefusal outcome = packed_post(batch, record_size, (packed
 - **A `packed_FORMULA` lasts only until the end of its block.** So in a loop, a branch, or a routine that returns before the call, [copy it](#build-steps-from-a-table).
 - **A constant** is decimal text of any length: an optional minus, one or more digits, and optionally a point with one or more digits after it.
 - **The whole formula is worked exactly,** divisions included, and rounded once. Only that result can overflow or be a `negative_result`.
-- **The steps run in order** on each record, and each sees the rounded amounts that the earlier ones wrote. Fields and destinations may overlap in any way, or repeat.
+- **The steps run in order** on each record, and each sees the rounded amounts that the earlier ones wrote. Fields that are read may overlap anything.
+- **A destination may be repeated, or wholly overwritten** by one later step or by several. But if they'd write only some of its bytes, the posting is refused, whatever the data. Separate calls know nothing of each other, so they have no such protection.
 - **There are two limits.** A formula has at most 200 operands (`packed_max_operands`), and each field's scale is from -1000 to 1000 (`packed_max_scale`).
 - **What aborts the process** is as above: running out of memory, a term's kind, a rule or a signedness that the header doesn't have, or giving `packed_post` a step, a term or a constant that's stored inside the batch. Nothing has been written then.
 
@@ -108,6 +109,7 @@ A refusal's `reason.kind` is the first of these that applies to any step, and it
 | `bad_record_size` | The size is below 1, or the batch isn't a whole number of records. |
 | `bad_operand` | A formula's field has no digits, isn't inside the record, or is past the scale limit. |
 | `bad_destination` | The same, of a destination. |
+| `partly_overwritten` | The later steps, taken together, write some of the bytes of a step's destination but not all of them. `step` is the one whose destination would be left so. |
 | `bad_total` | A total's step doesn't exist, or its field has no digits, isn't inside its buffer, or doesn't have the scale of that step's destination. `step` is 0. |
 | `bad_records` | `reason.bad_records` lists each failing `record` once, in order, with its own first failing `step` and that step's first `problem`. |
 | `total_failed` | `reason.total_failed` is a total's first problem: a `bad_digit` or `bad_sign` at an offset in its buffer, an `overflow`, or a `negative_result` in an unsigned field. `step` is 0. |
@@ -319,7 +321,7 @@ Piece 2 is posted: 01 00 13 2C 04 50 0C 03 1C 25 0C 00 38 2C
 ## Speed
 On one core of a busy 2.1 GHz Xeon, [the benchmark](hosts/c/benchmark.c) took 45 to 95 ns a record for everyday amounts in fields of up to 31 digits, and about 300 ns to divide 30 digits by 31. Multiplying two long numbers, or dividing by a long one, can take time in the square of the length, even if the result then overflows: half a second for 100,000 digits, and 40 seconds for a million. With a short factor or divisor, the time is in proportion to the fields' lengths, whatever their scales. A call holds all of the new destination fields, and any failures, in memory until it ends.
 
-The posting above took 0.4 to 0.6 seconds for a million accounts ([posting_costs.c](hosts/c/posting_costs.c)), and a total adds a few percent. A formula's fractions aren't reduced, so they can grow as long as all of its operands' digits and scales together. With 200 one-digit operands at the scale limit, the slowest formula that was tried took 0.2 seconds a record. A posting also holds a copy of one record.
+The posting above took 0.4 to 0.6 seconds for a million accounts ([posting_costs.c](hosts/c/posting_costs.c)), and a total adds a few percent. A formula's fractions aren't reduced, so they can grow as long as all of its operands' digits and scales together. With 200 one-digit operands at the scale limit, the slowest formula that was tried took 0.2 seconds a record. A posting also holds a copy of one record. One of 100,000 short steps took 0.04 seconds on one record.
 
 ## What's proved
 **All six calls that take a batch always end, and never panic,** once their arguments pass the [checks at run time](#whats-checked-at-run-time). They can still run out of memory. The code that copies results into the batch and the total is proved to need none, but that running out leaves both unchanged is only tested.
@@ -337,12 +339,13 @@ These hold for every batch, every layout and every scale, and for fields of any 
 ### Of a posting
 These hold for every batch and every list of steps. The claims are on `post` and `check_posting` in packed.stet, and `keeps_the_amount` and `agrees_with_its_job` in src/step.stet.
 
-- **Each step's amount is its formula's exact value,** on the record as the earlier steps left it, rounded once by its rule. It's written as a valid number with the right sign code, though a later step may overwrite all or part of it.
+- **Each step's amount is its formula's exact value,** on the record as the earlier steps left it, rounded once by its rule. It's written as a valid number with the right sign code.
+- **No amount is left in pieces.** After an accepted posting, with or without a total, each step's amount is either whole in its destination, or later steps have overwritten every byte of it.
 - **No step gains or loses a whole unit of its last place,** or turns a debt into a credit or a credit into a debt. Under the three rules that round to the nearest, its error is at most half a unit.
 - **A posting is refused exactly when the [table of reasons](#post-several-formulas) says,** with the right reason and step. So any formula of up to 200 operands works, however it's nested. A list has every failing record, once and in order, and no other, each with its first failing step and that step's first problem.
 - **A refused batch is unchanged,** and an accepted one is unchanged outside the steps' destinations.
 - **`packed_check_posting` gives the answer that `packed_post` would.**
-- **Within the scale limit, a step gives the same result as the matching `packed_apply`.** It accepts the same records, and leaves the same bytes. That's proved of one step on one record. Comparing a whole posting with a run of calls is only tested.
+- **Within the scale limit, a step gives the same result as the matching `packed_apply`.** It accepts the same records, and leaves the same bytes. That's proved of one step on one record. Comparing a whole posting with a run of calls is only tested, and there `partly_overwritten` is the one other exception.
 
 ### Of a control total
 These hold for every batch, every list of steps and every total. The claims are on `post_with_total` and `check_posting_with_total` in packed.stet, and those about splitting and the dry run are in proved.stet.
@@ -357,7 +360,7 @@ These hold for every batch, every list of steps and every total. The claims are 
 
 ## Where the proofs stop
 - They rest on a few short definitions, which are what to read in a review: `is_good` and `is_refused_for` in packed.stet, `Request.job` in src/request.stet, `Job.answer`, `Job.accepts` and `Job.has_problem` in src/job.stet, `Rational.rounded` in src/rounding.stet, and `Field.covers`, `Field.is_number_in`, `Field.units_in` and `Field.holds` in src/field.stet. That these mean what other decimal software means is only tested. No sample of the bank's real files has been tried.
-- A posting's also rest on `after_steps`, `is_good` and `is_refused_for` in src/posting.stet, the spec functions of src/step.stet and src/formula.stet, and `Constant.value`, `Constant.of` and `Constant.is_valid` in src/constant.stet. The code shares those last two, so which texts count as constants is only tested.
+- A posting's also rest on `after_steps`, `has_whole_amounts`, `is_good` and `is_refused_for` in src/posting.stet, `is_partly_overwritten` in src/overlap.stet, the spec functions of src/step.stet and src/formula.stet, and `Constant.value`, `Constant.of` and `Constant.is_valid` in src/constant.stet. The code shares those last two, so which texts count as constants is only tested.
 - A total's also rest on `amount_of` and `sum_of` in src/posting.stet, `is_kept` and `column_sum` in src/proofs/posting.stet, and the spec functions of src/total.stet.
 - They're about the Stet code, and trust its compiler and standard library. The C caller has to pass true sizes, and leave the batch and any total alone during a call.
 - They say nothing about how long a call takes or how much memory it needs, or about which records get the fast 128-bit shortcut.
@@ -374,6 +377,7 @@ That each operation, term, rule and signedness from C is zero or one of the head
 - That everyday amounts take the shortcut.
 - That a sum, a rescaling, or a job with a short factor or divisor stays quick and small, however far apart its decimal points are.
 - That the posting above takes at most two seconds on a million accounts, with or without a total, that a long total adds nothing to each record's cost, and that formulas of 200 operands at the scale limit, or with constants of two million digits, take no more than about 64 MB.
+- That a posting of 100,000 short steps takes under a second on one record, and that looking for overlaps is as quick for long ones.
 - That deep formulas fit on a small stack, and that packed_formula.h spells the terms that it should.
 - That steps that are [built from a table](#build-steps-from-a-table) post what its rows say, even once the table and its texts are gone.
 - The words that `packed_describe` gives.

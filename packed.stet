@@ -126,7 +126,8 @@ export fn check(
 
 // Runs the steps in order on every record. Each sets its destination to the exact value of its
 // formula, rounded once, and reads the record as the earlier steps left it. If any step would fail
-// on any record, it changes nothing. Fields and destinations may overlap in any way.
+// on any record, it changes nothing. Later steps may overwrite all of a destination, but not just
+// part of it. Fields that are read may overlap anything.
 export fn post(edit records: [u8], record_size: Int, steps: [Step]) fails PostingRefusal {
   // Each record is as its steps leave it.
   claim if succeeds {
@@ -173,6 +174,7 @@ export fn post(edit records: [u8], record_size: Int, steps: [Step]) fails Postin
   changes = posting.stage(records, record_size, steps)
   changes.commit(edit records, record_size)
   proof posting.changes_are_in_place(changes, steps, old records, records, record_size)
+  proof posting.amounts_are_whole(steps, old records, record_size)
 }
 
 // Gives the answer that `post` would, and writes nothing.
@@ -245,6 +247,7 @@ export fn post_with_total(
   changes.commit(edit records, record_size)
   total.commit(new_total, edit buffer)
   proof posting.changes_are_in_place(changes, steps, old records, records, record_size)
+  proof posting.amounts_are_whole(steps, old records, record_size)
   proof if posting.is_kept(steps, total.step) {
     posting.sum_is_of_the_column(
       steps,

@@ -182,7 +182,10 @@ test "a posting does what single operations would, one after another" (seed: Int
       })
     }
 
-    if all_succeed {
+    if model.first_partly_overwritten(steps, size) is some(at) {
+      expect posting.refusal_of(() => post(edit records, size, steps))
+        == PostingRefusal { reason: :partly_overwritten, step: at }
+    } else if all_succeed {
       post(edit records, size, steps)
       expect records == applied
     } else {

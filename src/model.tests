@@ -92,6 +92,21 @@ pub fn after_step(step: Step, record: [u8]) -> List<u8> fails Problem {
   concat([record[..step.destination.offset], bytes, record[step.destination.offset + bytes.size..]])
 }
 
+// Returns the lowest step that's the last to write some of its destination's bytes, but not all.
+pub fn first_partly_overwritten(steps: [Step], record_size: Int) -> Int? {
+  var writers = List.filled(record_size, -1)
+  for at, step in steps {
+    field = step.destination
+    writers[field.offset..field.offset + field.digits / 2 + 1].fill(at)
+  }
+
+  for at, step in steps {
+    if 0 < writers.count(writer => writer == at) < step.destination.digits / 2 + 1 { return at }
+  }
+
+  none
+}
+
 // Returns the total's buffer as a posting of these good records should leave it.
 pub fn after_total(total: Total, buffer: [u8], steps: [Step], records: [List<u8>]) -> List<u8>
     fails Problem {

@@ -7,6 +7,7 @@ import ./changes { Changes }
 import ./evaluator { Evaluator }
 import ./field
 import ./formula
+import ./overlap
 import ./problem { Problem }
 import ./step { Step, is_wholly_written, is_written }
 import ./sum { Sum }
@@ -82,7 +83,8 @@ pub spec fn sum_of(steps: [Step], at: Int, records: [u8], record_size: Int, coun
 pub spec fn has_sound_settings(records: [u8], record_size: Int, steps: [Step]) -> Bool {
   steps.size > 0
     and is_whole_records(records, record_size)
-    and every step in steps { step.is_sound(record_size) }
+    and (every step in steps { step.is_sound(record_size) })
+    and overlap.none_partly_overwritten(steps, steps.size)
 }
 
 pub spec fn is_good(records: [u8], record_size: Int, steps: [Step]) -> Bool {
@@ -121,6 +123,12 @@ pub spec fn is_refused_for(
 
   if steps.find_where(step => not formula.is_usable(step.destination, record_size)) is some(first) {
     return reason is :bad_destination and at == first
+  }
+
+  if not overlap.none_partly_overwritten(steps, steps.size) {
+    return reason is :partly_overwritten
+      and overlap.is_partly_overwritten(steps, at)
+      and overlap.none_partly_overwritten(steps, at)
   }
 
   reason is :bad_records(failures)
@@ -248,6 +256,10 @@ pub fn check_settings(records: [u8], record_size: Int, steps: [Step]) fails Post
 
   if steps.find_where(step => not formula.can_use(step.destination, record_size)) is some(at) {
     fail PostingRefusal { reason: :bad_destination, step: at }
+  }
+
+  if overlap.find_partly_overwritten(steps) is some(at) {
+    fail PostingRefusal { reason: :partly_overwritten, step: at }
   }
 }
 

@@ -207,6 +207,14 @@ test "a destination may be repeated, or wholly overwritten by one step or by sev
   ]) == "9c123c"
 }
 
+test "one byte is enough to partly overwrite the longest destination" {
+  size = Int.max_value()
+  huge = Field { offset: size / 2, digits: size, scale: 0 }
+  last = Field { ..a, offset: size - 1 }
+  expect_refusal("", size, [set(huge, [:field(a)]), set(last, [:field(a)])], :partly_overwritten)
+  expect check_posting([], size, [set(last, [:field(a)]), set(huge, [:field(a)])]) succeeds
+}
+
 test "a bad destination comes before an earlier one that's partly overwritten" {
   outside = Field { ..c, offset: 3 }
   expect_refusal(
@@ -239,7 +247,9 @@ test "a whole posting agrees with the model" (seed: Int) {
       before.extend(record)
     }
 
-    if failures.is_empty() {
+    if model.first_partly_overwritten(steps, size) is some(at) {
+      expect_refusal(codec.hex(before), size, steps, :partly_overwritten, at)
+    } else if failures.is_empty() {
       expect posted(codec.hex(before), size, steps) == codec.hex(after)
     } else {
       expect_refusal(codec.hex(before), size, steps, :bad_records(failures))

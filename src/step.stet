@@ -66,6 +66,12 @@ pub spec fn is_wholly_written(steps: [Step], field: Field) -> Bool {
   every offset in field.offset..=field.offset + field.digits / 2 { is_written(steps, offset) }
 }
 
+// Whether they write some of its bytes, but not all.
+pub spec fn is_partly_written(steps: [Step], field: Field) -> Bool {
+  (any offset in field.offset..=field.offset + field.digits / 2 { is_written(steps, offset) })
+    and not is_wholly_written(steps, field)
+}
+
 // The harm that mustn't be done, whatever the formula and the rule. The destination gets a valid
 // number, nobody gains or loses a whole unit of its last place, and no debt becomes a credit or
 // credit a debt.

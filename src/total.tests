@@ -214,6 +214,11 @@ test "a total agrees with the model, wherever the batch is split" (seed: Int) {
       candidates.filter(record => refusal_of(() => check_posting(record, size, steps)) is none)
     (total, buffer) = samples.any_total(edit rng, steps)
     (batch, before) = (codec.hex(records.join([])), codec.hex(buffer))
+    if model.first_partly_overwritten(steps, size) is some(at) {
+      expect_refusal(batch, size, steps, total, before, :partly_overwritten, at)
+      continue
+    }
+
     expected = model.after_total(total, buffer, steps, records) catch problem {
       expect_refusal(batch, size, steps, total, before, :total_failed(problem))
       continue

@@ -91,6 +91,47 @@ static void test_a_long_total_adds_nothing_to_each_record(void) {
   EXPECT(seconds <= 1 && trailer[0] == 0x01 && !memcmp(trailer + SIZE - 4, "\x00\x99\x99\x9C", 4));
 }
 
+enum { MANY = 100000 };
+typedef enum { REPEATED, RISING, FALLING, SCATTERED, GROWING, SHRINKING, SLIDING } Layout;
+
+static packed_StepSlice many_steps(Layout layout) {
+  static packed_Step steps[MANY];
+  static packed_Term seven;
+  seven = packed_constant("7");
+  for (int64_t i = 0; i < MANY; i++) {
+    packed_Field destinations[] = {
+      [REPEATED] = {.digits = 1},
+      [RISING] = {.offset = 2 * i, .digits = 1},
+      [FALLING] = {.offset = 2 * (MANY - 1 - i), .digits = 1},
+      [SCATTERED] = {.offset = 2 * (i * 61803 % MANY), .digits = 1},
+      [GROWING] = {.offset = MANY - 1 - i, .digits = 4 * i + 1},
+      [SHRINKING] = {.offset = i, .digits = 4 * (MANY - 1 - i) + 1},
+      [SLIDING] = {.offset = MANY - 1 - i, .digits = 2 * MANY},
+    };
+    steps[i] = (packed_Step){{&seven, 1}, destinations[layout], packed_Round_down};
+  }
+  return (packed_StepSlice){steps, MANY};
+}
+
+static void test_100000_steps_take_under_a_second(void) {
+  static uint8_t record[2 * MANY];
+  for (Layout layout = REPEATED; layout <= SCATTERED; layout++) {
+    double seconds = time_posting((packed_MutableBytes){record, sizeof record}, sizeof record, many_steps(layout), 8 << 20);
+    printf("100,000 short steps in layout %d: %.3f s\n", layout, seconds);
+    EXPECT(seconds < 1);
+  }
+
+  // These come to ten billion bytes, so the batch is empty, and only their overlaps are looked at.
+  for (Layout layout = GROWING; layout <= SLIDING; layout++) {
+    clock_t start = clock();
+    packed_NothingOrPostingRefusal outcome = packed_check_posting((packed_Bytes){0}, sizeof record, many_steps(layout));
+    double seconds = (double)(clock() - start) / CLOCKS_PER_SEC;
+    printf("100,000 long steps in layout %d: %.3f s\n", layout, seconds);
+    EXPECT(seconds < 1 && (outcome.kind == packed_NothingOrPostingRefusal_ok) == (layout == GROWING));
+    EXPECT(layout == GROWING || (outcome.failed.reason.kind == packed_Reason_partly_overwritten && outcome.failed.step == 0));
+  }
+}
+
 typedef enum { LEANS_LEFT, LEANS_RIGHT, BALANCED } Shape;
 
 // The operands take the two scales in turn. The innermost operators are of one kind, and the rest of another.
@@ -152,6 +193,7 @@ static void test_a_constant_of_two_million_digits_is_cheap(void) {
 int main(void) {
   test_a_million_accounts_take_two_seconds_at_most();
   test_a_long_total_adds_nothing_to_each_record();
+  test_100000_steps_take_under_a_second();
   test_no_scale_makes_the_longest_formula_eat_all_memory();
   test_a_constant_of_two_million_digits_is_cheap();
 }

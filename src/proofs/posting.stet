@@ -101,7 +101,7 @@ pub proof fn amount_stays(steps: [Step], at: Int, record: [u8]) {
   decreases steps.size
 
   spec destination = steps[at].destination
-  claim destination.units_in(after_steps(steps, record)) == amount_of(steps, at, record)
+  claim destination.holds(after_steps(steps, record), amount_of(steps, at, record))
 
   earlier = steps[..steps.size - 1]
   if at == earlier.size {
@@ -112,6 +112,44 @@ pub proof fn amount_stays(steps: [Step], at: Int, record: [u8]) {
     )
   } else {
     amount_stays(earlier, at, record)
+  }
+}
+
+// In a good posting, a destination that isn't wholly overwritten isn't touched again.
+pub proof fn amounts_are_whole(steps: [Step], records: [u8], record_size: Int) {
+  require is_good(records, record_size, steps)
+  claim every index in 0..records.size / record_size {
+    record = record_at(records, record_size, index)
+    has_whole_amounts(steps, record, after_steps(steps, record))
+  } by {
+    amounts_are_whole_in(steps, record_at(records, record_size, index))
+  }
+}
+
+proof fn amounts_are_whole_in(steps: [Step], record: [u8]) {
+  require accepts(steps, record), every step in steps { step.is_sound(record.size) }
+  require overlap.none_partly_overwritten(steps, steps.size)
+  claim has_whole_amounts(steps, record, after_steps(steps, record))
+
+  prove every at, step in steps {
+    step.destination.holds(after_steps(steps, record), amount_of(steps, at, record))
+      or is_wholly_written(steps[at + 1..], step.destination)
+  } by {
+    is_kept_or_overwritten(steps, at)
+    if is_kept(steps, at) { amount_stays(steps, at, record) }
+  }
+}
+
+proof fn is_kept_or_overwritten(steps: [Step], at: Int) {
+  require 0 <= at < steps.size, not overlap.is_partly_overwritten(steps, at)
+  require every step in steps { step.destination.digits >= 1 }
+  claim is_kept(steps, at) or is_wholly_written(steps[at + 1..], steps[at].destination)
+
+  // Two fields that overlap share the first byte of one of them.
+  mine = steps[at].destination
+  prove every later in at + 1..steps.size {
+    offset = max(mine.offset, steps[later].destination.offset)
+    if steps[later].destination.covers(offset) { is_written(steps[at + 1..], offset) }
   }
 }
 
