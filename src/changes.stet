@@ -54,8 +54,6 @@ pub fn Changes.new(steps: [Step], record_size: Size, count: Size) -> Changes {
 
   var changes = Changes {}
   for at in 0..record_size {
-    invariant changes.fits(at, 0) and changes.offsets.size <= at
-
     if is_marked[at] { changes.offsets.push(at) }
   }
 

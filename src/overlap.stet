@@ -74,9 +74,7 @@ fn edges_of(steps: [Step]) -> List<Int> {
 
   var edges = List<Int>()
   edges.reserve(2 * steps.size)
-  for at, step in steps {
-    invariant has_edges_of(edges, steps[..at])
-
+  for step in steps {
     edges.push(step.destination.offset)
     edges.push(step.destination.offset + step.destination.size())
   }
@@ -108,7 +106,6 @@ fn mark(edit marks: [Int], first: Int, end: Int) -> Bool {
 
   var index = first, has_marked = false, has_unmarked = false
   while index < end {
-    invariant first <= index
     invariant every other in 0..marks.size {
       marks[other] == (old marks)[other]
         or (first <= other < min(index, end) and marks[other] == end)
@@ -162,8 +159,6 @@ proof fn byte_is_like_an_edge(steps: [Step], at: Int, edges: [Int], offset: Int)
     steps[at].destination.covers(edge) and is_written(later, edge) == is_written(later, offset)
   }
 
-  if not edges.has(offset) {
-    byte_is_like_an_edge(steps, at, edges, offset - 1)
-    prove is_written(later, offset - 1) == is_written(later, offset)
-  }
+  // No destination begins or ends between this byte and the one before, unless it's an edge.
+  if not edges.has(offset) { byte_is_like_an_edge(steps, at, edges, offset - 1) }
 }

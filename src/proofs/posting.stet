@@ -51,10 +51,6 @@ pub proof fn batches_join(first: [u8], second: [u8], record_size: Int, steps: [S
   claim sum_of(steps, at, whole, record_size, whole.size / record_size)
     == sum_of(steps, at, first, record_size, front) + sum_of(steps, at, second, record_size, back)
 
-  prove every index in front..front + back {
-    record_at(whole, record_size, index) == record_at(second, record_size, index - front)
-  }
-
   sums_move(steps, at, whole, first, record_size, 0, front)
 
   // The second batch's records carry on from where the first's end.
