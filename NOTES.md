@@ -7,13 +7,13 @@ None.
 1. **Every result is exact, and rounded once** by the rule that the job chose.
 2. **No leading digit or minus sign is ever lost.** A result that doesn't fit fails its record, and a total that doesn't fit refuses the call.
 3. **Bad data is never taken for a number.** A bad digit or sign in an operand fails its record, as does a division by zero. One in a total refuses the call.
-4. **All or nothing.** If any record fails, no byte of the batch changes.
+4. **All or nothing.** If any record fails, no byte of the batch changes. That holds only while the job lives. One that's killed during a single operation or a posting can leave a mapped file partly written, even within a record or a field, and its total out of step. So a job should work on a copy, and replace the file, with its trailer, once the whole run is accepted.
 5. **Nothing outside the destination field is ever written,** apart from a total that the caller asked for.
 6. **Operators get the whole list:** every record that would fail, once, in order, and no other.
 7. **No amount is ever written by an operation or a rounding rule that the caller left as zero.**
 8. **The header's names keep their meanings,** though their numbers may change. A call that names its operation and its rule gets the answer that it always did.
 9. **Each step's amount is its formula's exact value,** on the record as the earlier steps left it, rounded once.
-10. **A posting is never half made.** If any step fails on any record, or memory runs out, no byte changes. Otherwise only the steps' destinations and any total are written.
+10. **A posting is never half made, unless the job is killed during it** (see rule 4). If any step fails on any record, or memory runs out, no byte changes. Otherwise only the steps' destinations and any total are written.
 11. **A posting agrees with the single operations.** Steps that `packed_apply` could make one after another succeed exactly when those calls all would, and leave the same bytes. The only exceptions are the scale limit and `partly_overwritten`.
 12. **A total moves by exactly the sum of the amounts that its step wrote,** even if a later step overwrites them, and however the records are split among calls. A dry run moves it in the same way.
 13. **A refused call leaves the total as it was,** and no other byte of its buffer ever changes.

@@ -1,5 +1,5 @@
 # packed
-A library that C programs call to add, multiply, divide and rescale the packed decimal (COMP-3) fields in a batch of records, or to post several formulas to it at once. Fields can be of any length. Each result is the exact answer, rounded once. Either every record gets its result, or nothing changes and you get a list of the records that would fail.
+A library that C programs call to add, multiply, divide and rescale the packed decimal (COMP-3) fields in a batch of records, or to post several formulas to it at once. Fields can be of any length. Each result is the exact answer, rounded once. Either every record gets its result, or nothing changes and you get a list of the records that would fail. That doesn't cover a job that's killed during a call, so [work on a copy of a file](#work-on-a-copy-of-a-file).
 
 ## Build it, and run the demo
 
@@ -318,6 +318,17 @@ Piece 2 stopped, and is unchanged. Running again with no limit.
 Piece 2 is posted: 01 00 13 2C 04 50 0C 03 1C 25 0C 00 38 2C
 ```
 
+## Work on a copy of a file
+**A call is all or nothing only if the job lives to see it end.** That goes for single operations as well as postings. A call ends by copying its results into the batch, and then writes any total. If the job is killed then, or the machine fails, a file that's mapped in place is left partly written. A record can have its new balance but not its interest, a field can be half written, and the trailer can lack amounts that were posted. Nothing shows how far it got, so a rerun would pay some accounts twice. A job that's killed between two pieces leaves a file partly posted too.
+
+Files are the job's business, so it should:
+1. **Work on a copy,** in the same folder, and leave the file itself alone.
+2. **Make every call on that copy,** and keep the total in the copy's trailer.
+3. **Replace the file, with its trailer, once the whole run is accepted.** Flush the copy (`msync` if it's mapped, and then `fsync`), `rename` it over the file, and `fsync` the folder.
+4. **If the run didn't finish,** throw the copy away, and begin again from the file.
+
+A job can also be killed just after the `rename`. So put the run's date or number in the copy's trailer, and have a rerun look for it first.
+
 ## Speed
 On one core of a busy 2.1 GHz Xeon, [the benchmark](hosts/c/benchmark.c) took 45 to 95 ns a record for everyday amounts in fields of up to 31 digits, and about 300 ns to divide 30 digits by 31. Multiplying two long numbers, or dividing by a long one, can take time in the square of the length, even if the result then overflows: half a second for 100,000 digits, and 40 seconds for a million. With a short factor or divisor, the time is in proportion to the fields' lengths, whatever their scales. A call holds all of the new destination fields, and any failures, in memory until it ends.
 
@@ -362,7 +373,7 @@ These hold for every batch, every list of steps and every total. The claims are 
 - They rest on a few short definitions, which are what to read in a review: `is_good` and `is_refused_for` in packed.stet, `Request.job` in src/request.stet, `Job.answer`, `Job.accepts` and `Job.has_problem` in src/job.stet, `Rational.rounded` in src/rounding.stet, and `Field.covers`, `Field.is_number_in`, `Field.units_in` and `Field.holds` in src/field.stet. That these mean what other decimal software means is only tested. No sample of the bank's real files has been tried.
 - A posting's also rest on `after_steps`, `has_whole_amounts`, `is_good` and `is_refused_for` in src/posting.stet, `is_partly_overwritten` in src/overlap.stet, the spec functions of src/step.stet and src/formula.stet, and `Constant.value`, `Constant.of` and `Constant.is_valid` in src/constant.stet. The code shares those last two, so which texts count as constants is only tested.
 - A total's also rest on `amount_of` and `sum_of` in src/posting.stet, `is_kept` and `column_sum` in src/proofs/posting.stet, and the spec functions of src/total.stet.
-- They're about the Stet code, and trust its compiler and standard library. The C caller has to pass true sizes, and leave the batch and any total alone during a call.
+- They're about the Stet code, and trust its compiler and standard library. The C caller has to pass true sizes, and leave the batch and any total alone during a call. They're about calls that end, and not about [a job that's killed](#work-on-a-copy-of-a-file) during one.
 - They say nothing about how long a call takes or how much memory it needs, or about which records get the fast 128-bit shortcut.
 
 ## What's checked at run time

@@ -60,7 +60,7 @@ export fn apply(
   claim succeeds == is_good(old records, record_size, request)
   claim if fails refusal { is_refused_for(refusal, old records, record_size, request) }
 
-  // All or nothing.
+  // A refused batch is unchanged.
   claim if fails { records == old records }
 
   // No byte outside the destination field changes.
@@ -154,7 +154,7 @@ export fn post(edit records: [u8], record_size: Int, steps: [Step]) fails Postin
     posting.is_refused_for(refusal, old records, record_size, steps)
   }
 
-  // It's never half made.
+  // A refused batch is unchanged.
   claim if fails { records == old records }
 
   // No byte outside the destinations changes.
@@ -366,7 +366,7 @@ fn commit(edit records: [u8], record_size: Int, destination: Field, results: [u8
   proved require is_whole_records(records, record_size), destination.fits_in(record_size)
   proved require results.size == records.size / record_size * destination.size()
 
-  // Once it has begun to write, nothing can stop it halfway.
+  // Once it has begun to write, only the end of the process can stop it halfway.
   claim never panics
   claim never allocates
 

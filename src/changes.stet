@@ -76,7 +76,7 @@ pub fn Changes.commit(self, edit records: [u8], record_size: Int) {
   proved require is_whole_records(records, record_size),
     @fits(record_size, records.size / record_size)
 
-  // Once it has begun to write, nothing can stop it halfway.
+  // Once it has begun to write, only the end of the process can stop it halfway.
   claim never panics
   claim never allocates
 
