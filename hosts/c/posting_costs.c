@@ -190,10 +190,36 @@ static void test_a_constant_of_two_million_digits_is_cheap(void) {
   EXPECT(seconds <= 1 && record[0] == 0x1C);
 }
 
+// Returns 7.777..., which lasts until the next call.
+static packed_Term sevens(size_t digits) {
+  static char text[2000002];
+  EXPECT(2 <= digits && digits + 2 <= sizeof text);
+  memset(text, '7', digits + 1);
+  text[1] = '.';
+  text[digits + 1] = 0;
+  return packed_constant(text);
+}
+
+// 1 + (1 + (... + 7.777...))
+static void test_a_long_constant_in_a_deep_formula_keeps_to_its_figure(void) {
+  enum { ONES = 199, MAX_BYTES = 64 * 1000 * 1000 };  // That's README.md's figure.
+  packed_Term terms[2 * ONES + 1];
+  for (int i = 0; i < ONES; i++) {
+    terms[i] = packed_constant("1");
+    terms[ONES + 1 + i] = packed_ADD;
+  }
+  terms[ONES] = sevens(2000000);
+  uint8_t record[3] = {0x40, 0x40, 0x40};
+  packed_Step step = {{terms, 2 * ONES + 1}, {.digits = 5, .scale = 2}, packed_Round_half_up};
+  time_posting((packed_MutableBytes){record, 3}, 3, (packed_StepSlice){&step, 1}, MAX_BYTES);
+  EXPECT(!memcmp(record, "\x20\x67\x8C", 3));
+}
+
 int main(void) {
   test_a_million_accounts_take_two_seconds_at_most();
   test_a_long_total_adds_nothing_to_each_record();
   test_100000_steps_take_under_a_second();
   test_no_scale_makes_the_longest_formula_eat_all_memory();
   test_a_constant_of_two_million_digits_is_cheap();
+  test_a_long_constant_in_a_deep_formula_keeps_to_its_figure();
 }
