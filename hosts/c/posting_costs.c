@@ -215,11 +215,47 @@ static void test_a_long_constant_in_a_deep_formula_keeps_to_its_figure(void) {
   EXPECT(!memcmp(record, "\x20\x67\x8C", 3));
 }
 
+// What README.md says that a formula takes at most.
+static size_t max_bytes_for(size_t length, size_t depth) {
+  return (void)length, (void)depth, 64 * 1000 * 1000;
+}
+
+// Each formula has one long constant among one-digit fields, and is nested in any way.
+static void test_any_formula_keeps_to_its_bound_on_memory(void) {
+  for (int trial = 0; trial < 60; trial++) {
+    int operands = 1 + rand() % (packed_max_operands - 1), long_one = rand() % 2 ? operands - 1 : rand() % operands;
+    int eagerness = rand() % 4, digits = 2 + rand() % (1999999 >> rand() % 12);
+    size_t size = 0, depth = 1, deepest = 0, length = 1;
+    packed_Term terms[2 * packed_max_operands - 1];
+
+    // It's multiplied by zero, so that the result fits.
+    terms[size++] = packed_constant("0");
+    for (int done = 0; done < operands || depth > 2;) {
+      if (depth > 2 && (done == operands || rand() % 3 < eagerness)) {
+        terms[size++] = (packed_Term[]){packed_ADD, packed_MULTIPLY, packed_DIVIDE}[rand() % 3];
+        depth--;
+      } else {
+        int scale = digits < 10000 ? rand() % 201 - 100 : 0;
+        terms[size++] = done == long_one ? sevens(digits) : packed_field((packed_Field){.digits = 1, .scale = scale});
+        length += done++ == long_one ? digits : 1 + abs(scale);
+        if (++depth > deepest) deepest = depth;
+      }
+    }
+    terms[size++] = packed_MULTIPLY;
+
+    uint8_t record[1] = {0x3C};
+    packed_Step step = {{terms, size}, {.digits = 1}, packed_Round_up};
+    time_posting((packed_MutableBytes){record, 1}, 1, (packed_StepSlice){&step, 1}, max_bytes_for(length, deepest));
+    EXPECT(record[0] == 0x0C);
+  }
+}
+
 int main(void) {
   test_a_million_accounts_take_two_seconds_at_most();
   test_a_long_total_adds_nothing_to_each_record();
   test_100000_steps_take_under_a_second();
   test_no_scale_makes_the_longest_formula_eat_all_memory();
   test_a_constant_of_two_million_digits_is_cheap();
+  test_any_formula_keeps_to_its_bound_on_memory();
   test_a_long_constant_in_a_deep_formula_keeps_to_its_figure();
 }
