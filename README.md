@@ -334,6 +334,15 @@ On one core of a busy 2.1 GHz Xeon, [the benchmark](hosts/c/benchmark.c) took 45
 
 The posting above took 0.4 to 0.6 seconds for a million accounts ([posting_costs.c](hosts/c/posting_costs.c)), and a total adds a few percent. A formula's fractions aren't reduced, so they can grow as long as all of its operands' digits and scales together. With 200 one-digit operands at the scale limit, the slowest formula that was tried took 0.2 seconds a record. A posting also holds a copy of one record. One of 100,000 short steps took 0.04 seconds on one record.
 
+## A formula's memory
+**It grows with the formula's length times its depth.** Allow `2 * length * (depth + 2)` bytes and 1 MB more, on top of what the call holds for the batch.
+- **The length** is all of its operands' digits, plus the scales of its fields and its destination, ignoring their signs.
+- **The depth** is the most values that are waiting for an operator at once. It's 2 for `((a + b) + c) + d`, and 4 for `a + (b + (c + d))`.
+
+The steps and the records share that memory, so for a posting, take the greatest length and the greatest depth among its steps.
+
+If K is a constant of two million digits, `1 + (1 + (… + K))` with 199 ones takes about 420 MB, and runs within a limit of 450 MB. Room is added by doubling, so a slightly longer K can take twice that. Written as `((K + 1) + 1) + …`, the same sum takes about 4 MB.
+
 ## What's proved
 **All six calls that take a batch always end, and never panic,** once their arguments pass the [checks at run time](#whats-checked-at-run-time). They can still run out of memory. The code that copies results into the batch and the total is proved to need none, but that running out leaves both unchanged is only tested.
 
@@ -387,7 +396,8 @@ That each operation, term, rule and signedness from C is zero or one of the head
 - That threads can work on neighboring batches.
 - That everyday amounts take the shortcut.
 - That a sum, a rescaling, or a job with a short factor or divisor stays quick and small, however far apart its decimal points are.
-- That the posting above takes at most two seconds on a million accounts, with or without a total, that a long total adds nothing to each record's cost, and that formulas of 200 operands at the scale limit, or with constants of two million digits, take no more than about 64 MB.
+- That the posting above takes at most two seconds on a million accounts, with or without a total, and that a long total adds nothing to each record's cost.
+- That formulas keep to [the bound on their memory](#a-formulas-memory), that the deep one there takes no more than 450 MB, and that formulas of 200 one-digit operands at the scale limit take no more than about 64 MB.
 - That a posting of 100,000 short steps takes under a second on one record, and that looking for overlaps is as quick for long ones.
 - That deep formulas fit on a small stack, and that packed_formula.h spells the terms that it should.
 - That steps that are [built from a table](#build-steps-from-a-table) post what its rows say, even once the table and its texts are gone.

@@ -202,7 +202,7 @@ static packed_Term sevens(size_t digits) {
 
 // 1 + (1 + (... + 7.777...))
 static void test_a_long_constant_in_a_deep_formula_keeps_to_its_figure(void) {
-  enum { ONES = 199, MAX_BYTES = 64 * 1000 * 1000 };  // That's README.md's figure.
+  enum { ONES = 199, MAX_BYTES = 450 * 1000 * 1000 };  // That's README.md's figure.
   packed_Term terms[2 * ONES + 1];
   for (int i = 0; i < ONES; i++) {
     terms[i] = packed_constant("1");
@@ -217,7 +217,7 @@ static void test_a_long_constant_in_a_deep_formula_keeps_to_its_figure(void) {
 
 // What README.md says that a formula takes at most.
 static size_t max_bytes_for(size_t length, size_t depth) {
-  return (void)length, (void)depth, 64 * 1000 * 1000;
+  return 2 * length * (depth + 2) + 1000 * 1000;
 }
 
 // Each formula has one long constant among one-digit fields, and is nested in any way.
