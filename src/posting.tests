@@ -4,6 +4,7 @@ import ../packed { check_posting, post }
 import ./field { Field }
 import ./formula { Term }
 import ./model { bytes_of }
+import ./request { Round }
 import ./samples
 
 const a = Field { offset: 0, digits: 1, scale: 0 }
@@ -27,7 +28,7 @@ fn expect_refusal(hex: Str, record_size: Int, steps: [Step], reason: Reason, ste
   expect codec.hex(records) == hex
 }
 
-fn posted(hex: Str, record_size: Int, steps: [Step]) -> Text {
+pub fn posted(hex: Str, record_size: Int, steps: [Step]) -> Text {
   var records = bytes_of(hex)
   check_posting(records, record_size, steps)
   post(edit records, record_size, steps)
@@ -82,6 +83,12 @@ test "each failing record is listed once, with its step, and the good one isn't 
       StepFailure { record: 3, step: 1, problem: :bad_digit(9) },
     ]),
   )
+}
+
+test "blanks are caught only where they make an invalid number" {
+  expect posted("4040400c04500c031c250c404040", 14, month_end()) == "4055592c04500c031c250c15442c"
+  failure = StepFailure { record: 0, step: 0, problem: :bad_sign(3) }
+  expect_refusal("4040404004500c031c250c404040", 14, month_end(), :bad_records([failure]))
 }
 
 test "a step reads the bytes as the earlier ones left them" {
@@ -158,6 +165,18 @@ test "a destination's scale has the same limit" {
   expect_refusal("", 3, [set(c, [:field(a)]), set(far, [:field(a)])], :bad_destination, 1)
 }
 
+test "a constant may have more places than the scale limit" {
+  tiny = "0.{"0".repeat(1000)}1"
+  expect posted_constant(tiny, :ceiling) == "1c"
+  expect posted_constant(tiny, :floor) == "0c"
+  expect posted_constant("-{tiny}", :ceiling) == "0c"
+  expect posted_constant("-{tiny}", :floor) == "1d"
+}
+
+fn posted_constant(text: Str, rounding: Round) -> Text {
+  posted("40", 1, [Step { formula: [:constant(text)], destination: a, rounding }])
+}
+
 test "an empty batch has no record to fail, however long its fields are" {
   expect check_posting([], 3, [set(c, [:field(a), :constant("0"), :divide])]) succeeds
   huge = Field { ..a, digits: Int.max_value() }
@@ -205,6 +224,23 @@ test "a destination may be repeated, or wholly overwritten by one step or by sev
     set(y, [:field(w), :constant("100"), :divide]),
     set(a, [:constant("9")]),
   ]) == "9c123c"
+}
+
+test "writing part of a destination is refused, even if that byte wouldn't change" {
+  expect_refusal(
+    "404040",
+    3,
+    [set(w, [:constant("12345")]), set(c, [:constant("5")])],
+    :partly_overwritten,
+  )
+}
+
+test "a field of another length, scale and signedness may overwrite the same bytes" {
+  tenths = Field { offset: 0, digits: 2, scale: 1, signedness: :unsigned }
+  expect posted("404040", 3, [
+    set(x, [:constant("123")]),
+    set(tenths, [:field(x), :constant("100"), :divide]),
+  ]) == "012f40"
 }
 
 test "one byte is enough to partly overwrite the longest destination" {

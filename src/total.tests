@@ -3,7 +3,7 @@ import random
 import ../packed { check_posting, check_posting_with_total, post, post_with_total }
 import ./formula { Term }
 import ./model { bytes_of }
-import ./posting { Reason, StepFailure, month_end, refusal_of }
+import ./posting { Reason, StepFailure, month_end, posted, refusal_of }
 import ./samples
 
 // Returns the total's buffer as both calls leave it. The records get what they would with no total.
@@ -48,6 +48,12 @@ test "a total is of the step that it names" {
 test "each call adds to what the field holds" {
   expect totaled(p, 14, month_end(), of_interest, "ee000010000fee") == "ee000010382cee"
   expect totaled(q, 14, month_end(), of_interest, "ee000010382cee") == "ee000009973cee"
+}
+
+test "a posting that's given the dry run's total counts the amounts twice" {
+  total = Total { step: 0, field: Field { offset: 0, digits: 5, scale: 2 } }
+  expect totaled(p + q, 14, month_end(), total, "00000c") == "00027d"
+  expect totaled(p + q, 14, month_end(), total, "00027d") == "00054d"
 }
 
 const q_with_bad_fee = "0025000d19900c030c2a0c404040"
@@ -146,6 +152,17 @@ test "an amount is added if several later steps overwrite all of it" {
   expect totaled("404040", 3, steps, Total { step: 0, field: wide }, "00000c") == "12345c"
 }
 
+test "a total of thousands has to count thousands too" {
+  amount = Field { offset: 0, digits: 5, scale: 0 }
+  thousands = Field { offset: 3, digits: 3, scale: -3 }
+  steps: [Step] = [Step { formula: [:field(amount)], destination: thousands, rounding: :half_up }]
+  total = Total { step: 0, field: Field { ..thousands, offset: 0 } }
+  batch = "12500c4040" + "13500c4040"
+  expect posted(batch, 5, steps) == "12500c013c" + "13500c014c"
+  expect totaled(batch, 5, steps, total, "000c") == "027c"
+  expect_refusal(batch, 5, steps, Total { step: 0, field: whole }, "000c", :bad_total)
+}
+
 test "a total can be longer than any machine integer" {
   amount = Field { offset: 0, digits: 31, scale: 0 }
   terms: List<Term> = [:field(amount)]
@@ -186,6 +203,17 @@ test "only the total at the end of a call has to fit" {
   total = Total { step: 0, field: Field { ..a, signedness: :unsigned } }
   batch = each("9c1c0c9c1c0c9d1c0c9d1c0c", "9d1c0c9d1c0c9c1c0c9c1c0c")
   expect totaled(batch, 3, divide_and_clear(), total, "5f") == "5f"
+}
+
+test "a batch that's accepted whole can be refused in pieces" {
+  steps: [Step] = [Step { formula: [:field(a)], destination: a, rounding: :down }]
+  total = Total { step: 0, field: a }
+  expect posted("9f9f9d", 1, steps) == "9c9c9d"
+  expect totaled("9f9f9d", 1, steps, total, "0c") == "9c"
+
+  expect posted("9f", 1, steps) == "9c"
+  expect totaled("9f", 1, steps, total, "0c") == "9c"
+  expect_refusal("9f", 1, steps, total, "9c", :total_failed(:overflow))
 }
 
 test "bad records are listed, whatever the total holds" {
