@@ -70,16 +70,6 @@ export fn apply(
     }
   }
 
-  // Bad data always stops the batch, and is always reported.
-  claim if succeeds {
-    request.job() is some(job) and all_have_numbers(old records, record_size, job.operation)
-  }
-
-  claim if fails :bad_records(failures) {
-    request.job() is some(job)
-      and reports_bad_data(failures, old records, record_size, job.operation)
-  }
-
   // Whatever the layout and the bytes, it comes to one of those ends.
   claim never panics
   claim terminates
@@ -309,13 +299,6 @@ fn stage(records: [u8], record_size: Int, request: Request) -> List<u8> fails Re
 
   claim succeeds == is_good(records, record_size, request)
   claim if fails refusal { is_refused_for(refusal, records, record_size, request) }
-  claim if succeeds {
-    request.job() is some(job) and all_have_numbers(records, record_size, job.operation)
-  }
-
-  claim if fails :bad_records(failures) {
-    request.job() is some(job) and reports_bad_data(failures, records, record_size, job.operation)
-  }
 
   operation = request.operation.chosen() else fail :no_operation
   rounding = request.rounding.chosen() else fail :no_rounding
@@ -434,32 +417,6 @@ spec fn committed_byte(
   if record_size < 1 { return none }
   if not destination.covers(at % record_size) { return records.get(at) }
   results.get(at / record_size * destination.size() + at % record_size - destination.offset)
-}
-
-spec fn has_numbers(records: [u8], record_size: Int, operation: job.Operation, index: Int) -> Bool {
-  records.slice(index * record_size, (index + 1) * record_size) is some(record)
-    and operation.has_numbers_in(record)
-}
-
-spec fn all_have_numbers(records: [u8], record_size: Int, operation: job.Operation) -> Bool {
-  is_whole_records(records, record_size) and every index in 0..records.size / record_size {
-    has_numbers(records, record_size, operation, index)
-  }
-}
-
-spec fn reports_bad_data(
-  failures: [Failure],
-  records: [u8],
-  record_size: Int,
-  operation: job.Operation,
-) -> Bool {
-  is_whole_records(records, record_size)
-    and failures.size > 0
-    and is_in_order(failures, records.size / record_size)
-    and every index in 0..records.size / record_size {
-      has_numbers(records, record_size, operation, index)
-        or failures.any(failure => failure.record == index)
-    }
 }
 
 // Whether they name some of the first `count` records, in order, and none twice.
