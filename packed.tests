@@ -2,8 +2,10 @@ import codec
 import random
 import sim
 import ./src/formula { Term }
+import ./src/job { Job }
 import ./src/model { bytes_of }
 import ./src/samples
+import ./src/single_operation { Failure }
 
 const amount = Field { offset: 1, digits: 5, scale: 3 }
 const rounded = Field { offset: 4, digits: 3, scale: 2 }

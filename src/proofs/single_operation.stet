@@ -1,13 +1,32 @@
-part of packed
+part of single_operation
 
 // Whether a record is good, and its answer is in its place among the results.
-spec fn is_staged(records: [u8], record_size: Int, job: Job, results: [u8], index: Int) -> Bool {
+pub spec fn is_staged(
+  records: [u8],
+  record_size: Int,
+  job: Job,
+  results: [u8],
+  index: Int,
+) -> Bool {
   record = record_at(records, record_size, index)
   job.accepts(record)
     and job.destination.is_spelled_by(
       record_at(results, job.destination.digits / 2 + 1, index),
       job.answer_in(record),
     )
+}
+
+// The byte at this position in the batch, once the results have been copied in.
+pub spec fn committed_byte(
+  records: [u8],
+  record_size: Int,
+  destination: Field,
+  results: [u8],
+  at: Int,
+) -> u8? {
+  if record_size < 1 { return none }
+  if not destination.covers(at % record_size) { return records.get(at) }
+  results.get(at / record_size * destination.size() + at % record_size - destination.offset)
 }
 
 // The shortcut is given the rest of the batch, and not just one record.
@@ -48,7 +67,7 @@ proof fn output_is_staged(
   }
 }
 
-proof fn result_is_in_place(
+pub proof fn result_is_in_place(
   before: [u8],
   after: [u8],
   record_size: Int,
