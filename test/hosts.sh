@@ -1,5 +1,5 @@
 #!/bin/sh
-# Builds the library, and runs the C programs in hosts/c against it.
+# Builds the library, and runs the demo, README.md's examples and the tests in test/c against it.
 set -eu
 
 work=$(mktemp -d)
@@ -9,63 +9,43 @@ stet build --lib c packed.stet -o "$work"
 # Each block of README.md that's marked file=NAME is saved by that name, so it's tested as it's shown.
 awk -F ' file=' -v work="$work" '/^```/ { name = $2; next } name { print > (work "/" name) }' README.md
 
-# Takes a level of optimization, and the path of a C file.
-compile_at() {
-  cc "$1" -Wall -Wextra -Werror -iquote "$work" -iquote hosts/c "$2" "$work/libpacked.a" -pthread \
-    -o "$work/$(basename "$2" .c)"
-}
-
+# Takes a level of optimization and the path of a C file, and makes it the program to run.
+program=$work/program
 compile() {
-  compile_at -O2 "hosts/c/$1.c"
+  echo "$2 at $1"
+  cc "$1" -Wall -Wextra -Werror -iquote "$work" -iquote hosts/c "$2" "$work/libpacked.a" -pthread -o "$program"
 }
 
 # Also fails if the program leaks, or uses memory that's been freed or was never set.
 run_checked() {
-  valgrind -q --error-exitcode=1 --leak-check=full --errors-for-leak-kinds=all "$work/$1"
+  valgrind -q --error-exitcode=1 --leak-check=full --errors-for-leak-kinds=all "$program"
 }
 
-compile interest
-"$work/interest" | diff hosts/c/interest.expected -
+for source in hosts/c/interest.c test/c/signs.c; do
+  compile -O2 $source
+  "$program" | diff "test/c/$(basename $source .c).expected" -
+done
 
-compile signs
-"$work/signs" | diff hosts/c/signs.expected -
-
-compile tests
-"$work/tests"
-
-compile zeros
-"$work/zeros"
-
-compile postings
-"$work/postings"
-
-compile totals
-"$work/totals"
-
-compile allocations
-"$work/allocations"
+for name in operations zeros postings totals allocations operation_costs posting_costs; do
+  compile -O2 test/c/$name.c
+  "$program"
+done
 
 for level in -O0 -O2; do
   for example in split table month; do
-    compile_at $level "$work/$example.c"
-    run_checked $example > "$work/printed"
+    compile $level "$work/$example.c"
+    run_checked > "$work/printed"
     diff "$work/$example.expected" "$work/printed"
   done
 
   for name in pieces skipped_calls tables; do
-    compile_at $level hosts/c/$name.c
-    run_checked $name > /dev/null
+    compile $level test/c/$name.c
+    run_checked > /dev/null
   done
 done
 
-compile costs
-"$work/costs"
+compile -O2 test/c/driver.c
+python3 -B test/c/reference.py "$program"
 
-compile posting_costs
-"$work/posting_costs"
-
-compile driver
-python3 -B hosts/c/reference.py "$work/driver"
-
-compile benchmark
-"$work/benchmark" 10000
+compile -O2 test/c/benchmark.c
+"$program" 10000

@@ -1,4 +1,4 @@
-// Tests what only a C caller can see: its memory, its threads, and calls that stop.
+// Tests what only a C caller can see of a single operation: its memory, its threads, and calls that stop.
 #include <pthread.h>
 #include <stdio.h>
 #include <stdlib.h>

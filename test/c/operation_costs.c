@@ -1,4 +1,4 @@
-// Tests how much time and memory a call takes on fields of a million digits.
+// Tests how much time and memory a single operation takes on fields of a million digits.
 #include <stdio.h>
 #include <stdlib.h>
 #include <string.h>
