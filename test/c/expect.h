@@ -1,4 +1,5 @@
 // Ends a test program at the first condition that's false.
+#pragma once
 #include <stdio.h>
 #include <stdlib.h>
 

@@ -1,5 +1,6 @@
 // Tests README.md's way of carrying on after a stop.
 #include "expect.h"
+#include "fixtures.h"
 #include "packed_formula.h"
 #include "piece_calls.h"  // test/hosts.sh takes this from README.md.
 
@@ -20,13 +21,7 @@ static Ending post_month(uint8_t *account, size_t max_bytes) {
   packed_Field balance = {.offset = 0, .digits = 7, .scale = 2}, rate = {.offset = 4, .digits = 5, .scale = 5};
   packed_Field days = {.offset = 7, .digits = 3}, fee = {.offset = 9, .digits = 3, .scale = 2};
   packed_Field interest = {.offset = 11, .digits = 5, .scale = 2};
-  packed_Step steps[] = {
-    {packed_FORMULA(packed_field(balance), packed_field(rate), packed_MULTIPLY, packed_field(days), packed_MULTIPLY,
-                    packed_constant("365"), packed_DIVIDE),
-     interest, packed_Round_half_even},
-    {packed_FORMULA(packed_field(balance), packed_field(interest), packed_ADD, packed_field(fee), packed_SUBTRACT),
-     balance, packed_Round_half_even},
-  };
+  packed_Step steps[] = MONTH_STEPS(balance, rate, days, fee, interest);
   return post_piece((packed_MutableBytes){account, ACCOUNT_SIZE}, ACCOUNT_SIZE, (packed_StepSlice){steps, 2}, max_bytes);
 }
 

@@ -1,6 +1,7 @@
 // Times postings, and tests that they keep to their limits of time and memory.
 #include <time.h>
 #include "expect.h"
+#include "fixtures.h"
 #include "packed_formula.h"
 
 // Returns the processor's seconds for a posting that has to succeed.
@@ -28,31 +29,12 @@ static double time_total(packed_MutableBytes batch, size_t record_size, packed_S
   return seconds;
 }
 
-static void store(uint8_t *record, packed_Field field, int units) {
-  uint8_t *last = record + field.offset + field.digits / 2;
-  *last = units < 0 ? 0xD : 0xC;
-  for (int place = 1, rest = abs(units); rest; place++, rest /= 10) last[-(place / 2)] |= rest % 10 << place % 2 * 4;
-}
-
-static int64_t load(const uint8_t *record, packed_Field field) {
-  const uint8_t *last = record + field.offset + field.digits / 2;
-  int64_t units = 0;
-  for (int place = field.digits; place >= 1; place--) units = 10 * units + (last[-(place / 2)] >> place % 2 * 4 & 0xF);
-  return (*last & 0xF) == 0xD ? -units : units;
-}
-
 static void test_a_million_accounts_take_two_seconds_at_most(void) {
   enum { COUNT = 1000000, RECORD_SIZE = 64 };
   packed_Field balance = {.offset = 0, .digits = 15, .scale = 2}, rate = {.offset = 8, .digits = 5, .scale = 5};
   packed_Field days = {.offset = 11, .digits = 3}, fee = {.offset = 13, .digits = 3, .scale = 2};
   packed_Field interest = {.offset = 15, .digits = 11, .scale = 2};
-  packed_Step steps[] = {
-    {packed_FORMULA(packed_field(balance), packed_field(rate), packed_MULTIPLY, packed_field(days), packed_MULTIPLY,
-                    packed_constant("365"), packed_DIVIDE),
-     interest, packed_Round_half_even},
-    {packed_FORMULA(packed_field(balance), packed_field(interest), packed_ADD, packed_field(fee), packed_SUBTRACT),
-     balance, packed_Round_half_even},
-  };
+  packed_Step steps[] = MONTH_STEPS(balance, rate, days, fee, interest);
   packed_MutableBytes batch = {calloc(COUNT, RECORD_SIZE), COUNT * RECORD_SIZE};
   EXPECT(batch.data);
   for (uint8_t *record = batch.data; record < batch.data + batch.size; record += RECORD_SIZE) {

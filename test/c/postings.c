@@ -3,19 +3,13 @@
 #include <sys/mman.h>
 #include <unistd.h>
 #include "expect.h"
+#include "outcomes.h"
 #include "packed_formula.h"
 
 #define STEPS(array) ((packed_StepSlice){array, sizeof array / sizeof *array})
 
-enum { ACCEPTED = -1, RECORD_SIZE = 3 };
+enum { RECORD_SIZE = 3 };
 static const packed_Field a = {.offset = 0, .digits = 1}, b = {.offset = 1, .digits = 1}, c = {.offset = 2, .digits = 1};
-
-static void expect_outcome(packed_NothingOrPostingRefusal outcome, int reason, int step) {
-  EXPECT((outcome.kind == packed_NothingOrPostingRefusal_ok) == (reason == ACCEPTED));
-  if (reason == ACCEPTED) return;
-  EXPECT(outcome.failed.reason.kind == reason && outcome.failed.step == step);
-  packed_drop_PostingRefusal(&outcome.failed);
-}
 
 // Makes both calls on a record with a = 1 and b = 3, and returns the byte of c.
 static uint8_t expect_posting(packed_StepSlice steps, int reason, int step) {

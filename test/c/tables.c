@@ -1,5 +1,7 @@
 // Tests README.md's way of building steps from a table.
 #include "expect.h"
+#include "fixtures.h"
+#include "outcomes.h"
 #include "packed_formula.h"
 
 // test/hosts.sh takes this from README.md.
@@ -9,8 +11,8 @@
 
 // The batch is one record.
 static void expect_accepted(uint8_t *record, size_t size, packed_StepSlice steps) {
-  EXPECT(packed_check_posting((packed_Bytes){record, size}, size, steps).kind == packed_NothingOrPostingRefusal_ok);
-  EXPECT(packed_post((packed_MutableBytes){record, size}, size, steps).kind == packed_NothingOrPostingRefusal_ok);
+  expect_outcome(packed_check_posting((packed_Bytes){record, size}, size, steps), ACCEPTED, 0);
+  expect_outcome(packed_post((packed_MutableBytes){record, size}, size, steps), ACCEPTED, 0);
 }
 
 static void test_each_field_gets_its_own_step(void) {
@@ -34,11 +36,8 @@ static void test_each_field_gets_its_own_step(void) {
   free_steps(steps, 2);
 }
 
-// Writes a whole number of 3 digits.
-static void store(uint8_t *bytes, int number) {
-  bytes[0] = abs(number) / 100 << 4 | abs(number) / 10 % 10;
-  bytes[1] = abs(number) % 10 << 4 | (number < 0 ? 0xD : 0xC);
-}
+// A record here is a row of whole numbers of 3 digits.
+static packed_Field field_at(int position) { return (packed_Field){.offset = 2 * position, .digits = 3}; }
 
 // The table and its texts are wiped before the call, so the steps have to stand by themselves.
 static void test_any_table_posts_what_its_rows_say(void) {
@@ -46,7 +45,7 @@ static void test_any_table_posts_what_its_rows_say(void) {
   for (int trial = 0; trial < 200; trial++) {
     int numbers[FIELDS];
     uint8_t record[2 * FIELDS], expected[2 * FIELDS];
-    for (int i = 0; i < FIELDS; i++) store(record + 2 * i, numbers[i] = rand() % 1000 - 500);
+    for (int i = 0; i < FIELDS; i++) store(record, field_at(i), numbers[i] = rand() % 1000 - 500);
 
     size_t count = 1 + rand() % MAX_ROWS;
     static Adjustment table[MAX_ROWS];
@@ -54,10 +53,10 @@ static void test_any_table_posts_what_its_rows_say(void) {
     for (size_t row = 0; row < count; row++) {
       int chosen = rand() % FIELDS, amount = rand() % 19 - 9;
       snprintf(texts[row], sizeof *texts, "%d", amount);
-      table[row] = (Adjustment){{.offset = 2 * chosen, .digits = 3}, texts[row]};
+      table[row] = (Adjustment){field_at(chosen), texts[row]};
       numbers[chosen] += amount;
     }
-    for (int i = 0; i < FIELDS; i++) store(expected + 2 * i, numbers[i]);
+    for (int i = 0; i < FIELDS; i++) store(expected, field_at(i), numbers[i]);
 
     packed_Step steps[MAX_ROWS];
     build_steps(steps, table, count);
@@ -85,9 +84,7 @@ static void test_a_copy_has_every_constant(void) {
 static void expect_refused(packed_TermSlice copy, int reason) {
   uint8_t record[1] = {0};
   packed_Step step = {copy, {.digits = 1}, packed_Round_down};
-  packed_NothingOrPostingRefusal outcome = packed_post((packed_MutableBytes){record, 1}, 1, (packed_StepSlice){&step, 1});
-  EXPECT(outcome.kind == packed_NothingOrPostingRefusal_failed && outcome.failed.reason.kind == reason);
-  packed_drop_PostingRefusal(&outcome.failed);
+  expect_outcome(packed_post((packed_MutableBytes){record, 1}, 1, (packed_StepSlice){&step, 1}), reason, 0);
   packed_free_formula(&copy);
 }
 

@@ -2,9 +2,8 @@
 #include <sys/mman.h>
 #include <unistd.h>
 #include "expect.h"
+#include "outcomes.h"
 #include "packed_formula.h"
-
-enum { ACCEPTED = -1 };
 
 // Each record is one digit, which the only step sets to 7.
 static const packed_Term seven = {.kind = packed_Term_constant, .constant = {(const uint8_t *)"7", 1}};
@@ -18,24 +17,17 @@ static packed_NothingOrPostingRefusal check(uint8_t *records, size_t count, pack
   return packed_check_posting_with_total((packed_Bytes){records, count}, 1, (packed_StepSlice){&step, 1}, &total, buffer);
 }
 
-static void expect_outcome(packed_NothingOrPostingRefusal outcome, int reason) {
-  EXPECT((outcome.kind == packed_NothingOrPostingRefusal_ok) == (reason == ACCEPTED));
-  if (reason == ACCEPTED) return;
-  EXPECT(outcome.failed.reason.kind == reason && outcome.failed.step == 0);
-  packed_drop_PostingRefusal(&outcome.failed);
-}
-
 static void test_a_zeroed_total_is_refused_one_setting_at_a_time(void) {
   uint8_t record[1] = {0}, bytes[2] = {0};
   packed_MutableBytes buffer = {bytes, 2};
   packed_Total total = {0};
-  expect_outcome(post(record, 1, total, buffer), packed_Reason_bad_total);
+  expect_outcome(post(record, 1, total, buffer), packed_Reason_bad_total, 0);
   total.field.digits = 3;
-  expect_outcome(post(record, 1, total, (packed_MutableBytes){0}), packed_Reason_bad_total);
-  expect_outcome(post(record, 1, total, buffer), packed_Reason_total_failed);
+  expect_outcome(post(record, 1, total, (packed_MutableBytes){0}), packed_Reason_bad_total, 0);
+  expect_outcome(post(record, 1, total, buffer), packed_Reason_total_failed, 0);
   EXPECT(record[0] == 0 && bytes[0] == 0 && bytes[1] == 0);
   bytes[1] = 0x0C;
-  expect_outcome(post(record, 1, total, buffer), ACCEPTED);
+  expect_outcome(post(record, 1, total, buffer), ACCEPTED, 0);
   EXPECT(record[0] == 0x7C && !memcmp(bytes, "\x00\x7C", 2));
 }
 
@@ -52,16 +44,16 @@ static void test_only_the_field_of_a_good_total_is_stored_to(int digits, bool is
   EXPECT(mprotect(read_only, page, PROT_READ) == 0);
 
   *last = 0x9D;
-  expect_outcome(check(read_only, 1, total, buffer), ACCEPTED);
+  expect_outcome(check(read_only, 1, total, buffer), ACCEPTED, 0);
   EXPECT(*last == 0x2D);
-  expect_outcome(post(record, 1, total, buffer), ACCEPTED);
+  expect_outcome(post(record, 1, total, buffer), ACCEPTED, 0);
   EXPECT(*last == 0x5C);
 
   memset(last + 1 - size, 0x99, size);
   *last = 0x9F;
   EXPECT(mprotect(bytes + page, page, PROT_READ) == 0);
-  expect_outcome(check(read_only, 1, total, buffer), packed_Reason_total_failed);
-  expect_outcome(post(read_only, 1, total, buffer), packed_Reason_total_failed);
+  expect_outcome(check(read_only, 1, total, buffer), packed_Reason_total_failed, 0);
+  expect_outcome(post(read_only, 1, total, buffer), packed_Reason_total_failed, 0);
   munmap(bytes, 4 * page);
 }
 
@@ -73,8 +65,8 @@ static void test_a_buffer_may_be_next_to_the_batch_but_not_overlap_it(void) {
   EXPECT(packed_TRY(NULL, check(file, 3, total, trailer)) == packed_PANICKED);
   EXPECT(!memcmp(file, "\x1C\x1C\x00\x0C", 4));
 
-  expect_outcome(post(trailer.data, 0, total, trailer), ACCEPTED);
-  expect_outcome(post(file, 2, total, trailer), ACCEPTED);
+  expect_outcome(post(trailer.data, 0, total, trailer), ACCEPTED, 0);
+  expect_outcome(post(file, 2, total, trailer), ACCEPTED, 0);
   EXPECT(!memcmp(file, "\x7C\x7C\x01\x4C", 4));
 }
 

@@ -2,6 +2,7 @@
 #include <string.h>
 #include <sys/mman.h>
 #include "expect.h"
+#include "outcomes.h"
 #include "packed.h"
 
 typedef struct {
@@ -13,20 +14,12 @@ typedef struct {
 
 #define BATCH(...) ((packed_MutableBytes){(uint8_t[]){__VA_ARGS__}, sizeof((uint8_t[]){__VA_ARGS__})})
 
-enum { ACCEPTED = -1, MAX_BATCH_SIZE = 64 };
+enum { MAX_BATCH_SIZE = 64 };
 
 // Most records here are three fields of one digit.
 static const packed_Field left = {.offset = 0, .digits = 1};
 static const packed_Field right = {.offset = 1, .digits = 1};
 static const packed_Field result = {.offset = 2, .digits = 1};
-
-// Returns ACCEPTED or the kind of the refusal, which it drops.
-static int verdict_of(packed_NothingOrRefusal outcome) {
-  if (outcome.kind == packed_NothingOrRefusal_ok) return ACCEPTED;
-  int kind = outcome.failed.kind;
-  packed_drop_Refusal(&outcome.failed);
-  return kind;
-}
 
 static packed_NothingOrRefusal check(Settings job, packed_MutableBytes batch) {
   packed_Bytes view = {batch.data, batch.size};
