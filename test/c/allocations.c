@@ -42,61 +42,11 @@ static void fill_with_threes(int digits) {
 }
 
 // Every operation changes every record, if only its sign from F to C.
-static packed_NothingOrRefusal run(uint8_t kind, int digits) {
+static packed_NothingOrRefusal apply(uint8_t kind, int digits) {
   size_t size = digits / 2 + 1;
   packed_Field field = {.digits = digits};
   packed_Operation operation = {.kind = kind, .add = {field, field}};  // The cases share a union.
   return packed_apply((packed_MutableBytes){records, COUNT * size}, size, &operation, &field, packed_Round_down);
-}
-
-static packed_TryStatus run_with_blocks(int blocks, uint8_t kind, int digits) {
-  blocks_left = blocks;
-  packed_TryStatus status = packed_TRY(NULL, run(kind, digits));
-  blocks_left = UNLIMITED;
-  return status;
-}
-
-static void test_no_failed_allocation_changes_the_batch(void) {
-  for (uint8_t kind = packed_Operation_add; kind <= packed_Operation_rescale; kind++) {
-    for (int digits = 1; digits <= MAX_DIGITS; digits++) {
-      fill_with_threes(digits);
-      for (int blocks = 0;; blocks++) {
-        packed_TryStatus status = run_with_blocks(blocks, kind, digits);
-        if (status == packed_RETURNED) break;
-        EXPECT(status == packed_OUT_OF_MEMORY && !memcmp(records, before, sizeof records));
-      }
-      EXPECT(memcmp(records, before, sizeof records));
-    }
-  }
-}
-
-static void test_a_plain_call_leaks_nothing(void) {
-  for (uint8_t kind = packed_Operation_add; kind <= packed_Operation_rescale; kind++) {
-    int held_before = blocks_held;
-    fill_with_threes(MAX_DIGITS);
-    EXPECT(run(kind, MAX_DIGITS).kind == packed_NothingOrRefusal_ok && blocks_held == held_before);
-
-    records[sizeof records - 1] = 0xFF;
-    packed_NothingOrRefusal outcome = run(kind, MAX_DIGITS);
-    EXPECT(outcome.kind == packed_NothingOrRefusal_failed && blocks_held > held_before);
-    packed_Text why = packed_describe(&outcome.failed.bad_records.data[0].problem);
-    packed_drop_Text(&why);
-    packed_drop_Refusal(&outcome.failed);
-    EXPECT(blocks_held == held_before);
-  }
-}
-
-// This is what README.md tells a caller of packed_TRY to do.
-static void test_a_heap_keeps_its_refusal_until_it_is_freed(void) {
-  static packed_NothingOrRefusal outcome;
-  int held_before = blocks_held;
-  memset(records, 0xFF, sizeof records);
-  packed_Heap heap = {0};
-  EXPECT(packed_TRY(&heap, outcome = run(packed_Operation_add, MAX_DIGITS)) == packed_RETURNED);
-  EXPECT(outcome.kind == packed_NothingOrRefusal_failed && outcome.failed.bad_records.size == COUNT);
-  for (int i = 0; i < COUNT; i++) EXPECT(outcome.failed.bad_records.data[i].record == i);
-  packed_free_heap(&heap);
-  EXPECT(blocks_held == held_before);
 }
 
 // The second step needs more room than the first, so it allocates after that has its result.
@@ -109,35 +59,6 @@ static packed_NothingOrPostingRefusal post(void) {
      packed_Round_down},
   };
   return packed_post((packed_MutableBytes){records, sizeof records}, MAX_DIGITS / 2 + 1, (packed_StepSlice){steps, 2});
-}
-
-static packed_TryStatus post_with_blocks(int blocks) {
-  blocks_left = blocks;
-  packed_TryStatus status = packed_TRY(NULL, post());
-  blocks_left = UNLIMITED;
-  return status;
-}
-
-// It has to get by on fewer blocks than there are records.
-static void test_no_failed_allocation_leaves_half_a_posting(void) {
-  fill_with_threes(MAX_DIGITS);
-  for (int blocks = 0;; blocks++) {
-    packed_TryStatus status = post_with_blocks(blocks);
-    if (status == packed_RETURNED) break;
-    EXPECT(status == packed_OUT_OF_MEMORY && blocks < COUNT && !memcmp(records, before, sizeof records));
-  }
-  EXPECT(memcmp(records, before, sizeof records));
-}
-
-static void test_a_posting_leaks_nothing(void) {
-  int held_before = blocks_held;
-  fill_with_threes(MAX_DIGITS);
-  EXPECT(post().kind == packed_NothingOrPostingRefusal_ok && blocks_held == held_before);
-
-  packed_NothingOrPostingRefusal overflowed = post();
-  EXPECT(overflowed.kind == packed_NothingOrPostingRefusal_failed && blocks_held > held_before);
-  packed_drop_PostingRefusal(&overflowed.failed);
-  EXPECT(blocks_held == held_before);
 }
 
 // It starts as zero, and has room for any sum of the records.
@@ -154,22 +75,92 @@ static packed_NothingOrPostingRefusal post_with_total(bool is_dry_run) {
                     : packed_post_with_total((packed_MutableBytes){records, sizeof records}, size, steps, &total, buffer);
 }
 
-static packed_TryStatus total_with_blocks(int blocks, bool is_dry_run) {
+// One of the three calls above, with its arguments.
+typedef struct {
+  enum { APPLY, POST, POST_WITH_TOTAL } name;
+  int digits;
+  uint8_t kind;
+  bool is_dry_run;
+} Call;
+
+static packed_TryStatus call_with_blocks(int blocks, Call call) {
   blocks_left = blocks;
-  packed_TryStatus status = packed_TRY(NULL, post_with_total(is_dry_run));
+  packed_TryStatus status = packed_TRY(NULL, call.name == APPLY  ? (void)apply(call.kind, call.digits)
+                                             : call.name == POST ? (void)post()
+                                                                 : (void)post_with_total(call.is_dry_run));
   blocks_left = UNLIMITED;
   return status;
 }
 
-static void test_no_failed_allocation_parts_a_total_from_its_batch(bool is_dry_run) {
-  fill_with_threes(MAX_DIGITS);
+// Makes the call on a new batch and trailer, with one more block each time, until it returns. Until then it must
+// change nothing. It has to get by on fewer blocks than there are records.
+static void fail_each_allocation(Call call) {
+  fill_with_threes(call.digits);
   memcpy(trailer, zero_trailer, sizeof trailer);
   for (int blocks = 0;; blocks++) {
-    packed_TryStatus status = total_with_blocks(blocks, is_dry_run);
-    if (status == packed_RETURNED) break;
+    packed_TryStatus status = call_with_blocks(blocks, call);
+    if (status == packed_RETURNED) return;
     EXPECT(status == packed_OUT_OF_MEMORY && blocks < COUNT);
     EXPECT(!memcmp(records, before, sizeof records) && !memcmp(trailer, zero_trailer, sizeof trailer));
   }
+}
+
+static void test_no_failed_allocation_changes_the_batch(void) {
+  for (uint8_t kind = packed_Operation_add; kind <= packed_Operation_rescale; kind++) {
+    for (int digits = 1; digits <= MAX_DIGITS; digits++) {
+      fail_each_allocation((Call){.name = APPLY, .digits = digits, .kind = kind});
+      EXPECT(memcmp(records, before, sizeof records));
+    }
+  }
+}
+
+static void test_a_plain_call_leaks_nothing(void) {
+  for (uint8_t kind = packed_Operation_add; kind <= packed_Operation_rescale; kind++) {
+    int held_before = blocks_held;
+    fill_with_threes(MAX_DIGITS);
+    EXPECT(apply(kind, MAX_DIGITS).kind == packed_NothingOrRefusal_ok && blocks_held == held_before);
+
+    records[sizeof records - 1] = 0xFF;
+    packed_NothingOrRefusal outcome = apply(kind, MAX_DIGITS);
+    EXPECT(outcome.kind == packed_NothingOrRefusal_failed && blocks_held > held_before);
+    packed_Text why = packed_describe(&outcome.failed.bad_records.data[0].problem);
+    packed_drop_Text(&why);
+    packed_drop_Refusal(&outcome.failed);
+    EXPECT(blocks_held == held_before);
+  }
+}
+
+// This is what README.md tells a caller of packed_TRY to do.
+static void test_a_heap_keeps_its_refusal_until_it_is_freed(void) {
+  static packed_NothingOrRefusal outcome;
+  int held_before = blocks_held;
+  memset(records, 0xFF, sizeof records);
+  packed_Heap heap = {0};
+  EXPECT(packed_TRY(&heap, outcome = apply(packed_Operation_add, MAX_DIGITS)) == packed_RETURNED);
+  EXPECT(outcome.kind == packed_NothingOrRefusal_failed && outcome.failed.bad_records.size == COUNT);
+  for (int i = 0; i < COUNT; i++) EXPECT(outcome.failed.bad_records.data[i].record == i);
+  packed_free_heap(&heap);
+  EXPECT(blocks_held == held_before);
+}
+
+static void test_no_failed_allocation_leaves_half_a_posting(void) {
+  fail_each_allocation((Call){.name = POST, .digits = MAX_DIGITS});
+  EXPECT(memcmp(records, before, sizeof records));
+}
+
+static void test_a_posting_leaks_nothing(void) {
+  int held_before = blocks_held;
+  fill_with_threes(MAX_DIGITS);
+  EXPECT(post().kind == packed_NothingOrPostingRefusal_ok && blocks_held == held_before);
+
+  packed_NothingOrPostingRefusal overflowed = post();
+  EXPECT(overflowed.kind == packed_NothingOrPostingRefusal_failed && blocks_held > held_before);
+  packed_drop_PostingRefusal(&overflowed.failed);
+  EXPECT(blocks_held == held_before);
+}
+
+static void test_no_failed_allocation_parts_a_total_from_its_batch(bool is_dry_run) {
+  fail_each_allocation((Call){.name = POST_WITH_TOTAL, .digits = MAX_DIGITS, .is_dry_run = is_dry_run});
   EXPECT(!memcmp(records, before, sizeof records) == is_dry_run && memcmp(trailer, zero_trailer, sizeof trailer));
 }
 

@@ -4,27 +4,21 @@
 #include "fixtures.h"
 #include "packed_formula.h"
 
-// Returns the processor's seconds for a posting that has to succeed.
-static double time_posting(packed_MutableBytes batch, size_t record_size, packed_StepSlice steps, size_t max_bytes) {
-  static packed_NothingOrPostingRefusal outcome;
-  packed_Heap heap = {.limit = max_bytes};
-  clock_t start = clock();
-  EXPECT(packed_TRY(&heap, outcome = packed_post(batch, record_size, steps)) == packed_RETURNED);
-  double seconds = (double)(clock() - start) / CLOCKS_PER_SEC;
-  EXPECT(outcome.kind == packed_NothingOrPostingRefusal_ok);
-  packed_free_heap(&heap);
-  return seconds;
-}
+typedef struct { packed_Total total; packed_MutableBytes buffer; } Trailer;
 
-// The same, with a total.
-static double time_total(packed_MutableBytes batch, size_t record_size, packed_StepSlice steps, packed_Total total,
-                         packed_MutableBytes buffer, size_t max_bytes) {
+static double seconds_since(clock_t start) { return (double)(clock() - start) / CLOCKS_PER_SEC; }
+
+// Returns the processor's seconds for a posting that has to succeed. It has no total if the trailer is NULL.
+static double time_posting(packed_MutableBytes batch, size_t record_size, packed_StepSlice steps, const Trailer *trailer,
+                           size_t max_bytes) {
   static packed_NothingOrPostingRefusal outcome;
   packed_Heap heap = {.limit = max_bytes};
   clock_t start = clock();
-  EXPECT(packed_TRY(&heap, outcome = packed_post_with_total(batch, record_size, steps, &total, buffer)) == packed_RETURNED);
-  double seconds = (double)(clock() - start) / CLOCKS_PER_SEC;
-  EXPECT(outcome.kind == packed_NothingOrPostingRefusal_ok);
+  packed_TryStatus status =
+    packed_TRY(&heap, outcome = trailer ? packed_post_with_total(batch, record_size, steps, &trailer->total, trailer->buffer)
+                                        : packed_post(batch, record_size, steps));
+  double seconds = seconds_since(start);
+  EXPECT(status == packed_RETURNED && outcome.kind == packed_NothingOrPostingRefusal_ok);
   packed_free_heap(&heap);
   return seconds;
 }
@@ -45,32 +39,31 @@ static void test_a_million_accounts_take_two_seconds_at_most(void) {
   }
 
   // Only the destinations are held, and they're less than a quarter of a record.
-  double seconds = time_posting(batch, RECORD_SIZE, (packed_StepSlice){steps, 2}, batch.size / 4);
+  double seconds = time_posting(batch, RECORD_SIZE, (packed_StepSlice){steps, 2}, NULL, batch.size / 4);
   printf("a million accounts: %.2f s\n", seconds);
   EXPECT(seconds <= 2);
 
   // The next month has a total, which has to reconcile with the records.
-  uint8_t trailer[9] = {[8] = 0x0C};
-  packed_Total total = {.step = 0, .field = {.digits = 17, .scale = 2}};
-  seconds = time_total(batch, RECORD_SIZE, (packed_StepSlice){steps, 2}, total, (packed_MutableBytes){trailer, 9}, batch.size / 4);
+  uint8_t buffer[9] = {[8] = 0x0C};
+  Trailer trailer = {{.step = 0, .field = {.digits = 17, .scale = 2}}, {buffer, sizeof buffer}};
+  seconds = time_posting(batch, RECORD_SIZE, (packed_StepSlice){steps, 2}, &trailer, batch.size / 4);
   printf("a million accounts with a total: %.2f s\n", seconds);
   int64_t sum = 0;
   for (size_t at = 0; at < batch.size; at += RECORD_SIZE) sum += load(batch.data + at, interest);
-  EXPECT(seconds <= 2 && load(trailer, total.field) == sum);
+  EXPECT(seconds <= 2 && load(buffer, trailer.total.field) == sum);
   free(batch.data);
 }
 
 static void test_a_long_total_adds_nothing_to_each_record(void) {
   enum { COUNT = 100000, SIZE = 1000000 };
-  static uint8_t records[COUNT], trailer[SIZE];
-  memset(trailer + 1, 0x99, SIZE - 1);
-  trailer[SIZE - 1] = 0x9C;
+  static uint8_t records[COUNT], buffer[SIZE];
+  memset(buffer + 1, 0x99, SIZE - 1);
+  buffer[SIZE - 1] = 0x9C;
   packed_Step step = {packed_FORMULA(packed_constant("1")), {.digits = 1}, packed_Round_up};
-  packed_Total total = {.field = {.digits = 2 * SIZE - 1}};
-  double seconds = time_total((packed_MutableBytes){records, COUNT}, 1, (packed_StepSlice){&step, 1}, total,
-                              (packed_MutableBytes){trailer, SIZE}, 16 * SIZE);
+  Trailer trailer = {{.field = {.digits = 2 * SIZE - 1}}, {buffer, SIZE}};
+  double seconds = time_posting((packed_MutableBytes){records, COUNT}, 1, (packed_StepSlice){&step, 1}, &trailer, 16 * SIZE);
   printf("a total of two million digits: %.2f s\n", seconds);
-  EXPECT(seconds <= 1 && trailer[0] == 0x01 && !memcmp(trailer + SIZE - 4, "\x00\x99\x99\x9C", 4));
+  EXPECT(seconds <= 1 && buffer[0] == 0x01 && !memcmp(buffer + SIZE - 4, "\x00\x99\x99\x9C", 4));
 }
 
 enum { MANY = 100000 };
@@ -98,7 +91,7 @@ static packed_StepSlice many_steps(Layout layout) {
 static void test_100000_steps_take_under_a_second(void) {
   static uint8_t record[2 * MANY];
   for (Layout layout = REPEATED; layout <= SCATTERED; layout++) {
-    double seconds = time_posting((packed_MutableBytes){record, sizeof record}, sizeof record, many_steps(layout), 8 << 20);
+    double seconds = time_posting((packed_MutableBytes){record, sizeof record}, sizeof record, many_steps(layout), NULL, 8 << 20);
     printf("100,000 short steps in layout %d: %.3f s\n", layout, seconds);
     EXPECT(seconds < 1);
   }
@@ -107,7 +100,7 @@ static void test_100000_steps_take_under_a_second(void) {
   for (Layout layout = GROWING; layout <= SLIDING; layout++) {
     clock_t start = clock();
     packed_NothingOrPostingRefusal outcome = packed_check_posting((packed_Bytes){0}, sizeof record, many_steps(layout));
-    double seconds = (double)(clock() - start) / CLOCKS_PER_SEC;
+    double seconds = seconds_since(start);
     printf("100,000 long steps in layout %d: %.3f s\n", layout, seconds);
     EXPECT(seconds < 1 && (outcome.kind == packed_NothingOrPostingRefusal_ok) == (layout == GROWING));
     EXPECT(layout == GROWING || (outcome.failed.reason.kind == packed_Reason_partly_overwritten && outcome.failed.step == 0));
@@ -139,7 +132,7 @@ static double time_longest_formula(Recipe recipe) {
   packed_TermSlice formula = {terms, spell(recipe, 0, packed_max_operands, terms) - terms};
   packed_Field result = {.offset = 2, .digits = 2 * (RECORD_SIZE - 3), .scale = packed_max_scale};
   packed_Step step = {formula, result, packed_Round_up};
-  return time_posting((packed_MutableBytes){record, RECORD_SIZE}, RECORD_SIZE, (packed_StepSlice){&step, 1}, 64 << 20);
+  return time_posting((packed_MutableBytes){record, RECORD_SIZE}, RECORD_SIZE, (packed_StepSlice){&step, 1}, NULL, 64 << 20);
 }
 
 static void test_no_scale_makes_the_longest_formula_eat_all_memory(void) {
@@ -167,7 +160,7 @@ static void test_a_constant_of_two_million_digits_is_cheap(void) {
   // huge / huge + (huge - huge)
   packed_Step step = {
     packed_FORMULA(huge, huge, packed_DIVIDE, huge, huge, packed_SUBTRACT, packed_ADD), {.digits = 1}, packed_Round_up};
-  double seconds = time_posting((packed_MutableBytes){record, 1}, 1, (packed_StepSlice){&step, 1}, 32 * sizeof text);
+  double seconds = time_posting((packed_MutableBytes){record, 1}, 1, (packed_StepSlice){&step, 1}, NULL, 32 * sizeof text);
   printf("constants of two million digits: %.2f s\n", seconds);
   EXPECT(seconds <= 1 && record[0] == 0x1C);
 }
@@ -193,7 +186,7 @@ static void test_a_long_constant_in_a_deep_formula_keeps_to_its_figure(void) {
   terms[ONES] = sevens(2000000);
   uint8_t record[3] = {0x40, 0x40, 0x40};
   packed_Step step = {{terms, 2 * ONES + 1}, {.digits = 5, .scale = 2}, packed_Round_half_up};
-  time_posting((packed_MutableBytes){record, 3}, 3, (packed_StepSlice){&step, 1}, MAX_BYTES);
+  time_posting((packed_MutableBytes){record, 3}, 3, (packed_StepSlice){&step, 1}, NULL, MAX_BYTES);
   EXPECT(!memcmp(record, "\x20\x67\x8C", 3));
 }
 
@@ -227,7 +220,7 @@ static void test_any_formula_keeps_to_its_bound_on_memory(void) {
 
     uint8_t record[1] = {0x3C};
     packed_Step step = {{terms, size}, {.digits = 1}, packed_Round_up};
-    time_posting((packed_MutableBytes){record, 1}, 1, (packed_StepSlice){&step, 1}, max_bytes_for(length, deepest));
+    time_posting((packed_MutableBytes){record, 1}, 1, (packed_StepSlice){&step, 1}, NULL, max_bytes_for(length, deepest));
     EXPECT(record[0] == 0x0C);
   }
 }
