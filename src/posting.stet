@@ -10,7 +10,7 @@ import ./formula
 import ./overlap
 import ./problem { Problem }
 import ./step { Step, is_wholly_written, is_written }
-import ./sum { Sum }
+import ./tally { Tally }
 
 // A record that can't be posted to, with its first failing step. Both count from 0.
 pub data StepFailure { record: Int, step: Int, problem: Problem }
@@ -173,35 +173,35 @@ pub fn stage(records: [u8], record_size: Int, steps: [Step]) -> Changes fails Po
   claim if fails refusal { is_refused_for(refusal, records, record_size, steps) }
 
   check_settings(records, record_size, steps)
-  var unused = Sum {}
-  run_records(records, record_size, steps, none, edit unused)
+  (changes, _) = run_records(records, record_size, steps, none)
+  changes
 }
 
-// The same, once the settings are known to be sound. If there's a `summed_step`, it adds each
-// amount that the step writes to `sum`.
+// The same, once the settings are known to be sound. If it's given a tally, it returns that too,
+// with each of its step's amounts added.
 pub fn run_records(
   records: [u8],
   record_size: Int,
   steps: [Step],
-  summed_step: Int?,
-  edit sum: Sum,
-) -> Changes fails PostingRefusal {
+  take tally: Tally?,
+) -> (Changes, Tally?) fails PostingRefusal {
   require record_size >= 1
-  proved require has_sound_settings(records, record_size, steps), sum.is_normal()
+  proved require has_sound_settings(records, record_size, steps)
   claim if succeeds {
-    is_staged(result, records, record_size, steps, records.size / record_size)
+    is_staged(result.0, records, record_size, steps, records.size / record_size)
   }
 
   claim succeeds == is_good(records, record_size, steps)
   claim if fails refusal { is_refused_for(refusal, records, record_size, steps) }
-  claim sum.is_normal()
-  claim if succeeds and summed_step is some(at) {
-    sum.value()
-      == (old sum).value() + sum_of(steps, at, records, record_size, records.size / record_size)
+  claim if succeeds and old tally is some(start) {
+    start.grows_to(
+      result.1,
+      sum_of(steps, start.step, records, record_size, records.size / record_size),
+    )
   }
 
   // With no records, nothing shows that one would fit in memory.
-  if records.is_empty() { return Changes {} }
+  if records.is_empty() { return (Changes {}, tally) }
 
   count = records.size / record_size
   var changes = Changes.new(steps, record_size, count)
@@ -210,14 +210,14 @@ pub fn run_records(
     // The list is right so far. Once it has a failure, the changes will never be used.
     invariant lists(failures, records, record_size, steps, index)
     invariant failures.size > 0 or is_staged(changes, records, record_size, steps, index)
-    invariant if failures.size == 0 and summed_step is some(at) {
-      sum.value() == (old sum).value() + sum_of(steps, at, records, record_size, index)
+    invariant if failures.size == 0 and old tally is some(start) {
+      start.grows_to(tally, sum_of(steps, start.step, records, record_size, index))
     }
 
     record.clear()
     record.extend(records[index * record_size..(index + 1) * record_size])
     prove record == record_at(records, record_size, index)
-    run_steps(edit evaluator, steps, index, edit record, summed_step, edit sum) catch failure {
+    run_steps(edit evaluator, steps, index, edit record, edit tally) catch failure {
       failures.push(failure)
     }
 
@@ -225,7 +225,7 @@ pub fn run_records(
   }
 
   if not failures.is_empty() { fail PostingRefusal { reason: :bad_records(failures) } }
-  changes
+  (changes, tally)
 }
 
 // Gives the refusals that don't depend on the data.
@@ -269,26 +269,26 @@ fn run_steps(
   steps: [Step],
   index: Int,
   edit record: [u8],
-  summed_step: Int?,
-  edit sum: Sum,
+  edit tally: Tally?,
 ) fails StepFailure {
-  proved require sum.is_normal(), every step in steps { step.is_sound(record.size) }
+  proved require every step in steps { step.is_sound(record.size) }
   claim succeeds == accepts(steps, old record)
   claim if succeeds { record == after_steps(steps, old record) }
   claim if fails failure {
     failure.record == index and is_first_problem(failure, steps, old record)
   }
 
-  claim sum.is_normal()
-  claim if succeeds and summed_step is some(summed) {
-    sum.value() == (old sum).value() + amount_of(steps, summed, old record)
+  claim if succeeds and old tally is some(start) {
+    start.grows_to(tally, amount_of(steps, start.step, old record))
   }
 
   for at, step in steps {
     invariant record == after_steps(steps[..at], old record) and accepts(steps[..at], old record)
-    invariant if summed_step is some(summed) {
-      sum.value()
-        == (old sum).value() + if summed < at { amount_of(steps, summed, old record) } else { 0 }
+    invariant if old tally is some(start) {
+      start.grows_to(
+        tally,
+        if start.step < at { amount_of(steps, start.step, old record) } else { 0 },
+      )
     }
 
     // allow(slow-guard): It passes over the terms once, which is little beside working them out.
@@ -303,6 +303,6 @@ fn run_steps(
     )
 
     // A later step may overwrite the amount, so it's read back now.
-    if summed_step == at { sum.add(step.destination, record) }
+    if edit tally is some(running) and running.step == at { running.add(step.destination, record) }
   }
 }

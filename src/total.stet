@@ -6,6 +6,7 @@ import ./posting { PostingRefusal }
 import ./problem { Problem }
 import ./step { Step }
 import ./sum { Sum }
+import ./tally { Tally }
 
 // Asks for the amounts that one step writes to be added to a field outside the batch.
 pub data Total {
@@ -95,9 +96,9 @@ pub fn Total.stage(
   posting.check_settings(records, record_size, steps)
   if not @suits(steps, buffer.size) { fail PostingRefusal { reason: :bad_total } }
 
-  var sum = Sum {}
-  changes = posting.run_records(records, record_size, steps, @step, edit sum)
-  new_total = @plus(sum, buffer) catch problem {
+  (changes, tally) = posting.run_records(records, record_size, steps, Tally.new(@step))
+  some(finished) = take tally else panic("a tally is always given back")
+  new_total = @plus(finished.into_sum(), buffer) catch problem {
     fail PostingRefusal { reason: :total_failed(problem) }
   }
 
