@@ -159,17 +159,22 @@ test describe {
 test "a posting does what single operations would, one after another" (seed: Int) {
   var rng = random.new(seed)
   for _ in 0..20 {
-    sample = samples.any_posting(edit rng)
-    size = sample.record_size
-    before =
-      List.filled_by(1 + rng.below(2), _ => sample.any_record(edit rng)).flat_map(record => record)
+    ingredients = samples.any_ingredients(edit rng)
+    size = ingredients.record_size
+    before = List
+      .filled_by(1 + rng.below(2), _ => ingredients.any_record(edit rng))
+      .flat_map(record => record)
     var applied = copy before, all_succeed = true
     var formulas = List<List<Term>>(), requests = List<Request>()
     for _ in 0..1 + rng.below(3) {
-      both = job.Operands { left: sample.any_field(edit rng), right: sample.any_field(edit rng) }
+      both = job.Operands {
+        left: ingredients.any_field(edit rng),
+        right: ingredients.any_field(edit rng),
+      }
+
       operation =
         [Operation.add(both), :multiply(both), :divide(both), :rescale(both.left)][rng.below(4)]
-      Step { destination, rounding, .. } = sample.any_step(edit rng, [])
+      Step { destination, rounding, .. } = ingredients.any_step(edit rng, [])
       apply(edit applied, size, operation, destination, rounding) catch _ { all_succeed = false }
       formulas.push(formula_for(operation))
       requests.push(Request { operation, destination, rounding })

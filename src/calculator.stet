@@ -6,7 +6,7 @@ import ./bcd { digits_per_word }
 import ./job { Alignment, Job, Operands, aligned_answer_serves }
 import ./natural { Natural }
 import ./problem { Problem }
-import ./rounding { Fraction, Rational, rounds_away, with_sign }
+import ./rounding { Leftover, Rational, rounds_away, with_sign }
 
 // The numbers are scratch space, kept so that a batch doesn't allocate for each record.
 pub type Calculator {
@@ -54,14 +54,14 @@ pub fn Calculator.run(edit self, job: Job, record: [u8], edit output: [u8]) fail
 
   job.operation.validate(record)
   proof aligned_answer_serves(job, @alignment, record)
-  (is_negative, fraction) = @set_truncated_answer(job, record)
-  if rounds_away(job.rounding, fraction, is_negative, @answer.is_odd()) { @answer.increment() }
+  (is_negative, leftover) = @set_truncated_answer(job, record)
+  if rounds_away(job.rounding, leftover, is_negative, @answer.is_odd()) { @answer.increment() }
   job.destination.write(@answer, is_negative, edit output)
 }
 
 // Sets `answer` to the exact magnitude, cut down to the destination's last place. Returns whether
 // the exact answer is negative, and what was cut off.
-inline fn Calculator.set_truncated_answer(edit self, job: Job, record: [u8]) -> (Bool, Fraction)
+inline fn Calculator.set_truncated_answer(edit self, job: Job, record: [u8]) -> (Bool, Leftover)
     fails Problem {
   spec units = job.operation.units_in(record)
   proved require job.operation.has_numbers_in(record), @is_for(job)
@@ -147,7 +147,7 @@ inline fn Calculator.set_truncated_answer(edit self, job: Job, record: [u8]) -> 
         @right.value(),
         job.rounding,
       )
-      (is_negative, @left.into_fraction_of(@right))
+      (is_negative, @left.into_leftover_of(@right))
     }
     :rescale(source) => {
       source.read(record, @left_zeros, edit @answer)

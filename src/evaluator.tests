@@ -63,10 +63,10 @@ test "a division by zero counts wherever it is, but comes after bad data" {
 test "a step agrees with the model, whatever the last one left behind" (seed: Int) {
   var rng = random.new(seed), evaluator = Evaluator.new()
   for _ in 0..20 {
-    sample = samples.any_posting(edit rng)
-    terms = sample.any_formula(edit rng)
-    step = sample.any_step(edit rng, terms)
-    var record = sample.any_record(edit rng)
+    ingredients = samples.any_ingredients(edit rng)
+    terms = ingredients.any_formula(edit rng)
+    step = ingredients.any_step(edit rng, terms)
+    var record = ingredients.any_record(edit rng)
     expected = model.after_step(step, record) catch problem {
       expect evaluator.run(step, edit record) fails problem
       continue

@@ -125,6 +125,6 @@ pub fn Exact.round(
     @bottom.value(),
     rule,
   )
-  fraction = @top.into_fraction_of(@bottom)
-  if rounds_away(rule, fraction, @is_negative, magnitude.is_odd()) { magnitude.increment() }
+  leftover = @top.into_leftover_of(@bottom)
+  if rounds_away(rule, leftover, @is_negative, magnitude.is_odd()) { magnitude.increment() }
 }

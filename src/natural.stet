@@ -5,7 +5,7 @@
 part proofs/natural
 
 import ./bcd { base, digits_per_word, powers_of_ten }
-import ./rounding { Fraction }
+import ./rounding { Leftover }
 
 // The lowest limb is first. Each is below `base`, and the last is never 0, so zero has no limbs.
 pub data Natural { limbs: List<u64> = [] }
@@ -259,10 +259,10 @@ fn limb_of(digits: [u8]) -> u64 {
 }
 
 // Removes the lowest `count` limbs, and returns what they came to.
-pub inline fn Natural.drop_limbs(edit self, count: Size) -> Fraction {
+pub inline fn Natural.drop_limbs(edit self, count: Size) -> Leftover {
   proved require @is_normal()
   claim @is_normal() and @value() == (old self).value() / weight(count)
-  claim result == Fraction.exactly((old self).value() % weight(count), weight(count))
+  claim result == Leftover.exactly((old self).value() % weight(count), weight(count))
 
   proof lowest_limbs(self, count)
   if count == 0 or @is_zero() { return :zero }
@@ -276,7 +276,7 @@ pub inline fn Natural.drop_limbs(edit self, count: Size) -> Fraction {
   for at in count..@limbs.size { @limbs[at - count] = @limbs[at] }
 
   @limbs.truncate(@limbs.size - count)
-  Fraction.of(halves, 2 * base)
+  Leftover.of(halves, 2 * base)
 }
 
 // Divides, and leaves the remainder in self. The remainder and the divisor may both end up
@@ -369,9 +369,9 @@ pub inline fn Natural.divide(edit self, edit divisor: Natural, edit quotient: Na
 }
 
 // Returns what part of `unit` this is, which has to be less than all of it. Self is used up.
-pub inline fn Natural.into_fraction_of(edit self, unit: Natural) -> Fraction {
+pub inline fn Natural.into_leftover_of(edit self, unit: Natural) -> Leftover {
   proved require @is_normal(), unit.is_normal(), @value() < unit.value()
-  claim result == Fraction.exactly((old self).value(), unit.value())
+  claim result == Leftover.exactly((old self).value(), unit.value())
 
   if @is_zero() { return :zero }
   proof is_below_weight(@limbs)

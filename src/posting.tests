@@ -265,16 +265,16 @@ test "a bad destination comes before an earlier one that's partly overwritten" {
 test "a whole posting agrees with the model" (seed: Int) {
   var rng = random.new(seed)
   for _ in 0..10 {
-    sample = samples.any_posting(edit rng)
-    size = sample.record_size
-    formulas = List.filled_by(1 + rng.below(4), _ => sample.any_formula(edit rng))
+    ingredients = samples.any_ingredients(edit rng)
+    size = ingredients.record_size
+    formulas = List.filled_by(1 + rng.below(4), _ => ingredients.any_formula(edit rng))
     var steps = List<Step>()
-    for terms in formulas { steps.push(sample.any_step(edit rng, terms)) }
+    for terms in formulas { steps.push(ingredients.any_step(edit rng, terms)) }
 
     wants_failures = rng.below(2) == 0
     var before = List<u8>(), after = List<u8>(), failures = List<StepFailure>()
     for _ in 0..rng.below(8) {
-      record = sample.any_record(edit rng)
+      record = ingredients.any_record(edit rng)
       after.extend(modeled(steps, before.size / size, record)) catch failure {
         if not wants_failures { continue }
         failures.push(failure)

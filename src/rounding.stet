@@ -51,38 +51,38 @@ pub spec fn with_sign(is_negative: Bool, magnitude: Int) -> Int {
 }
 
 // What's left over when a magnitude is cut down to whole units of its last place.
-pub type Fraction = zero | below_half | half | above_half
+pub type Leftover = zero | below_half | half | above_half
 
-pub spec fn Fraction.exactly(rest: Int, unit: Int) -> Fraction {
+pub spec fn Leftover.exactly(rest: Int, unit: Int) -> Leftover {
   if rest == 0 { return :zero }
   if 2 * rest < unit { :below_half } else if 2 * rest == unit { :half } else { :above_half }
 }
 
 // Classifies `rest` / `unit`.
-pub inline fn Fraction.of(rest: u64, unit: u64) -> Fraction {
+pub inline fn Leftover.of(rest: u64, unit: u64) -> Leftover {
   require rest < unit
-  claim result == Fraction.exactly(rest, unit)
+  claim result == Leftover.exactly(rest, unit)
 
   lack = unit - rest
-  Fraction.all[Int(rest > 0) + Int(rest >= lack) + Int(rest > lack)]
+  Leftover.all[Int(rest > 0) + Int(rest >= lack) + Int(rest > lack)]
 }
 
 // Whether a magnitude that was cut down goes up by one. It only branches on the rule, since the
 // processor can't predict the rest.
 pub inline fn rounds_away(
   rule: Round,
-  fraction: Fraction,
+  leftover: Leftover,
   is_negative: Bool,
   is_odd: Bool,
 ) -> Bool {
   match rule {
-    :up => fraction != :zero
+    :up => leftover != :zero
     :down => false
-    :ceiling => (fraction != :zero) & (not is_negative)
-    :floor => (fraction != :zero) & is_negative
-    :half_up => (fraction == :above_half) | (fraction == :half)
-    :half_down => fraction == :above_half
-    :half_even => (fraction == :above_half) | ((fraction == :half) & is_odd)
+    :ceiling => (leftover != :zero) & (not is_negative)
+    :floor => (leftover != :zero) & is_negative
+    :half_up => (leftover == :above_half) | (leftover == :half)
+    :half_down => leftover == :above_half
+    :half_even => (leftover == :above_half) | ((leftover == :half) & is_odd)
   }
 }
 
@@ -91,7 +91,7 @@ pub inline fn rounds_away(
 pub proof fn follows_each_rule(rule: Round, is_negative: Bool, whole: Int, rest: Int, unit: Int) {
   require whole >= 0, 0 <= rest < unit
 
-  spec goes_up = rounds_away(rule, Fraction.exactly(rest, unit), is_negative, whole % 2 == 1)
+  spec goes_up = rounds_away(rule, Leftover.exactly(rest, unit), is_negative, whole % 2 == 1)
   spec rounded = if goes_up { whole + 1 } else { whole }
   spec growth = rounded * unit - (whole * unit + rest)
   spec gain = if is_negative { -growth } else { growth }

@@ -1,6 +1,6 @@
 fn round_tenths(tenths: Int, rule: Round) -> Int {
   whole = tenths.abs() / 10
-  goes_up = rounds_away(rule, Fraction.of(u64(tenths.abs() % 10), 10), tenths < 0, whole % 2 == 1)
+  goes_up = rounds_away(rule, Leftover.of(u64(tenths.abs() % 10), 10), tenths < 0, whole % 2 == 1)
   tenths.sign() * (whole + Int(goes_up))
 }
 

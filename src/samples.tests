@@ -59,9 +59,9 @@ fn record_with(edit rng: Rng, fields: [Field], size: Int) -> List<u8> {
 }
 
 // What the steps of a posting are made from.
-pub data Posting { fields: List<Field>, constants: List<Text>, record_size: Int }
+pub data Ingredients { fields: List<Field>, constants: List<Text>, record_size: Int }
 
-pub fn any_posting(edit rng: Rng) -> Posting {
+pub fn any_ingredients(edit rng: Rng) -> Ingredients {
   longest = [1, 3, 9, 18, 40][rng.below(5)]
   var fields = List<Field>(), end = 0
   for _ in 0..4 {
@@ -70,7 +70,7 @@ pub fn any_posting(edit rng: Rng) -> Posting {
     end = field.offset + field.size()
   }
 
-  Posting {
+  Ingredients {
     fields,
     constants: List.filled_by(3, _ => any_constant(edit rng, longest)),
     record_size: end + rng.below(3),
@@ -78,20 +78,20 @@ pub fn any_posting(edit rng: Rng) -> Posting {
 }
 
 // Now and then, a byte is damaged.
-pub fn Posting.any_record(self, edit rng: Rng) -> List<u8> {
+pub fn Ingredients.any_record(self, edit rng: Rng) -> List<u8> {
   var record = record_with(edit rng, @fields, @record_size)
   if rng.below(6) == 0 { record[rng.below(@record_size)] = u8(rng.below(256)) }
   record
 }
 
 // Now and then, it's moved so that it overlaps the others.
-pub fn Posting.any_field(self, edit rng: Rng) -> Field {
+pub fn Ingredients.any_field(self, edit rng: Rng) -> Field {
   field = @fields[rng.below(@fields.size)]
   if rng.below(12) > 0 { return field }
   Field { ..field, offset: rng.below(@record_size - field.size() + 1) }
 }
 
-pub fn Posting.any_formula(self, edit rng: Rng) -> List<Term> {
+pub fn Ingredients.any_formula(self, edit rng: Rng) -> List<Term> {
   var terms = List<Term>(), operands_left = 1 + rng.below(6), depth = 0
   while operands_left > 0 or depth > 1 {
     if depth > 1 and (operands_left == 0 or rng.below(2) == 0) {
@@ -108,7 +108,7 @@ pub fn Posting.any_formula(self, edit rng: Rng) -> List<Term> {
   terms
 }
 
-pub fn Posting.any_step(self, edit rng: Rng, terms: [Term]) -> Step {
+pub fn Ingredients.any_step(self, edit rng: Rng, terms: [Term]) -> Step {
   Step {
     formula: terms,
     destination: @any_field(edit rng),

@@ -7,35 +7,35 @@ part proofs/shortcut
 import ./bcd { max_wide_digits, powers_of_ten }
 import ./field { Field }
 import ./job { Alignment, Job, Operands, Operation, aligned_answer_serves }
-import ./rounding { Fraction, Rational, rounds_away }
+import ./rounding { Leftover, Rational, rounds_away }
 import ./short_field { Number, ShortField }
 
-// No term has more digits than this, so that the sum of two still fits.
-const max_term_digits = max_wide_digits - 1
+// No aligned operand has more digits than this, so that the sum of two still fits.
+const max_aligned_digits = max_wide_digits - 1
 
 // An operand, which is aligned by multiplying it by `factor`. That's only done below `limit`.
-type Term { source: ShortField, factor: i128, limit: i128 }
-  claim @factor >= 1 and @factor * @limit == pow10(max_term_digits)
+type AlignedOperand { source: ShortField, factor: i128, limit: i128 }
+  claim @factor >= 1 and @factor * @limit == pow10(max_aligned_digits)
 
-fn Term.of(field: Field, zeros: Size) -> Term? {
+fn AlignedOperand.of(field: Field, zeros: Size) -> AlignedOperand? {
   proved require field.is_inside(1 << 56)
-  claim if result is some(term) { term.source.field == field and term.factor == pow10(zeros) }
+  claim if result is some(right) { right.source.field == field and right.factor == pow10(zeros) }
 
-  if zeros > max_term_digits { return none }
-  Term {
+  if zeros > max_aligned_digits { return none }
+  AlignedOperand {
     source: try ShortField.of(field),
     factor: powers_of_ten[zeros],
-    limit: powers_of_ten[max_term_digits - zeros],
+    limit: powers_of_ten[max_aligned_digits - zeros],
   }
 }
 
-inline fn Term.read(self, records: [u8], start: Size) -> Number? {
+inline fn AlignedOperand.read(self, records: [u8], start: Size) -> Number? {
   claim if result is not none {
     start <= records.size and @source.field.is_number_in(records[start..])
   }
 
   claim if result is some(number) {
-    0 <= number.magnitude < pow10(max_term_digits)
+    0 <= number.magnitude < pow10(max_aligned_digits)
       and number.units() == @source.field.units_in(records[start..]) * @factor
   }
 
@@ -46,12 +46,13 @@ inline fn Term.read(self, records: [u8], start: Size) -> Number? {
   Number { ..number, magnitude: number.magnitude *% @factor }
 }
 
-type Step = add(Term) | multiply(Term) | divide(Term) | rescale
+// What is done to the left operand, with the right one if there is one.
+type Action = add(AlignedOperand) | multiply(AlignedOperand) | divide(AlignedOperand) | rescale
 
 // Dividing by `unit` drops the extra places.
 pub type Shortcut {
-  left: Term,
-  step: Step,
+  left: AlignedOperand,
+  action: Action,
   unit: u64,
   rounding: Round,
   destination: ShortField,
@@ -59,8 +60,8 @@ pub type Shortcut {
 }
   claim @alignment.suits(@job()) and @unit == pow10(@alignment.extra_places)
   claim @left.factor == pow10(@alignment.left_zeros)
-  claim if @step is :add(term) | :multiply(term) | :divide(term) {
-    term.factor == pow10(@alignment.right_zeros)
+  claim if @action is :add(right) | :multiply(right) | :divide(right) {
+    right.factor == pow10(@alignment.right_zeros)
   }
 
 // The job that it was made for.
@@ -70,10 +71,10 @@ pub spec fn Shortcut.job(self) -> Job {
 
 pub spec fn Shortcut.operation(self) -> Operation {
   left = @left.source.field
-  match @step {
-    :add(term) => :add(Operands { left, right: term.source.field })
-    :multiply(term) => :multiply(Operands { left, right: term.source.field })
-    :divide(term) => :divide(Operands { left, right: term.source.field })
+  match @action {
+    :add(right) => :add(Operands { left, right: right.source.field })
+    :multiply(right) => :multiply(Operands { left, right: right.source.field })
+    :divide(right) => :divide(Operands { left, right: right.source.field })
     :rescale => :rescale(left)
   }
 }
@@ -85,16 +86,17 @@ pub fn Shortcut.of(job: Job) -> Shortcut? {
 
   alignment = job.alignment()
   zeros = alignment.right_zeros
-  (left, step) = match job.operation {
-    :add(Operands { left, right }) => (left, Step.add(try Term.of(right, zeros)))
-    :multiply(Operands { left, right }) => (left, Step.multiply(try Term.of(right, zeros)))
-    :divide(Operands { left, right }) => (left, Step.divide(try Term.of(right, zeros)))
-    :rescale(source) => (source, Step.rescale)
+  (left, action) = match job.operation {
+    :add(Operands { left, right }) => (left, Action.add(try AlignedOperand.of(right, zeros)))
+    :multiply(Operands { left, right }) =>
+      (left, Action.multiply(try AlignedOperand.of(right, zeros)))
+    :divide(Operands { left, right }) => (left, Action.divide(try AlignedOperand.of(right, zeros)))
+    :rescale(source) => (source, Action.rescale)
   }
 
   Shortcut {
-    left: try Term.of(left, alignment.left_zeros),
-    step,
+    left: try AlignedOperand.of(left, alignment.left_zeros),
+    action,
     unit: try u64.of(try powers_of_ten.get(alignment.extra_places)),
     rounding: job.rounding,
     destination: try ShortField.of(job.destination),
@@ -135,13 +137,13 @@ inline fn Shortcut.exact_answer(self, records: [u8], start: Size) -> Ratio? {
 
   proof aligned_answer_serves(@job(), @alignment, [])
   left = try @left.read(records, start)
-  match @step {
-    :add(term) => Ratio { top: sum(left, try term.read(records, start)), bottom: @unit }
-    :multiply(term) => Ratio {
-      top: try product(left, try term.read(records, start)),
+  match @action {
+    :add(right) => Ratio { top: sum(left, try right.read(records, start)), bottom: @unit }
+    :multiply(right) => Ratio {
+      top: try product(left, try right.read(records, start)),
       bottom: @unit,
     }
-    :divide(term) => quotient(left, try term.read(records, start))
+    :divide(right) => quotient(left, try right.read(records, start))
     :rescale => Ratio { top: left, bottom: @unit }
   }
 }
@@ -195,7 +197,7 @@ inline fn round(top: Number, bottom: u64, rule: Round) -> Number {
   (low, rest) = carried.div_wide(u64.wrap(top.magnitude), bottom)
   spec whole = high * (1 << 64) + low
   prove ((i128(high) <<% 64) | i128(low)) == whole
-  goes_up = rounds_away(rule, Fraction.of(rest, bottom), top.is_negative, low % 2 == 1)
+  goes_up = rounds_away(rule, Leftover.of(rest, bottom), top.is_negative, low % 2 == 1)
   proof rounding.follows_each_rule(rule, top.is_negative, whole, rest, bottom)
   Number { ..top, magnitude: ((i128(high) <<% 64) | i128(low)) + Int(goes_up) }
 }

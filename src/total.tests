@@ -231,13 +231,13 @@ test "bad records are listed, whatever the total holds" {
 test "a total agrees with the model, wherever the batch is split" (seed: Int) {
   var rng = random.new(seed)
   for _ in 0..10 {
-    sample = samples.any_posting(edit rng)
-    size = sample.record_size
-    formulas = List.filled_by(1 + rng.below(3), _ => sample.any_formula(edit rng))
+    ingredients = samples.any_ingredients(edit rng)
+    size = ingredients.record_size
+    formulas = List.filled_by(1 + rng.below(3), _ => ingredients.any_formula(edit rng))
     var steps = List<Step>()
-    for terms in formulas { steps.push(sample.any_step(edit rng, terms)) }
+    for terms in formulas { steps.push(ingredients.any_step(edit rng, terms)) }
 
-    candidates = List.filled_by(rng.below(20), _ => sample.any_record(edit rng))
+    candidates = List.filled_by(rng.below(20), _ => ingredients.any_record(edit rng))
     records =
       candidates.filter(record => refusal_of(() => check_posting(record, size, steps)) is none)
     (total, buffer) = samples.any_total(edit rng, steps)

@@ -1,14 +1,14 @@
 part of calculator
 
-// Whether a sign, a whole part and a fraction are all that it takes to round an exact number.
+// Whether a sign, a whole part and a leftover are all that it takes to round an exact number.
 pub spec fn rounds_to(
   is_negative: Bool,
   whole: Int,
-  fraction: Fraction,
+  leftover: Leftover,
   exact: Rational,
   rule: Round,
 ) -> Bool {
-  goes_up = rounds_away(rule, fraction, is_negative, whole % 2 == 1)
+  goes_up = rounds_away(rule, leftover, is_negative, whole % 2 == 1)
   with_sign(is_negative, whole + Int(goes_up)) == exact.rounded(rule)
 }
 
@@ -24,7 +24,7 @@ proof fn drops_to(
   require top >= 0, exact.bottom > 0, factor > 0
   require with_sign(is_negative, top) == exact.top * factor, bottom == exact.bottom * factor
   claim bottom > 0
-    and rounds_to(is_negative, top / bottom, Fraction.exactly(top % bottom, bottom), exact, rule)
+    and rounds_to(is_negative, top / bottom, Leftover.exactly(top % bottom, bottom), exact, rule)
 
   rounding.common_factor_cancels(exact, factor, rule)
   rounding.follows_each_rule(rule, is_negative, top / bottom, top % bottom, bottom)
@@ -43,7 +43,7 @@ pub proof fn divides_to(
   require bottom > 0, whole >= 0, 0 <= rest < unit, rest * bottom == (top - whole * bottom) * unit
 
   spec exact = Rational { top: with_sign(is_negative, top), bottom }
-  claim rounds_to(is_negative, whole, Fraction.exactly(rest, unit), exact, rule)
+  claim rounds_to(is_negative, whole, Leftover.exactly(rest, unit), exact, rule)
 
   scaled = Rational { top: with_sign(is_negative, whole * unit + rest), bottom: unit }
   rounding.follows_each_rule(rule, is_negative, whole, rest, unit)

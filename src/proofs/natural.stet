@@ -163,12 +163,12 @@ proof fn lowest_limbs(number: Natural, count: Int) {
 
   spec limbs = number.limbs
   spec kept = number.value() / weight(count)
-  spec dropped = Fraction.exactly(number.value() % weight(count), weight(count))
+  spec dropped = Leftover.exactly(number.value() % weight(count), weight(count))
   claim if count == 0 or limbs.size == 0 { kept == number.value() and dropped == :zero }
   claim if count > limbs.size > 0 { kept == 0 and dropped == :below_half }
   claim if 0 < count <= limbs.size {
     kept == value_of(limbs[count..])
-      and dropped == Fraction.exactly(
+      and dropped == Leftover.exactly(
         2 * limbs[count - 1] + Int(any limb in limbs[..count - 1] { limb != 0 }),
         2 * base,
       )
