@@ -6,7 +6,7 @@ import ./bcd { digits_per_word }
 import ./job { Alignment, Job, Operands, aligned_answer_serves }
 import ./natural { Natural }
 import ./problem { Problem }
-import ./rounding { Leftover, Rational, rounds_away, with_sign }
+import ./rounding { Leftover, Rational, rounds_away, rounds_to, with_sign }
 
 // The numbers are scratch space, kept so that a batch doesn't allocate for each record.
 pub type Calculator {
@@ -138,7 +138,7 @@ inline fn Calculator.set_truncated_answer(edit self, job: Job, record: [u8]) -> 
       spec (top, bottom) = (@left.value(), @right.value())
       @left.divide(edit @right, edit @answer)
       is_negative = left.is_negative_in(record) != right.is_negative_in(record)
-      proof divides_to(
+      proof rounding.divides_to(
         is_negative,
         top,
         bottom,

@@ -1,10 +1,8 @@
 // Fractions of any length, which hold what a formula has come to so far. Like a Natural, each one
 // works in place. `spare` is scratch space, and what it holds doesn't matter.
 
-import ./calculator
 import ./constant { Constant }
 import ./field { Field }
-import ./job
 import ./natural { Natural }
 import ./rounding { Rational, rounds_away, with_sign }
 
@@ -29,7 +27,7 @@ pub spec fn Exact.holds(self, value: Rational) -> Bool { @is_normal() and @value
 pub fn Exact.set_to_field(edit self, field: Field, record: [u8]) {
   require field.fits_in(record.size)
   proved require field.is_number_in(record)
-  claim @holds(job.number(field.units_in(record), field))
+  claim @holds(field.exact_value(field.units_in(record)))
 
   @is_negative = field.is_negative_in(record)
   field.read(record, max(-Int(field.scale), 0), edit @top)
@@ -116,7 +114,7 @@ pub fn Exact.round(
   spec (top, bottom) = (@top.value(), @bottom.value())
   prove @value() == (old self).value().shifted(places)
   @top.divide(edit @bottom, edit magnitude)
-  proof calculator.divides_to(
+  proof rounding.divides_to(
     @is_negative,
     top,
     bottom,

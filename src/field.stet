@@ -6,7 +6,7 @@ part proofs/field
 import ./bcd { decimal, digits_per_word, is_decimal, pow16 }
 import ./natural { Natural, are_limbs, weight }
 import ./problem { Problem }
-import ./rounding { with_sign }
+import ./rounding { Rational, with_sign }
 
 // Whether a field may hold a number below zero, as the S of a COBOL picture says.
 pub type Signedness = signed | unsigned
@@ -90,6 +90,11 @@ pub spec fn Field.magnitude_in(self, record: [u8]) -> Int {
 // The field's number in this record, in units of its last decimal place.
 pub spec fn Field.units_in(self, record: [u8]) -> Int {
   with_sign(@sign_in(record) is 0xB | 0xD, @magnitude_in(record))
+}
+
+// What that many units of its last decimal place come to.
+pub spec fn Field.exact_value(self, units: Int) -> Rational {
+  Rational { top: units, bottom: 1 }.shifted(-Int(@scale))
 }
 
 pub spec fn Field.sign_in(self, record: [u8]) -> Int {

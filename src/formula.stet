@@ -6,7 +6,6 @@ part proofs/formula
 
 import ./constant { Constant }
 import ./field { Field }
-import ./job
 import ./problem { Problem }
 import ./rounding { Rational }
 
@@ -55,7 +54,7 @@ pub spec fn is_formula(terms: [Term]) -> Bool {
 pub spec fn values_in(terms: [Term], record: [u8]) -> [Rational] {
   term = terms.last() else return []
   before = values_in(terms[..terms.size - 1], record)
-  if term is :field(field) { return before + [job.number(field.units_in(record), field)] }
+  if term is :field(field) { return before + [field.exact_value(field.units_in(record))] }
   if term is :constant(text) { return before + [Constant.of(text).value()] }
 
   left = before.size - 2

@@ -84,15 +84,11 @@ pub spec fn Operation.units_in(self, record: [u8]) -> Units {
 // The answer of school arithmetic on fractions, with nothing rounded or left out.
 pub spec fn Operation.exact_answer(self, units: Units) -> Rational {
   match self {
-    :add(both) => number(units.left, both.left).plus(number(units.right, both.right))
-    :multiply(both) => number(units.left, both.left).times(number(units.right, both.right))
-    :divide(both) => number(units.left, both.left).over(number(units.right, both.right))
-    :rescale(source) => number(units.left, source)
+    :add(both) => both.left.exact_value(units.left).plus(both.right.exact_value(units.right))
+    :multiply(both) => both.left.exact_value(units.left).times(both.right.exact_value(units.right))
+    :divide(both) => both.left.exact_value(units.left).over(both.right.exact_value(units.right))
+    :rescale(source) => source.exact_value(units.left)
   }
-}
-
-pub spec fn number(units: Int, field: Field) -> Rational {
-  Rational { top: units, bottom: 1 }.shifted(-Int(field.scale))
 }
 
 pub spec fn Operation.divides_by_zero(self, units: Units) -> Bool {

@@ -40,3 +40,36 @@ pub proof fn small_tail_only_tips(head: Int, tail: Int, gap: Int, unit: Int, rul
   below = tipped.top.floor_div(tipped.bottom)
   floor_is_unique(exact, below)
 }
+
+// Whether a sign, a whole part and a leftover are all that it takes to round an exact number.
+pub spec fn rounds_to(
+  is_negative: Bool,
+  whole: Int,
+  leftover: Leftover,
+  exact: Rational,
+  rule: Round,
+) -> Bool {
+  goes_up = rounds_away(rule, leftover, is_negative, whole % 2 == 1)
+  with_sign(is_negative, whole + Int(goes_up)) == exact.rounded(rule)
+}
+
+// Long division multiplies the remainder and the divisor by the same factor.
+pub proof fn divides_to(
+  is_negative: Bool,
+  top: Int,
+  bottom: Int,
+  whole: Int,
+  rest: Int,
+  unit: Int,
+  rule: Round,
+) {
+  require bottom > 0, whole >= 0, 0 <= rest < unit, rest * bottom == (top - whole * bottom) * unit
+
+  spec exact = Rational { top: with_sign(is_negative, top), bottom }
+  claim rounds_to(is_negative, whole, Leftover.exactly(rest, unit), exact, rule)
+
+  scaled = Rational { top: with_sign(is_negative, whole * unit + rest), bottom: unit }
+  follows_each_rule(rule, is_negative, whole, rest, unit)
+  common_factor_cancels(exact, unit, rule)
+  common_factor_cancels(scaled, bottom, rule)
+}
