@@ -118,6 +118,12 @@ inline fn Calculator.set_truncated_answer(edit self, job: Job, record: [u8]) -> 
       left.read(record, @left_zeros, edit @left)
       right.read(record, 0, edit @right)
       @answer.set_to_product(@left, @right)
+      proof product_is_padded(
+        left.magnitude_in(record),
+        right.magnitude_in(record),
+        @alignment.left_zeros,
+        padding,
+      )
       is_negative = left.is_negative_in(record) != right.is_negative_in(record)
       proof drops_to(
         is_negative,

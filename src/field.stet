@@ -27,11 +27,24 @@ const minus: u8 = 0xD
 const no_sign: u8 = 0xF
 const alternate_minus: u8 = 0xB
 
-pub inline fn Field.size(self) -> Int { @digits / 2 + 1 }
+// How many bytes it takes. Claims use this and not `size`, so that a slip in one isn't in both.
+pub spec fn Field.byte_count(self) -> Int { @digits / 2 + 1 }
+
+// The offset just after its last byte.
+pub spec fn Field.end(self) -> Int { @offset + @byte_count() }
+
+// The offset of its last byte, which has the sign.
+pub spec fn Field.sign_offset(self) -> Int { @end() - 1 }
+
+pub inline fn Field.size(self) -> Int {
+  claim result == @byte_count()
+
+  @digits / 2 + 1
+}
 
 // Whether it has a digit, and all of its bytes are in a record of this size.
 pub spec fn Field.is_inside(self, record_size: Int) -> Bool {
-  @digits >= 1 and @offset >= 0 and @offset + @digits / 2 < record_size
+  @digits >= 1 and @offset >= 0 and @end() <= record_size
 }
 
 pub fn Field.fits_in(self, record_size: Int) -> Bool {
@@ -41,15 +54,15 @@ pub fn Field.fits_in(self, record_size: Int) -> Bool {
 }
 
 // Whether the byte at this offset in a record belongs to the field.
-pub spec fn Field.covers(self, offset: Int) -> Bool { @offset <= offset <= @offset + @digits / 2 }
+pub spec fn Field.covers(self, offset: Int) -> Bool { @offset <= offset < @end() }
 
 inline fn Field.bytes_in(self, record: [u8]) -> [u8] { record[@offset..@offset + @size()] }
 
 // Whether the field's bytes in this record are a packed decimal number.
 pub spec fn Field.is_number_in(self, record: [u8]) -> Bool {
-  if @digits < 1 or @offset < 0 or @offset + @digits / 2 >= record.size { return false }
+  if not @is_inside(record.size) { return false }
 
-  last = @offset + @digits / 2
+  last = @sign_offset()
   sign = record[last] % 16
   (every at in @offset..last { record[at] / 16 <= 9 and record[at] % 16 <= 9 })
     and record[last] / 16 <= 9
@@ -59,11 +72,10 @@ pub spec fn Field.is_number_in(self, record: [u8]) -> Bool {
 
 // Whether this is the leftmost thing that's wrong with the field in this record.
 pub spec fn Field.has_problem(self, record: [u8], problem: Problem) -> Bool {
-  last = @offset + @digits / 2
   match problem {
     :bad_digit(at) => @has_bad_digit(record, at) and @has_digits_before(record, at)
     :bad_sign(at) =>
-      at == last and @has_digits_before(record, last + 1) and not @is_number_in(record)
+      at == @sign_offset() and @has_digits_before(record, @end()) and not @is_number_in(record)
     else => false
   }
 }
@@ -76,14 +88,14 @@ pub spec fn Field.has_bad_digit(self, record: [u8], at: Int) -> Bool {
   if not @covers(at) or not 0 <= at < record.size { return false }
 
   highest = if at == @offset and @digits % 2 == 0 { 0 } else { 9 }
-  record[at] / 16 > highest or (at < @offset + @digits / 2 and record[at] % 16 > 9)
+  record[at] / 16 > highest or (at < @sign_offset() and record[at] % 16 > 9)
 }
 
 // The field's digits in this record, as a whole number.
 pub spec fn Field.magnitude_in(self, record: [u8]) -> Int {
   claim result >= 0
 
-  bytes = record.slice(@offset, @offset + @digits / 2 + 1) else return 0
+  bytes = record.slice(@offset, @end()) else return 0
   decimal(packed_digits(bytes))
 }
 
@@ -97,9 +109,7 @@ pub spec fn Field.exact_value(self, units: Int) -> Rational {
   Rational { top: units, bottom: 1 }.shifted(-Int(@scale))
 }
 
-pub spec fn Field.sign_in(self, record: [u8]) -> Int {
-  (record.get(@offset + @digits / 2) else 0) % 16
-}
+pub spec fn Field.sign_in(self, record: [u8]) -> Int { (record.get(@sign_offset()) else 0) % 16 }
 
 // Whether the field is valid and has this number, with the sign code that a result should have.
 pub spec fn Field.holds(self, record: [u8], units: Int) -> Bool {
@@ -112,7 +122,7 @@ pub spec fn Field.sign_of(self, units: Int) -> Int {
 
 // The same, for the field's bytes by themselves.
 pub spec fn Field.is_spelled_by(self, bytes: [u8], units: Int) -> Bool {
-  bytes.size == @digits / 2 + 1 and Field { ..self, offset: 0 }.holds(bytes, units)
+  bytes.size == @byte_count() and Field { ..self, offset: 0 }.holds(bytes, units)
 }
 
 // The record with this number in the field, and its other bytes as they were.
@@ -121,9 +131,8 @@ pub spec fn Field.written_to(self, record: [u8], units: Int) -> [u8] {
   claim every at in 0..record.size { @covers(at) or result[at] == record[at] }
 
   if not @is_inside(record.size) { return record }
-  size = @digits / 2 + 1
-  bytes = big_endian_bytes(bcd.packed(units.abs()) * 16 + @sign_of(units), size)
-  record[..@offset] + bytes + record[@offset + size..]
+  bytes = big_endian_bytes(bcd.packed(units.abs()) * 16 + @sign_of(units), @byte_count())
+  record[..@offset] + bytes + record[@end()..]
 }
 
 // Why the field can't hold this number, if it can't.

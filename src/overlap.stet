@@ -63,7 +63,7 @@ fn are_same_or_apart(a: Field, b: Field) -> Bool {
 spec fn has_edges_of(edges: [Int], steps: [Step]) -> Bool {
   every step in steps {
     field = step.destination
-    edges.has(field.offset) and edges.has(field.offset + field.digits / 2 + 1)
+    edges.has(field.offset) and edges.has(field.end())
   }
 }
 
@@ -142,7 +142,7 @@ proof fn edges_decide(steps: [Step], at: Int, edges: [Int], first: Int, end: Int
       and any index in first..end { not is_written(later, edges[index]) })
 
   field = steps[at].destination
-  prove every offset in field.offset..=field.offset + field.digits / 2 {
+  prove every offset in field.offset..field.end() {
     any index in first..end { is_written(later, edges[index]) == is_written(later, offset) }
   } by {
     byte_is_like_an_edge(steps, at, edges, offset)

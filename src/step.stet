@@ -63,12 +63,12 @@ pub spec fn is_written(steps: [Step], offset: Int) -> Bool {
 
 // Whether the steps, taken together, write every byte of the field.
 pub spec fn is_wholly_written(steps: [Step], field: Field) -> Bool {
-  every offset in field.offset..=field.offset + field.digits / 2 { is_written(steps, offset) }
+  every offset in field.offset..field.end() { is_written(steps, offset) }
 }
 
 // Whether they write some of its bytes, but not all.
 pub spec fn is_partly_written(steps: [Step], field: Field) -> Bool {
-  (any offset in field.offset..=field.offset + field.digits / 2 { is_written(steps, offset) })
+  (any offset in field.offset..field.end() { is_written(steps, offset) })
     and not is_wholly_written(steps, field)
 }
 

@@ -17,3 +17,11 @@ proof fn drops_to(
   rounding.common_factor_cancels(exact, factor, rule)
   rounding.follows_each_rule(rule, is_negative, top / bottom, top % bottom, bottom)
 }
+
+// Padding the left factor's digits pads their product by as much.
+proof fn product_is_padded(left: Int, right: Int, zeros: Int, padding: Int) {
+  require zeros >= 0, padding >= 0
+  claim left * pow10(zeros + padding) * right == left * pow10(zeros) * right * pow10(padding)
+
+  pow10_of_sum(zeros, padding)
+}

@@ -17,9 +17,9 @@ proof fn pairs_are_decimal(bytes: [u8]) {
 
 pub proof fn digits_are_decimal(field: Field, record: [u8]) {
   require field.is_number_in(record)
-  claim is_decimal(packed_digits(record[field.offset..field.offset + field.digits / 2 + 1]))
+  claim is_decimal(packed_digits(record[field.offset..field.end()]))
 
-  pairs_are_decimal(record[field.offset..field.offset + field.digits / 2])
+  pairs_are_decimal(record[field.offset..field.sign_offset()])
 }
 
 // One step of reading: a word is shifted by some places, and what falls out waits for the next.
@@ -122,15 +122,15 @@ proof fn two_half_bytes_each(size: Int) {
 
 pub proof fn fits_its_bytes(field: Field, magnitude: Int) {
   require field.digits >= 1, 0 <= magnitude < pow10(field.digits)
-  claim (bcd.packed(magnitude) + 1) * 16 <= pow256(field.digits / 2 + 1)
-  claim if field.digits % 2 == 0 { bcd.packed(magnitude) < pow256(field.digits / 2) }
+  claim (bcd.packed(magnitude) + 1) * 16 <= pow256(field.byte_count())
+  claim if field.digits % 2 == 0 { bcd.packed(magnitude) < pow256(field.byte_count() - 1) }
 
   bcd.same_length(bcd.packed(magnitude), field.digits)
-  two_half_bytes_each(field.digits / 2)
+  two_half_bytes_each(field.byte_count() - 1)
 }
 
 pub proof fn spells(field: Field, bytes: [u8], units: Int) {
-  require field.digits >= 1, field.misfit(units) is none, bytes.size == field.digits / 2 + 1
+  require field.digits >= 1, field.misfit(units) is none, bytes.size == field.byte_count()
   require big_endian(bytes) == bcd.packed(units.abs()) * 16 + field.sign_of(units)
   claim field.is_spelled_by(bytes, units)
 
@@ -147,7 +147,7 @@ pub proof fn has_room_for_its_number(field: Field, record: [u8]) {
   claim if field.is_number_in(record) { field.magnitude_in(record) < pow10(field.digits) }
 
   if field.is_number_in(record) {
-    bytes = record[field.offset..field.offset + field.digits / 2 + 1]
+    bytes = record[field.offset..field.end()]
     last = bytes.size - 1
     digits_are_decimal(field, record)
     two_half_bytes_each(last)
@@ -159,11 +159,9 @@ pub proof fn has_room_for_its_number(field: Field, record: [u8]) {
 
 // A field means the same wherever it's put, and whatever is around it.
 pub proof fn only_its_bytes_matter(a: Field, a_record: [u8], b: Field, b_record: [u8]) {
-  spec size = a.digits / 2 + 1
-
   require a.digits == b.digits >= 1, a.signedness == b.signedness
-  require 0 <= a.offset <= a_record.size - size, 0 <= b.offset <= b_record.size - size
-  require a_record[a.offset..a.offset + size] == b_record[b.offset..b.offset + size]
+  require a.is_inside(a_record.size), b.is_inside(b_record.size)
+  require a_record[a.offset..a.end()] == b_record[b.offset..b.end()]
 
   claim a.is_number_in(a_record) == b.is_number_in(b_record)
   claim a.units_in(a_record) == b.units_in(b_record) and a.sign_in(a_record) == b.sign_in(b_record)
@@ -175,19 +173,17 @@ pub proof fn is_written_one_way(field: Field, before: [u8], after: [u8], units: 
   require every at in 0..after.size { field.covers(at) or after[at] == before[at] }
   claim after == field.written_to(before, units)
 
-  size = field.digits / 2 + 1
-  bytes = after[field.offset..field.offset + size]
+  bytes = after[field.offset..field.end()]
   digits_are_decimal(field, after)
   bcd.packs_one_way(packed_digits(bytes))
-  big_endian_order(bytes, big_endian_bytes(big_endian(bytes), size))
+  big_endian_order(bytes, big_endian_bytes(big_endian(bytes), field.byte_count()))
 }
 
 pub proof fn holds_what_is_written(field: Field, before: [u8], units: Int) {
   require field.is_inside(before.size), field.misfit(units) is none
   claim field.holds(field.written_to(before, units), units)
 
-  bytes =
-    big_endian_bytes(bcd.packed(units.abs()) * 16 + field.sign_of(units), field.digits / 2 + 1)
+  bytes = big_endian_bytes(bcd.packed(units.abs()) * 16 + field.sign_of(units), field.byte_count())
   fits_its_bytes(field, units.abs())
   spells(field, bytes, units)
 }

@@ -85,7 +85,7 @@ proof fn sums_move(
 pub spec fn is_kept(steps: [Step], at: Int) -> Bool {
   0 <= at < steps.size and every later in at + 1..steps.size {
     (mine, other) = (steps[at].destination, steps[later].destination)
-    other.offset + other.digits / 2 < mine.offset or mine.offset + mine.digits / 2 < other.offset
+    other.sign_offset() < mine.offset or mine.sign_offset() < other.offset
   }
 }
 

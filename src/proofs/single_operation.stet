@@ -11,7 +11,7 @@ pub spec fn is_staged(
   record = record_at(records, record_size, index)
   job.accepts(record)
     and job.destination.is_spelled_by(
-      record_at(results, job.destination.digits / 2 + 1, index),
+      record_at(results, job.destination.byte_count(), index),
       job.answer_in(record),
     )
 }
@@ -26,7 +26,7 @@ pub spec fn committed_byte(
 ) -> u8? {
   if record_size < 1 { return none }
   if not destination.covers(at % record_size) { return records.get(at) }
-  results.get(at / record_size * destination.size() + at % record_size - destination.offset)
+  results.get(at / record_size * destination.byte_count() + at % record_size - destination.offset)
 }
 
 // The shortcut is given the rest of the batch, and not just one record.
@@ -56,7 +56,7 @@ proof fn output_is_staged(
   after: [u8],
   index: Int,
 ) {
-  spec width = job.destination.digits / 2 + 1
+  spec width = job.destination.byte_count()
 
   require width > 0, index >= 0, before.size == after.size, index * width <= after.size
   require after[..index * width] == before[..index * width]
@@ -75,7 +75,7 @@ pub proof fn result_is_in_place(
   results: [u8],
   index: Int,
 ) {
-  spec width = job.destination.digits / 2 + 1
+  spec width = job.destination.byte_count()
 
   require has_sound_layout(before, record_size, job), after.size == before.size
   require 0 <= index < before.size / record_size,
