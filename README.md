@@ -381,7 +381,7 @@ These hold for every batch, every list of steps and every total. The claims are 
 ## Where the proofs stop
 - They rest on a few short definitions, which are what to read in a review: `is_good` and `is_refused_for` in src/single_operation.stet, `Request.job` in src/request.stet, `Job.answer`, `Job.accepts` and `Job.has_problem` in src/job.stet, `Rational.rounded` in src/rounding.stet, and `Field.covers`, `Field.is_number_in`, `Field.units_in` and `Field.holds` in src/field.stet. That these mean what other decimal software means is only tested. No sample of the bank's real files has been tried.
 - A posting's also rest on `after_steps`, `has_whole_amounts`, `is_good` and `is_refused_for` in src/posting.stet, `is_partly_overwritten` in src/overlap.stet, the spec functions of src/step.stet and src/formula.stet, and `Constant.value`, `Constant.of` and `Constant.is_valid` in src/constant.stet. The code shares those last two, so which texts count as constants is only tested.
-- A total's also rest on `amount_of` and `sum_of` in src/posting.stet, `is_kept` and `column_sum` in src/proofs/posting.stet, and the spec functions of src/total.stet.
+- A total's also rest on `amount_of`, `sum_of`, `column_sum` and `is_kept` in src/posting.stet, and the spec functions of src/total.stet.
 - They're about the Stet code, and trust its compiler and standard library. The C caller has to pass true sizes, and leave the batch and any total alone during a call. They're about calls that end, and not about [a job that's killed](#work-on-a-copy-of-a-file) during one.
 - They say nothing about how long a call takes or how much memory it needs, or about which records get the fast 128-bit shortcut.
 

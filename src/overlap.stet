@@ -7,6 +7,10 @@
 import ./field { Field }
 import ./step { Step, is_partly_written, is_written }
 
+// Comparing every pair of steps needs no memory, but takes time in the square of their number. This
+// is enough for an everyday posting, and keeps it to 64 pairs. Any limit gives the same answers.
+const max_steps_to_pair = 8
+
 // Whether the later steps write some of the bytes of this one's destination, but not all.
 pub spec fn is_partly_overwritten(steps: [Step], at: Int) -> Bool {
   0 <= at < steps.size and is_partly_written(steps[at + 1..], steps[at].destination)
@@ -24,7 +28,7 @@ pub fn find_partly_overwritten(steps: [Step]) -> Int? {
   claim none_partly_overwritten(steps, result else steps.size)
 
   // An everyday posting needs no memory for this, which matters if it's made a record at a time.
-  if steps.size <= 8
+  if steps.size <= max_steps_to_pair
       and steps.all(a => steps.all(b => are_same_or_apart(a.destination, b.destination))) {
     return none
   }

@@ -5,11 +5,11 @@ part proofs/posting
 import ./batch { is_whole_records, record_at }
 import ./changes { Changes }
 import ./evaluator { Evaluator }
-import ./field
+import ./field { Field }
 import ./formula
 import ./overlap
 import ./problem { Problem }
-import ./step { Step, is_wholly_written, is_written }
+import ./step { Step, is_left_alone, is_wholly_written, is_written }
 import ./tally { Tally }
 
 // A record that can't be posted to, with its first failing step. Both count from 0.
@@ -78,6 +78,16 @@ pub spec fn sum_of(steps: [Step], at: Int, records: [u8], record_size: Int, coun
   if count <= 0 { return 0 }
   sum_of(steps, at, records, record_size, count - 1)
     + amount_of(steps, at, record_at(records, record_size, count - 1))
+}
+
+// What the next job gets by adding up a field of the first `count` records.
+pub spec fn column_sum(column: Field, records: [u8], record_size: Int, count: Int) -> Int {
+  range_list(0, count).sum(index => column.units_in(record_at(records, record_size, index)))
+}
+
+// Whether no later step writes to any byte of this one's destination.
+pub spec fn is_kept(steps: [Step], at: Int) -> Bool {
+  0 <= at < steps.size and is_left_alone(steps[at + 1..], steps[at].destination)
 }
 
 pub spec fn has_sound_settings(records: [u8], record_size: Int, steps: [Step]) -> Bool {

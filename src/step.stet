@@ -66,10 +66,14 @@ pub spec fn is_wholly_written(steps: [Step], field: Field) -> Bool {
   every offset in field.offset..field.end() { is_written(steps, offset) }
 }
 
+// Whether they write none of its bytes.
+pub spec fn is_left_alone(steps: [Step], field: Field) -> Bool {
+  every offset in field.offset..field.end() { not is_written(steps, offset) }
+}
+
 // Whether they write some of its bytes, but not all.
 pub spec fn is_partly_written(steps: [Step], field: Field) -> Bool {
-  (any offset in field.offset..field.end() { is_written(steps, offset) })
-    and not is_wholly_written(steps, field)
+  not is_left_alone(steps, field) and not is_wholly_written(steps, field)
 }
 
 // The harm that mustn't be done, whatever the formula and the rule. The destination gets a valid

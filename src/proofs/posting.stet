@@ -81,15 +81,7 @@ proof fn sums_move(
   }
 }
 
-// Whether no later step writes to any byte of this one's destination.
-pub spec fn is_kept(steps: [Step], at: Int) -> Bool {
-  0 <= at < steps.size and every later in at + 1..steps.size {
-    (mine, other) = (steps[at].destination, steps[later].destination)
-    other.sign_offset() < mine.offset or mine.sign_offset() < other.offset
-  }
-}
-
-// Then the finished record still has the step's amount.
+// The finished record still has the amount of a step that's kept.
 pub proof fn amount_stays(steps: [Step], at: Int, record: [u8]) {
   require is_kept(steps, at),
     accepts(steps, record),
@@ -131,27 +123,8 @@ proof fn amounts_are_whole_in(steps: [Step], record: [u8]) {
     step.destination.holds(after_steps(steps, record), amount_of(steps, at, record))
       or is_wholly_written(steps[at + 1..], step.destination)
   } by {
-    is_kept_or_overwritten(steps, at)
     if is_kept(steps, at) { amount_stays(steps, at, record) }
   }
-}
-
-proof fn is_kept_or_overwritten(steps: [Step], at: Int) {
-  require 0 <= at < steps.size, not overlap.is_partly_overwritten(steps, at)
-  require every step in steps { step.destination.digits >= 1 }
-  claim is_kept(steps, at) or is_wholly_written(steps[at + 1..], steps[at].destination)
-
-  // Two fields that overlap share the first byte of one of them.
-  mine = steps[at].destination
-  prove every later in at + 1..steps.size {
-    offset = max(mine.offset, steps[later].destination.offset)
-    if steps[later].destination.covers(offset) { is_written(steps[at + 1..], offset) }
-  }
-}
-
-// What the next job gets by adding up a field of the first `count` records.
-pub spec fn column_sum(column: field.Field, records: [u8], record_size: Int, count: Int) -> Int {
-  range_list(0, count).sum(index => column.units_in(record_at(records, record_size, index)))
 }
 
 pub proof fn sum_is_of_the_column(
