@@ -1,6 +1,7 @@
 import codec
 import random
 import sim
+import ./src/fixtures { refusal_of }
 import ./src/formula { Term }
 import ./src/job { Job }
 import ./src/model { bytes_of }
@@ -145,11 +146,6 @@ fn request_for(job: Job) -> Request {
   Request { operation, destination: job.destination, rounding }
 }
 
-fn refusal_of(call: fn() fails Refusal) -> Refusal? {
-  call() catch e { return e }
-  none
-}
-
 test describe {
   :bad_digit(12)   => "bad digit at offset 12"
   :bad_sign(3)     => "bad sign at offset 3"
@@ -190,7 +186,7 @@ test "a posting does what single operations would, one after another" (seed: Int
     }
 
     if model.first_partly_overwritten(steps, size) is some(at) {
-      expect posting.refusal_of(() => post(edit records, size, steps))
+      expect refusal_of(() => post(edit records, size, steps))
         == PostingRefusal { reason: :partly_overwritten, step: at }
     } else if all_succeed {
       post(edit records, size, steps)

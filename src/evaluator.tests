@@ -1,13 +1,10 @@
 import codec
 import random
 import ./field { Field }
+import ./fixtures { a, b, c }
 import ./model { bytes_of }
 import ./request { Round }
 import ./samples
-
-const a = Term.field(Field { offset: 0, digits: 1, scale: 0 })
-const b = Term.field(Field { offset: 1, digits: 1, scale: 0 })
-const c = Field { offset: 2, digits: 1, scale: 0 }
 
 fn after(step: Step, hex: Str) -> Text fails Problem {
   var evaluator = Evaluator.new(), record = bytes_of(hex)
@@ -20,11 +17,14 @@ fn set_c(terms: [Term], rounding: Round = :down) -> Step {
 }
 
 test "a division is exact, whatever the rule" {
-  expect after(set_c([a, b, :divide, b, :multiply], each(Round.all[1..])), "1c3c0c") == "1c3c1c"
+  expect after(
+    set_c([:field(a), :field(b), :divide, :field(b), :multiply], each(Round.all[1..])),
+    "1c3c0c",
+  ) == "1c3c1c"
 }
 
 test "a third and a sixth are exactly a half" {
-  half: List<Term> = [a, b, :divide, a, :constant("6"), :divide, :add]
+  half: List<Term> = [:field(a), :field(b), :divide, :field(a), :constant("6"), :divide, :add]
   expect after(set_c(half, :half_up), "1c3c0c") == "1c3c1c"
   expect after(set_c(half, each(:half_down, :half_even)), "1c3c0c") == "1c3c0c"
 }
@@ -36,7 +36,7 @@ test "a constant by itself is rounded" {
 
 test "only the final result can be too long, or negative" {
   huge = "1{"0".repeat(60)}"
-  terms: List<Term> = [a, :constant(huge), :subtract, :constant(huge), :add]
+  terms: List<Term> = [:field(a), :constant(huge), :subtract, :constant(huge), :add]
   step = Step { ..set_c(terms), destination: Field { ..c, signedness: :unsigned } }
   expect after(step, "1c3c0c") == "1c3c1f"
 }
@@ -45,19 +45,22 @@ test "a division by zero counts wherever it is, but comes after bad data" {
   terms: List<Term> = [
     :constant("0"),
     :constant("1"),
-    b,
+    :field(b),
     :constant("3"),
     :subtract,
     :divide,
     :multiply,
-    a,
+    :field(a),
     :add,
   ]
   expect after(set_c(terms), "1c3c0c") fails :division_by_zero
   expect after(set_c(terms), "ac3c0c") fails :bad_digit(0)
   expect after(set_c(terms), "ac340c") fails :bad_sign(1)
   expect after(set_c(terms), "1c4c0c") == "1c4c1c"
-  expect after(set_c([a, a, b, :divide, :divide]), "1c0d0c") fails :division_by_zero
+  expect after(
+    set_c([:field(a), :field(a), :field(b), :divide, :divide]),
+    "1c0d0c",
+  ) fails :division_by_zero
 }
 
 test "a step agrees with the model, whatever the last one left behind" (seed: Int) {

@@ -2,22 +2,14 @@ import codec
 import random
 import ../packed { check_posting, post }
 import ./field { Field }
+import ./fixtures { a, b, c, fee, month_end, p, posted, q, refusal_of }
 import ./formula { Term }
 import ./model { bytes_of }
 import ./request { Round }
 import ./samples
 
-const a = Field { offset: 0, digits: 1, scale: 0 }
-const b = Field { offset: 1, digits: 1, scale: 0 }
-const c = Field { offset: 2, digits: 1, scale: 0 }
-
 fn set(destination: Field, terms: [Term]) -> Step {
   Step { formula: terms, destination, rounding: :down }
-}
-
-pub fn refusal_of(call: fn() fails PostingRefusal) -> PostingRefusal? {
-  call() catch e { return e }
-  none
 }
 
 fn expect_refusal(hex: Str, record_size: Int, steps: [Step], reason: Reason, step: Int = 0) {
@@ -28,47 +20,15 @@ fn expect_refusal(hex: Str, record_size: Int, steps: [Step], reason: Reason, ste
   expect codec.hex(records) == hex
 }
 
-pub fn posted(hex: Str, record_size: Int, steps: [Step]) -> Text {
-  var records = bytes_of(hex)
-  check_posting(records, record_size, steps)
-  post(edit records, record_size, steps)
-  codec.hex(records)
-}
-
-const balance = Field { offset: 0, digits: 7, scale: 2 }
-const rate = Field { offset: 4, digits: 5, scale: 5 }
-const days = Field { offset: 7, digits: 3, scale: 0 }
-const fee = Field { offset: 9, digits: 3, scale: 2 }
-const interest = Field { offset: 11, digits: 5, scale: 2 }
-
-const earned: List<Term> = [
-  :field(balance),
-  :field(rate),
-  :multiply,
-  :field(days),
-  :multiply,
-  :constant("365"),
-  :divide,
-]
-
-const carried: List<Term> = [:field(balance), :field(interest), :add, :field(fee), :subtract]
-
-pub fn month_end() -> List<Step> {
-  [
-    Step { formula: earned, destination: interest, rounding: :half_even },
-    Step { formula: carried, destination: balance, rounding: :half_even },
-  ]
-}
-
 test "a month's interest and fee are posted" {
-  expect posted("0100000c04500c031c250c404040" + "0025000d19900c030c000c404040", 14, month_end())
+  expect posted(p + q, 14, month_end())
     == "0100132c04500c031c250c00382c" + "0025409d19900c030c000c00409d"
 }
 
 test "each failing record is listed once, with its step, and the good one isn't written" {
   hex = [
     "9999999c04500c031c250c404040",
-    "0100000c04500c031c250c404040",
+    p,
     "9999999c19900c031c2a0c404040",
     "0100000c04500c031c2a0c404040",
   ]
@@ -184,13 +144,12 @@ test "an empty batch has no record to fail, however long its fields are" {
 }
 
 test "a step that clears the fee can't spill into the interest" {
-  record = "0100000c04500c031c250c404040"
   zero: List<Term> = [:constant("0")]
   var steps = month_end()
   steps.push(set(fee, zero))
-  expect posted(record, 14, steps) == "0100132c04500c031c000c00382c"
+  expect posted(p, 14, steps) == "0100132c04500c031c000c00382c"
   steps[2].destination.offset = 10
-  expect_refusal(record, 14, steps, :partly_overwritten)
+  expect_refusal(p, 14, steps, :partly_overwritten)
 }
 
 // These overlap each other, and a, b and c.
@@ -267,9 +226,8 @@ test "a whole posting agrees with the model" (seed: Int) {
   for _ in 0..10 {
     ingredients = samples.any_ingredients(edit rng)
     size = ingredients.record_size
-    formulas = List.filled_by(1 + rng.below(4), _ => ingredients.any_formula(edit rng))
-    var steps = List<Step>()
-    for terms in formulas { steps.push(ingredients.any_step(edit rng, terms)) }
+    formulas = ingredients.any_formulas(edit rng, 4)
+    steps = ingredients.any_steps(edit rng, formulas)
 
     wants_failures = rng.below(2) == 0
     var before = List<u8>(), after = List<u8>(), failures = List<StepFailure>()

@@ -108,12 +108,23 @@ pub fn Ingredients.any_formula(self, edit rng: Rng) -> List<Term> {
   terms
 }
 
+pub fn Ingredients.any_formulas(self, edit rng: Rng, most: Int) -> List<List<Term>> {
+  List.filled_by(1 + rng.below(most), _ => @any_formula(edit rng))
+}
+
 pub fn Ingredients.any_step(self, edit rng: Rng, terms: [Term]) -> Step {
   Step {
     formula: terms,
     destination: @any_field(edit rng),
     rounding: request.Round.all[1 + rng.below(Round.all.size)],
   }
+}
+
+// Returns a step for each formula. They only borrow the formulas, so the caller has to keep those.
+pub fn Ingredients.any_steps(self, edit rng: Rng, formulas: [List<Term>]) -> List<Step> {
+  var steps = List<Step>()
+  for terms in formulas { steps.push(@any_step(edit rng, terms)) }
+  steps
 }
 
 // Returns a total of one of the steps, and its buffer. Now and then, a byte is damaged.

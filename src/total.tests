@@ -1,9 +1,10 @@
 import codec
 import random
 import ../packed { check_posting, check_posting_with_total, post, post_with_total }
+import ./fixtures { a, b, c, month_end, p, posted, q, refusal_of }
 import ./formula { Term }
 import ./model { bytes_of }
-import ./posting { Reason, StepFailure, month_end, posted, refusal_of }
+import ./posting { Reason, StepFailure }
 import ./samples
 
 // Returns the total's buffer as both calls leave it. The records get what they would with no total.
@@ -35,8 +36,6 @@ fn expect_refusal(
   expect codec.hex(records) == batch and codec.hex(buffer) == before
 }
 
-const p = "0100000c04500c031c250c404040"
-const q = "0025000d19900c030c000c404040"
 const of_interest = Total { step: 0, field: Field { offset: 1, digits: 9, scale: 2 } }
 
 test "a total is of the step that it names" {
@@ -65,9 +64,6 @@ test "a record that fails at a later step leaves the total as it was" {
   ]))
 }
 
-const a = Field { offset: 0, digits: 1, scale: 0 }
-const b = Field { offset: 1, digits: 1, scale: 0 }
-const c = Field { offset: 2, digits: 1, scale: 0 }
 const quotient: List<Term> = [:field(a), :field(b), :divide]
 const zero: List<Term> = [:constant("0")]
 const whole = Field { offset: 0, digits: 3, scale: 0 }
@@ -233,9 +229,8 @@ test "a total agrees with the model, wherever the batch is split" (seed: Int) {
   for _ in 0..10 {
     ingredients = samples.any_ingredients(edit rng)
     size = ingredients.record_size
-    formulas = List.filled_by(1 + rng.below(3), _ => ingredients.any_formula(edit rng))
-    var steps = List<Step>()
-    for terms in formulas { steps.push(ingredients.any_step(edit rng, terms)) }
+    formulas = ingredients.any_formulas(edit rng, 3)
+    steps = ingredients.any_steps(edit rng, formulas)
 
     candidates = List.filled_by(rng.below(20), _ => ingredients.any_record(edit rng))
     records =
