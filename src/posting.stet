@@ -294,6 +294,8 @@ fn run_steps(
 
   for at, step in steps {
     invariant record == after_steps(steps[..at], old record) and accepts(steps[..at], old record)
+
+    // The tally gets one amount from this record, once its step has run.
     invariant if old tally is some(start) {
       start.grows_to(
         tally,

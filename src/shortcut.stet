@@ -135,7 +135,6 @@ inline fn Shortcut.exact_answer(self, records: [u8], start: Size) -> Ratio? {
         == @alignment.answer(@operation(), @operation().units_in(records[start..]))
   }
 
-  proof aligned_answer_serves(@job(), @alignment, [])
   left = try @left.read(records, start)
   match @action {
     :add(right) => Ratio { top: sum(left, try right.read(records, start)), bottom: @unit }

@@ -22,6 +22,4 @@ proof fn drops_to(
 proof fn product_is_padded(left: Int, right: Int, zeros: Int, padding: Int) {
   require zeros >= 0, padding >= 0
   claim left * pow10(zeros + padding) * right == left * pow10(zeros) * right * pow10(padding)
-
-  pow10_of_sum(zeros, padding)
 }
